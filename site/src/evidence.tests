@@ -1,0 +1,78 @@
+import ./samples { call, change_to, failure, fix, flight, mission_with, needing, pass }
+
+fn by_build(mission: Mission, tests: List<Test>) -> Text {
+  List.filled_by(4, i => Text(status(mission, needing(tests), i + 1).name)).join(" ")
+}
+
+test "a pass stands until something beneath the test changes" {
+  mission = mission_with([pass(flight, 2), pass(call, 2)], changes: [change_to("clock", 4)])
+  expect by_build(mission, [flight]) == "untested proven proven stale"
+  expect by_build(mission, [call]) == "untested proven proven proven"
+}
+
+test "a change above a test leaves it alone" {
+  mission = mission_with([pass(fix, 1)], changes: [change_to("pilot", 2)])
+  expect by_build(mission, [fix]) == "proven proven proven proven"
+}
+
+test "a run on the build that brought a change has seen it" {
+  mission = mission_with([pass(fix, 2)], changes: [change_to("nav", 2), change_to("nav", 4)])
+  expect by_build(mission, [fix]) == "untested proven proven stale"
+  expect of_test(mission, fix, 4).missed == [change_to("nav", 4)]
+}
+
+test "a failure stands until the test passes, even after a fix" {
+  runs: List<Run> = [pass(fix, 1), failure(fix, 2), pass(fix, 4)]
+  expect by_build(mission_with(runs, changes: [change_to("nav", 3)]), [fix])
+    == "proven failed failed proven"
+}
+
+test "of two runs on one build, the later counts" {
+  expect of_test(mission_with([pass(fix, 1), failure(fix, 1)]), fix, 1).status() == :failed
+  expect of_test(mission_with([failure(fix, 1), pass(fix, 1)]), fix, 1).status() == :proven
+}
+
+test "a late run on an old build doesn't outrank a run on a newer one" {
+  mission = mission_with([failure(fix, 3), pass(fix, 2), pass(fix, 9_000_000)])
+  expect by_build(mission, [fix]) == "untested proven failed failed"
+}
+
+test "a requirement is as bad as its worst test" {
+  runs: List<Run> = [pass(flight, 1), pass(call, 3), failure(fix, 4)]
+  mission = mission_with(runs, changes: [change_to("pilot", 2)])
+  expect by_build(mission, [flight, call]) == "untested untested stale stale"
+  expect by_build(mission, [flight, fix, call]) == "untested untested untested failed"
+}
+
+test "a requirement with no tests isn't proven" {
+  expect status(mission_with([]), needing([]), 1) == :untested
+}
+
+type Part = pilot | nav | clock | radio
+type Event = change(Part) | passes | fails_to_pass
+
+// This plays a history forward, a build for each event, where the rules look back.
+test "statuses agree with a replay of the history" (events: List<Event>) {
+  var mission = mission_with([]), expected = List<Status>(), now = Status.untested
+  for build, event in events {
+    match event {
+      :passes => {
+        mission.runs.push(pass(fix, build))
+        now = :proven
+      }
+      :fails_to_pass => {
+        mission.runs.push(failure(fix, build))
+        now = :failed
+      }
+      :change(part) => {
+        mission.changes.push(change_to(part.name, build))
+        if now == :proven and part is :nav | :clock { now = :stale }
+      }
+    }
+
+    expected.push(now)
+  }
+
+  mission.runs.reverse()
+  for build, then in expected { expect status(mission, needing([fix]), build) == then }
+}

@@ -21,6 +21,7 @@ pub proof fn unseen_code_is_never_proven(
 
   claim evidence.status(mission, requirement, build) != :proven
 
+  // The test's dependencies include the changed module.
   modules.reaches_end_of_chain(mission.uses, test.exercises, chain)
 }
 

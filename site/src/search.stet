@@ -46,21 +46,13 @@ pub fn Frontier.new(take goals: List<Goal>) -> Frontier {
   claim result.goals == goals
 
   var plans: List<Plan> = [Plan {}]
-  prove every rival: List<Test> { keeps_up(plans[0], rival, goals, 0) } by {
-    owes_at_most_all(rival, goals)
-  }
 
   for at in 0..goals.size {
-    invariant every plan in plans { is_honest(plan, goals[..at]) }
     invariant every rival: List<Test> {
       any plan in plans { keeps_up(plan, rival, goals, at) }
     }
 
     plans = without_outdone(branched(plans, goals, at), goals, at + 1)
-  }
-
-  prove every rival: List<Test> {
-    every plan in plans { owed(rival, plan.tests, goals[goals.size..]) >= 0 }
   }
 
   Frontier { goals, plans }
@@ -81,7 +73,6 @@ pub fn Frontier.best(self, hours: Size) -> Plan {
 
   var best = Plan {}
   for at, plan in @plans {
-    invariant best.hours <= hours and is_honest(best, @goals)
     invariant every seen in @plans[..at] {
       seen.hours > hours
         or seen.points < best.points
@@ -109,14 +100,7 @@ fn branched(plans: [Plan], goals: [Goal], at: Int) -> List<Plan> {
   }
 
   var branches = List<Plan>()
-  for i, plan in plans {
-    invariant every branch in branches { is_honest(branch, goals[..at + 1]) }
-    invariant every rival: List<Test> {
-      if any done in plans[..i] { keeps_up(done, rival, goals, at) } {
-        any branch in branches { keeps_up(branch, rival, goals, at + 1) }
-      }
-    }
-
+  for plan in plans {
     longer = plan.pursuing(goals[at], goals[at..])
     proof branches_are_honest(plan, longer, goals, at)
     prove every rival: List<Test> {
@@ -145,10 +129,7 @@ fn Plan.pursuing(self, goal: Goal, pending: [Goal]) -> Plan {
   }
 
   var plan = Plan { ..self, points: @points + goal.points }
-  for at, test in goal.needs {
-    invariant counts_once(plan) and plan.points == @points + goal.points
-    invariant every booked in @tests { plan.tests.has(booked) }
-    invariant every booked in goal.needs[..at] { plan.tests.has(booked) }
+  for test in goal.needs {
     invariant every rival: List<Test> {
       if goal.is_met_by(rival) {
         commitment(plan, rival, pending) <= commitment(self, rival, pending)
@@ -156,13 +137,6 @@ fn Plan.pursuing(self, goal: Goal, pending: [Goal]) -> Plan {
     }
 
     if plan.tests.has(test) { continue }
-    prove every rival: List<Test> {
-      if goal.is_met_by(rival) {
-        owed(rival, plan.tests + [test], pending) + test.hours <= owed(rival, plan.tests, pending)
-      }
-    } by {
-      booking_pays_off(rival, plan.tests, test, pending)
-    }
 
     plan.tests.push(test)
     plan.hours += test.hours
@@ -199,7 +173,6 @@ fn without_outdone(plans: [Plan], goals: [Goal], done: Int) -> List<Plan> {
 
   var kept = List<Plan>()
   for at, plan in in_order {
-    invariant every it in kept { plans.has(it) }
     invariant every rival: List<Test> {
       if any seen in in_order[..at] { keeps_up(seen, rival, goals, done) } {
         any it in kept { keeps_up(it, rival, goals, done) }

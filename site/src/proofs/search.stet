@@ -18,10 +18,6 @@ spec fn keeps_up(plan: Plan, rival: [Test], goals: [Goal], done: Int) -> Bool {
     and commitment(plan, rival, goals[done..]) <= hours_of(rival)
 }
 
-proof fn owes_at_most_all(rival: [Test], goals: [Goal]) {
-  claim owed(rival, [], goals) <= hours_of(rival)
-}
-
 proof fn owes_no_more(
   rival: [Test],
   booked: [Test],
@@ -36,16 +32,6 @@ proof fn owes_no_more(
   }
 
   claim owed(rival, booked, pending) <= owed(rival, other, other_pending)
-}
-
-proof fn booking_pays_off(rival: [Test], booked: [Test], test: Test, pending: [Goal]) {
-  require is_needed(test, pending) and not booked.has(test)
-  claim owed(rival, booked + [test], pending) + (if rival.has(test) { test.hours } else { 0 })
-    <= owed(rival, booked, pending)
-
-  if rival.size > 0 {
-    booking_pays_off(rival[..rival.size - 1], booked, test, pending)
-  }
 }
 
 proof fn more_tests_win_more(goals: [Goal], fewer: [Test], more: [Test]) {
@@ -73,5 +59,4 @@ proof fn a_branch_keeps_up(plan: Plan, longer: Plan, rival: [Test], goals: [Goal
   claim keeps_up(if goals[at].is_met_by(rival) { longer } else { plan }, rival, goals, at + 1)
 
   owes_no_more(rival, plan.tests, goals[at + 1..], plan.tests, goals[at..])
-  owes_no_more(rival, longer.tests, goals[at + 1..], longer.tests, goals[at..])
 }

@@ -1,7 +1,8 @@
 // What must never happen to a release board, put without the words of the rules.
 import ./evidence
-import ./mission { Build, Change, Mission, Requirement, Test }
+import ./mission { Build, Change, Mission, Requirement, Run, Test }
 import ./modules
+import ./reruns
 
 // The board never signs for code that no passing run has seen, however deep the changed module is.
 pub proof fn unseen_code_is_never_proven(
@@ -34,4 +35,58 @@ pub proof fn fresh_failure_always_shows(mission: Mission, requirement: Requireme
   require newest.test == test.number and newest.outcome == :failed
 
   claim evidence.status(mission, requirement, newest.build) == :failed
+}
+
+// Rig time is never spent on a false promise: if the tests that a requirement is said to need all
+// pass, then it's proven.
+pub proof fn passing_reruns_keep_their_promise(
+  before: Mission,
+  after: Mission,
+  passes: [Run],
+  requirement: Requirement,
+  build: Build,
+  set_aside: [Test],
+) {
+  require adds_passes(before, after, passes, build)
+  require reruns.outlook(before, requirement, build, set_aside) is :restorable(needs)
+    and every test in needs {
+      any run in passes { run.test == test.number }
+    }
+
+  claim evidence.status(after, requirement, build) == :proven
+
+  prove every test in requirement.tests { evidence.passed_since_changes(after, test, build) } by {
+    if passes.find_last_where(run => run.test == test.number) is some(at) {
+      prove evidence.is_last_run(after.runs, before.runs.size + at, test.number, build)
+    } else {
+      other_runs_change_nothing(before, after, passes, test, build)
+    }
+  }
+}
+
+spec fn adds_passes(before: Mission, after: Mission, passes: [Run], build: Build) -> Bool {
+  identical(after.uses, before.uses)
+    and after.changes == before.changes
+    and after.runs == before.runs + passes
+    and every run in passes { run.outcome == :passed and run.build == build }
+}
+
+proof fn other_runs_change_nothing(
+  before: Mission,
+  after: Mission,
+  passes: [Run],
+  test: Test,
+  build: Build,
+) {
+  require adds_passes(before, after, passes, build)
+  require every run in passes { run.test != test.number }
+  require evidence.passed_since_changes(before, test, build)
+  claim evidence.passed_since_changes(after, test, build)
+
+  prove after.dependencies(test) == before.dependencies(test)
+  prove every at in 0..before.runs.size {
+    if evidence.is_last_run(before.runs, at, test.number, build) {
+      evidence.is_last_run(after.runs, at, test.number, build)
+    }
+  }
 }

@@ -1,0 +1,138 @@
+// Works out what reruns could do for each requirement, and proposes the best of them.
+import ./evidence
+import ./mission { Build, Mission, Requirement, Test }
+import ./search { Frontier, Goal }
+
+pub type Outlook =
+  | proven
+  | restorable(needs: List<Test>)
+  | has_no_tests
+  | needs_fix(Test)  // It failed, and would run the same code again.
+  | set_aside(Test)  // The board has asked to plan without it.
+
+pub data Prospect { requirement: Requirement, outlook: Outlook }
+
+pub fn outlook(
+  mission: Mission,
+  requirement: Requirement,
+  build: Build,
+  set_aside: [Test],
+) -> Outlook {
+  claim (result is :proven) == (evidence.status(mission, requirement, build) == :proven)
+
+  // It needs just the tests that don't stand, and each of those is worth running.
+  claim if result is :restorable(needs) {
+    not needs.is_empty() and every test: Test {
+      needs.has(test)
+        == (requirement.tests.has(test) and not evidence.passed_since_changes(mission, test, build))
+    }
+  }
+
+  claim if result is :restorable(needs) {
+    every test in needs {
+      not set_aside.has(test) and not is_awaiting_fix(mission, test, build)
+    }
+  }
+
+  // It's only given up on for a true reason.
+  claim (result is :has_no_tests) == requirement.tests.is_empty()
+  claim if result is :needs_fix(test) {
+    requirement.tests.has(test) and is_awaiting_fix(mission, test, build)
+  }
+
+  claim if result is :set_aside(test) {
+    requirement.tests.has(test)
+      and set_aside.has(test)
+      and not evidence.passed_since_changes(mission, test, build)
+  }
+
+  if requirement.tests.is_empty() { return :has_no_tests }
+  needs =
+    requirement.tests.filter(test => evidence.of_test(mission, test, build).status() != :proven)
+  if needs.is_empty() { return :proven }
+  if needs.first_where(test => is_awaiting_fix(mission, test, build)) is some(test) {
+    return :needs_fix(test)
+  }
+
+  if needs.first_where(test => set_aside.has(test)) is some(test) { return :set_aside(test) }
+  :restorable(needs)
+}
+
+// Whether the test last failed, and nothing that it depends on has changed since.
+pub fn is_awaiting_fix(mission: Mission, test: Test, build: Build) -> Bool {
+  found = evidence.of_test(mission, test, build)
+  found.status() == :failed and found.missed.is_empty()
+}
+
+pub fn Prospect.is_restored_by(self, tests: [Test]) -> Bool {
+  @outlook is :restorable(needs) and needs.all(test => tests.has(test))
+}
+
+// The tests that reruns would have to pass. It's empty if reruns can't help.
+pub fn Prospect.needs(self) -> List<Test> {
+  if @outlook is :restorable(needs) { needs } else { [] }
+}
+
+pub spec fn points_restored(prospects: [Prospect], tests: [Test]) -> Int {
+  prospects.sum(it => if it.is_restored_by(tests) { it.requirement.priority.points } else { 0 })
+}
+
+pub data Proposal { tests: List<Test>, hours: Int, points: Int, restored: List<Prospect> }
+
+// It searches once, and can then answer for any number of hours.
+pub type Planner { pub readonly prospects: List<Prospect>, frontier: Frontier }
+  claim every tests: List<Test> {
+    search.points_of(@frontier.goals, tests) == points_restored(@prospects, tests)
+  }
+
+pub fn Planner.new(take prospects: List<Prospect>) -> Planner {
+  claim result.prospects == prospects
+
+  var goals = List<Goal>()
+  for at, prospect in prospects {
+    invariant every tests: List<Test> {
+      search.points_of(goals, tests) == points_restored(prospects[..at], tests)
+    }
+
+    if prospect.outlook is :restorable(needs) {
+      goals.push(Goal { points: prospect.requirement.priority.points, needs })
+    }
+  }
+
+  Planner { prospects, frontier: Frontier(goals) }
+}
+
+pub fn Planner.propose(self, hours: Size) -> Proposal {
+  // The reruns fit, and a test that several requirements share is listed and counted once.
+  claim result.hours == result.tests.sum(test => test.hours) and result.hours <= hours
+  claim every later in 0..result.tests.size {
+    every earlier in 0..later { result.tests[earlier] != result.tests[later] }
+  }
+
+  claim result.restored == @prospects.filter(prospect => prospect.is_restored_by(result.tests))
+  claim result.points == points_restored(@prospects, result.tests)
+
+  // No other reruns that fit restore more, and none restore as much in less time.
+  claim every rival: List<Test> {
+    if search.hours_of(rival) <= hours { points_restored(@prospects, rival) <= result.points }
+  }
+
+  claim every rival: List<Test> {
+    if points_restored(@prospects, rival) >= result.points {
+      search.hours_of(rival) >= result.hours
+    }
+  }
+
+  plan = @frontier.best(hours)
+  restored = @prospects.filter(prospect => prospect.is_restored_by(plan.tests))
+  Proposal { tests: plan.tests, hours: plan.hours, points: plan.points, restored }
+}
+
+// How many more hours it would take if each requirement had its tests run for it alone.
+pub fn Proposal.hours_saved(self) -> Int {
+  @restored.sum(prospect => prospect.needs().sum(test => test.hours)) - @hours
+}
+
+pub fn Proposal.restored_through(self, test: Test) -> List<Prospect> {
+  @restored.filter(prospect => prospect.needs().has(test))
+}

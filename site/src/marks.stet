@@ -1,0 +1,32 @@
+// The small marks that show a status, wherever one appears.
+import icons { Icon }
+import ./board { Tally }
+import ./evidence { Status }
+
+// Each status has a shape as well as a color.
+pub view StatusIcon(status: Status) {
+  match status {
+    :proven => <Icon name={icons.check}/>
+    :stale => <Icon name={icons.hourglass}/>
+    :failed => <Icon name={icons.x}/>
+    :untested => <Icon name={icons.minus}/>
+  }
+}
+
+// The bar is full at `scale` requirements.
+pub view StatusBar(tally: Tally, scale: Int) {
+  <span class="status-bar" role="img" aria-label={tally.summary()}>
+    for status in Status.all if tally.of(status) > 0 {
+      <span
+        class="fill"
+        data-status={status.name}
+        style.width="{share(tally.of(status), scale)}%"
+      ></span>
+    }
+  </span>
+}
+
+// Returns a percentage, for a length in a chart.
+pub fn share(part: Int, whole: Int) -> F64 {
+  if whole == 0 { 0.0 } else { F64(part) * 100.0 / F64(whole) }
+}

@@ -1,0 +1,34 @@
+.wall { display: grid; gap: 0.375rem }
+.wall-row { display: grid; grid-template-columns: 8.5rem minmax(0, 1fr) 3.25rem; gap: 0.5rem; align-items: center }
+.subsystem { font-weight: 500 }
+.tiles { display: grid; grid-template-columns: repeat(10, minmax(0, 2.75rem)); gap: 0.25rem }
+.score { text-align: end; color: var(--muted-foreground); font-size: 0.8125rem; white-space: nowrap }
+.score b { color: var(--foreground) }
+
+.tile {
+  position: relative;
+  display: grid;
+  place-items: center;
+  height: 2rem;
+  min-height: 0;
+  padding: 0;
+  border-radius: 5px;
+  transition: background-color 0.25s, opacity 0.25s, scale 0.1s;
+}
+
+.tile:hover { scale: 1.1 }
+
+.critical::after {
+  content: "";
+  position: absolute;
+  inset: 3px 3px auto auto;
+  width: 5px;
+  height: 5px;
+  border-radius: 50%;
+  background: currentColor;
+}
+
+@media (max-width: 560px) {
+  .wall-row { grid-template-columns: 1fr auto; row-gap: 0.125rem }
+  .tiles { grid-area: 2 / 1 / 3 / 3 }
+}

@@ -3,7 +3,7 @@
 /* Green, amber and red belong to the statuses, so the controls are blue. */
 @palette { color: #3b5bdb; gray: cool }
 
-:root { --radius: 8px; --font-size: 14px }
+:root { --radius: 8px; --font-size: 14px; --gutter: clamp(0.75rem, 2vw, 1.5rem); --top-bar-height: 3.25rem }
 body { min-height: 100dvh; background: var(--sidebar); font-variant-numeric: tabular-nums }
 
 /* An element with a data-status has that status's colors, and a .fill is painted in them. */
@@ -42,20 +42,7 @@ body { min-height: 100dvh; background: var(--sidebar); font-variant-numeric: tab
 .status-bar { display: flex; gap: 2px; height: var(--bar-height, 0.375rem) }
 .status-bar > span { border-radius: 3px; transition: width 0.25s }
 
-.top-bar {
-  display: flex;
-  gap: 0.75rem;
-  align-items: center;
-  min-height: 3.25rem;
-  padding: 0.5rem 1.5rem;
-  background: #101729;
-  color: var(--foreground);
-}
-
-.top-bar h1 { margin: 0; font-size: 1rem; white-space: nowrap }
-.top-bar p { margin: 0 }
-
-.dashboard { display: grid; grid-template-columns: minmax(0, 1fr); gap: 1.25rem; padding: 1.5rem }
+.dashboard { display: grid; grid-template-columns: minmax(0, 1fr); gap: 1.25rem; padding: 1.5rem var(--gutter) }
 .charts { display: grid; grid-template-columns: repeat(auto-fit, minmax(min(26rem, 100%), 1fr)); gap: 1.25rem }
 
 .panel {

@@ -1,19 +1,16 @@
 // A release dashboard that shows which requirements still rest on valid test results.
-import icons { Icon }
 import widgets/tooltips
 import ./summary { Summary }
+import ./top_bar { TopBar }
+import ./trend { Trend }
 import ./wall { Wall }
 
 view Page() {
   <div class="app">
-    <header class="top-bar dark">
-      <Icon name={icons.rocket}/>
-      <h1>"Test Evidence Gone Stale"</h1>
-      <p class="muted wide-only">"Kestrel lunar lander · flight software release board"</p>
-    </header>
+    <TopBar/>
     <main class="dashboard">
       <Summary/>
-      <div class="charts"><Wall/></div>
+      <div class="charts"><Wall/><Trend/></div>
     </main>
   </div>
   <tooltips.Tooltips/>

@@ -1,10 +1,10 @@
 // The made-up records of Kestrel, a lander bound for the Moon's south pole.
-import time
 import ./mission {
   Build, Change, Mission, Outcome, Priority, Requirement, RigHours, Run, Subsystem, Test,
 }
 
 pub const latest_build = 12
+pub const builds: List<Build> = List.filled_by(latest_build, at => at + 1)
 
 pub const records = Mission {
   uses: Map.of(modules, ((name, used)) => (name, used)),
@@ -15,10 +15,12 @@ pub const records = Mission {
 }
 
 // There has been a build every Monday.
-pub fn date_of(build: Build) -> time.Date {
-  first = time.Date.parse("2026-10-19") else panic("this is a date")
-  first.plus_days(7 * (build - 1)) else panic("the builds span a few months")
-}
+const build_days: List<Text> = [
+  "Oct 19", "Oct 26", "Nov 2", "Nov 9", "Nov 16", "Nov 23",
+  "Nov 30", "Dec 7", "Dec 14", "Dec 21", "Dec 28", "Jan 4",
+]
+
+pub fn day_of(build: Build) -> Text { build_days[build - 1] }
 
 const modules: List<(Text, List<Text>)> = [
   ("descent", ["nav_filter", "throttle"]),

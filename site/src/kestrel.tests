@@ -28,4 +28,4 @@ test "the clock fix reaches the filter's test through the gyros" {
   expect evidence.of_test(records, test_numbered(3), 11).missed.map(it => it.id) == ["CHG-117"]
 }
 
-expect "{date_of(latest_build)}" == "2027-01-04"
+expect build_days.size == latest_build and day_of(latest_build) == "Jan 4"

@@ -1,0 +1,26 @@
+.top-bar {
+  position: sticky;
+  top: 0;
+  z-index: 5;
+  display: flex;
+  flex-wrap: wrap;
+  gap: 0.375rem 0.75rem;
+  align-items: center;
+  min-height: var(--top-bar-height);
+  padding: 0.5rem var(--gutter);
+  background: #101729;
+  color: var(--foreground);
+}
+
+h1 { margin: 0; font-size: 1rem; white-space: nowrap }
+.mission-name { margin: 0; color: var(--muted-foreground) }
+.build-picker { display: flex; gap: 0.25rem; margin-inline-start: auto }
+
+@media (max-width: 1100px) {
+  .mission-name { display: none }
+}
+
+@media (max-width: 560px) {
+  .top-bar > :global(svg), .build-picker button { display: none }
+  h1 { font-size: 0.875rem }
+}

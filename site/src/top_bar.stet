@@ -1,0 +1,39 @@
+// The bar that stays in view, and says what the page is showing.
+import icons { Icon }
+import ./kestrel
+import ./review
+
+pub view TopBar() {
+  <header class="top-bar dark">
+    <Icon name={icons.rocket}/>
+    <h1>"Test Evidence Gone Stale"</h1>
+    <p class="mission-name">"Kestrel lunar lander · release board"</p>
+    <BuildPicker/>
+  </header>
+}
+
+view BuildPicker() {
+  <div class="build-picker">
+    <button
+      class="icon ghost"
+      aria-label="Earlier build"
+      disabled={review.build == 1}
+      on.click={review.choose_build(review.build - 1)}
+    >
+      <Icon name={icons.chevron_left}/>
+    </button>
+    <select aria-label="Build" value={review.build} on.change={review.choose_build(value)}>
+      for build in kestrel.builds {
+        <option value="{build}">"Build {build} · {kestrel.day_of(build)}"</option>
+      }
+    </select>
+    <button
+      class="icon ghost"
+      aria-label="Later build"
+      disabled={review.build == kestrel.latest_build}
+      on.click={review.choose_build(review.build + 1)}
+    >
+      <Icon name={icons.chevron_right}/>
+    </button>
+  </div>
+}

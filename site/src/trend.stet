@@ -1,0 +1,41 @@
+// A column for each build, which shows how the evidence was won and lost.
+import ./board { Tally }
+import ./evidence { Status }
+import ./kestrel
+import ./marks { share }
+import ./mission { Build }
+import ./review
+
+pub view Trend() {
+  <section class="panel" aria-label="Build by build">
+    <header>
+      <h2>"Build by build"</h2>
+      <p>"The figure is how many were proven. Choose a build to judge it."</p>
+    </header>
+    <div class="trend">
+      for at, tally in review.trend key at { <Column build={at + 1} tally={tally}/> }
+    </div>
+  </section>
+}
+
+view Column(build: Build, tally: Tally) {
+  <button
+    class="column plain"
+    aria-label="Build {build}"
+    aria-pressed={build == review.build}
+    data-tip="Build {build}, {kestrel.day_of(build)}: {tally.summary()}"
+    on.click={review.choose_build(build)}
+  >
+    <span class="proven-count">"{tally.proven}"</span>
+    <span class="stack-of-statuses">
+      for status in Status.all {
+        <span
+          class="fill"
+          data-status={status.name}
+          style.height="{share(tally.of(status), tally.total())}%"
+        ></span>
+      }
+    </span>
+    <span class="build-number">"{build}"</span>
+  </button>
+}

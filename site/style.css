@@ -42,7 +42,21 @@ body { min-height: 100dvh; background: var(--sidebar); font-variant-numeric: tab
 .status-bar { display: flex; gap: 2px; height: var(--bar-height, 0.375rem) }
 .status-bar > span { border-radius: 3px; transition: width 0.25s }
 
-.dashboard { display: grid; grid-template-columns: minmax(0, 1fr); gap: 1.25rem; padding: 1.5rem var(--gutter) }
+/* The changes run down the side, and everything else is stacked beside them. */
+.dashboard {
+  display: grid;
+  grid-template: "changes ." auto "changes ." auto "changes ." auto "changes ." 1fr / 18.5rem minmax(0, 100rem);
+  gap: 1.25rem var(--gutter);
+  padding-inline-end: var(--gutter);
+}
+
+.dashboard > :first-child { margin-top: 1.25rem }
+.dashboard > :last-child { align-self: start; margin-bottom: 2rem }
+
+@media (max-width: 900px) {
+  .dashboard { grid-template: "." "changes" / minmax(0, 1fr); padding-inline: var(--gutter) }
+}
+
 .charts { display: grid; grid-template-columns: repeat(auto-fit, minmax(min(26rem, 100%), 1fr)); gap: 1.25rem }
 
 .panel {

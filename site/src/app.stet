@@ -1,5 +1,6 @@
 // A release dashboard that shows which requirements still rest on valid test results.
 import widgets/tooltips
+import ./changes { Changes }
 import ./summary { Summary }
 import ./top_bar { TopBar }
 import ./trend { Trend }
@@ -10,6 +11,7 @@ view Page() {
     <TopBar/>
     <main class="dashboard">
       <Summary/>
+      <Changes/>
       <div class="charts"><Wall/><Trend/></div>
     </main>
   </div>

@@ -1,5 +1,6 @@
 // What must never happen to a release board, put without the words of the rules.
 import ./evidence
+import ./focus { Focus }
 import ./mission { Build, Change, Mission, Requirement, Run, Test }
 import ./modules
 import ./reruns
@@ -35,6 +36,18 @@ pub proof fn fresh_failure_always_shows(mission: Mission, requirement: Requireme
   require newest.test == test.number and newest.outcome == :failed
 
   claim evidence.status(mission, requirement, newest.build) == :failed
+}
+
+// Filtering by a change never hides a requirement whose evidence that change outdated.
+pub proof fn filter_hides_no_victim(
+  mission: Mission,
+  requirement: Requirement,
+  build: Build,
+  test: Test,
+  change: Change,
+) {
+  require requirement.tests.has(test) and evidence.of_test(mission, test, build).missed.has(change)
+  claim Focus { change }.admits(mission, requirement)
 }
 
 // Rig time is never spent on a false promise: if the tests that a requirement is said to need all

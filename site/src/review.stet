@@ -1,17 +1,34 @@
 // What the board is looking at.
 import ./board
+import ./focus { Focus }
 import ./kestrel
-import ./mission { Build }
+import ./mission { Build, Change, Subsystem }
 
 pub var build: Build = kestrel.latest_build
+pub var filter = Focus {}
 
 // Every requirement's verdict, for each build from the first.
 live history = kestrel.builds.map(build => board.judge(kestrel.records, build))
 
 pub live verdicts = @history[@build - 1]
-pub live tally = board.tally(@verdicts)
-pub live trend = @history.map(verdicts => board.tally(verdicts))
+pub live in_view = @filter.narrow(kestrel.records, @verdicts)
+pub live tally = board.tally(@in_view)
+pub live trend = @history.map(verdicts => board.tally(@filter.narrow(kestrel.records, verdicts)))
+
+// A chart that sets one of the filters follows only the other, so its other choices stay useful.
+pub live in_subsystem = Focus { subsystem: @filter.subsystem }.narrow(kestrel.records, @verdicts)
+pub live in_reach = Focus { ..@filter, subsystem: none }.narrow(kestrel.records, @verdicts)
 
 pub fn choose_build(chosen: Build) {
   if kestrel.builds.has(chosen) { @build = chosen }
 }
+
+pub fn toggle_subsystem(subsystem: Subsystem) {
+  @filter.subsystem = if @filter.subsystem == subsystem { none } else { subsystem }
+}
+
+pub fn toggle_change(change: Change) {
+  @filter.change = if @filter.change == change { none } else { change }
+}
+
+pub fn clear_filter() { @filter = Focus {} }

@@ -1,5 +1,6 @@
 .summary { display: grid; gap: 1rem; --bar-height: 0.875rem }
 
+.scope { margin: 0 0 0.125rem; color: var(--primary-text); font-size: 0.8125rem; font-weight: 600 }
 h2 { margin: 0; font-size: clamp(1.35rem, 2.3vw, 2rem); line-height: 1.2; letter-spacing: -0.02em }
 h2 span { display: inline-block; white-space: pre-wrap }
 .on-paper { color: var(--muted-foreground); font-weight: 500 }

@@ -1,6 +1,9 @@
 // The headline, and the count for each status.
+import ./board { Tally }
 import ./evidence { Status }
+import ./focus { Focus }
 import ./marks { StatusBar, StatusIcon }
+import ./mission { Build }
 import ./review
 
 table meaning(status: Status) -> Str {
@@ -14,12 +17,10 @@ pub view Summary() {
   tally = review.tally
 
   <section class="summary" aria-label="Summary">
-    <h2>
-      <span class="on-paper">
-        "On paper, {tally.passing_on_paper()} of {tally.total().with_noun("requirement", "requirements")} passed. "
-      </span>
-      <span>"Build {review.build} has proof for {tally.proven}."</span>
-    </h2>
+    <hgroup>
+      <p class="scope">{describe(review.filter, review.build)}</p>
+      <Headline tally={tally}/>
+    </hgroup>
     <StatusBar tally={tally} scale={tally.total()}/>
     <dl class="totals">
       for status in Status.all {
@@ -31,4 +32,28 @@ pub view Summary() {
       }
     </dl>
   </section>
+}
+
+view Headline(tally: Tally) {
+  if tally.total() == 0 {
+    <div class="row">
+      <h2>"No requirement matches these filters."</h2>
+      <button on.click={review.clear_filter()}>"Show everything"</button>
+    </div>
+  } else {
+    total = tally.total().with_noun("requirement", "requirements")
+    <h2>
+      <span class="on-paper">"On paper, {tally.passing_on_paper()} of {total} passed. "</span>
+      <span>"Build {review.build} has proof for {tally.proven}."</span>
+    </h2>
+  }
+}
+
+fn describe(filter: Focus, build: Build) -> Text {
+  if filter.is_everything() { return "All requirements" }
+  var words = "Requirements"
+  if filter.subsystem is some(subsystem) { words.add(" of {subsystem.label}") }
+  change = filter.change else return words
+  verb = if change.build <= build { "reaches" } else { "will reach in build {change.build}" }
+  "{words} that {change.id} {verb}"
 }

@@ -14,6 +14,9 @@
 
 h1 { margin: 0; font-size: 1rem; white-space: nowrap }
 .mission-name { margin: 0; color: var(--muted-foreground) }
+.chips { display: flex; gap: 0.375rem }
+.chips:empty { display: none }
+.chips button { border-radius: 1rem }
 .build-picker { display: flex; gap: 0.25rem; margin-inline-start: auto }
 
 @media (max-width: 1100px) {
@@ -22,5 +25,6 @@ h1 { margin: 0; font-size: 1rem; white-space: nowrap }
 
 @media (max-width: 560px) {
   .top-bar > :global(svg), .build-picker button { display: none }
+  .chips { order: 1; width: 100% }
   h1 { font-size: 0.875rem }
 }

@@ -8,8 +8,23 @@ pub view TopBar() {
     <Icon name={icons.rocket}/>
     <h1>"Test Evidence Gone Stale"</h1>
     <p class="mission-name">"Kestrel lunar lander · release board"</p>
+    <div class="chips">
+      if review.filter.subsystem is some(subsystem) {
+        <Chip label={subsystem.label} on.remove={review.toggle_subsystem(subsystem)}/>
+      }
+      if review.filter.change is some(change) {
+        <Chip label={change.id} on.remove={review.toggle_change(change)}/>
+      }
+    </div>
     <BuildPicker/>
   </header>
+}
+
+view Chip(label: Str, on.remove) {
+  <button class="primary small" aria-label="Remove the filter {label}" on.click={on.remove()}>
+    {label}
+    <Icon name={icons.x}/>
+  </button>
 }
 
 view BuildPicker() {

@@ -1,6 +1,8 @@
 .wall { display: grid; gap: 0.375rem }
 .wall-row { display: grid; grid-template-columns: 8.5rem minmax(0, 1fr) 3.25rem; gap: 0.5rem; align-items: center }
-.subsystem { font-weight: 500 }
+.subsystem { padding: 0.3rem 0.5rem; margin-inline-start: -0.5rem; border-radius: 6px; font-weight: 500; text-align: start }
+.subsystem:hover { background: var(--secondary) }
+.subsystem[aria-pressed="true"] { background: var(--selected); box-shadow: inset 0 0 0 1.5px var(--ring) }
 .tiles { display: grid; grid-template-columns: repeat(10, minmax(0, 2.75rem)); gap: 0.25rem }
 .score { text-align: end; color: var(--muted-foreground); font-size: 0.8125rem; white-space: nowrap }
 .score b { color: var(--foreground) }
@@ -16,6 +18,7 @@
   transition: background-color 0.25s, opacity 0.25s, scale 0.1s;
 }
 
+.tile.faded { opacity: 0.14 }
 .tile:hover { scale: 1.1 }
 
 .critical::after {

@@ -8,7 +8,7 @@ pub view Wall() {
   <section class="panel" aria-label="Requirements by subsystem">
     <header>
       <h2>"Requirements by subsystem"</h2>
-      <p>"Each tile is a requirement. A dot marks a critical one."</p>
+      <p>"Choose a subsystem to filter, or a tile to see its evidence. A dot means critical."</p>
     </header>
     <div class="wall">
       for subsystem in Subsystem.all { <WallRow subsystem={subsystem}/> }
@@ -18,10 +18,16 @@ pub view Wall() {
 
 view WallRow(subsystem: Subsystem) {
   live verdicts = review.verdicts.filter(it => it.requirement.subsystem == subsystem)
-  live tally = board.tally(@verdicts)
+  live tally = board.tally(review.in_reach.filter(it => it.requirement.subsystem == subsystem))
 
   <div class="wall-row">
-    <span class="subsystem">{subsystem.label}</span>
+    <button
+      class="subsystem plain"
+      aria-pressed={review.filter.subsystem == subsystem}
+      on.click={review.toggle_subsystem(subsystem)}
+    >
+      {subsystem.label}
+    </button>
     <div class="tiles">
       for verdict in @verdicts key verdict.requirement.id { <Tile verdict={verdict}/> }
     </div>
@@ -35,6 +41,7 @@ view Tile(verdict: Verdict) {
   <button
     class="tile fill plain"
     class.critical={requirement.priority == :critical}
+    class.faded={not review.in_view.has(verdict)}
     data-status={verdict.status.name}
     aria-label="{requirement.id}, {verdict.status.name}"
     data-tip="{requirement.id} {requirement.title}: {verdict.status.name}"

@@ -1,0 +1,62 @@
+// The changes in the chosen build, newest first, each with what it did to the evidence.
+import ./focus
+import ./kestrel
+import ./marks { share }
+import ./mission { Build, Change }
+import ./review
+
+pub view Changes() {
+  live later = kestrel.records.changes.count(change => change.build > review.build)
+
+  <aside class="changes" aria-label="Changes">
+    <header>
+      <h2>"Changes"</h2>
+      <p>"Choose one to see only the requirements that it reaches."</p>
+    </header>
+    <div class="builds">
+      if @later > 0 {
+        <p class="later">
+          "Not in this build: {@later.with_noun("later change", "later changes")}"
+        </p>
+      }
+      for build in reverse 1..=review.build { <BuildChanges build={build}/> }
+    </div>
+  </aside>
+}
+
+view BuildChanges(build: Build) {
+  changes = kestrel.records.changes.filter(change => change.build == build)
+
+  <section>
+    <h3>"Build {build} " <small>{kestrel.day_of(build)}</small></h3>
+    if changes.is_empty() { <p class="later">"The baseline, with no changes."</p> }
+    for change in changes { <ChangeButton change={change}/> }
+  </section>
+}
+
+view ChangeButton(change: Change) {
+  live impact = focus.impact(kestrel.records, change, review.in_subsystem, review.build)
+  live scale = review.in_subsystem.size
+
+  <button
+    class="change plain"
+    aria-label="{change.id} {change.title}"
+    aria-pressed={review.filter.change == change}
+    data-tip="Touches {change.touches.join(" and ")}"
+    on.click={review.toggle_change(change)}
+  >
+    <b>{change.title}</b>
+    <small>{change.id}</small>
+    <small class="impact">
+      "Reaches {@impact.reached}"
+      if @impact.left_stale > 0 { <em>" · leaves {@impact.left_stale} stale"</em> }
+    </small>
+    <span class="reach" style.width="{share(@impact.reached, @scale)}%">
+      <span
+        class="fill"
+        data-status="stale"
+        style.width="{share(@impact.left_stale, @impact.reached)}%"
+      ></span>
+    </span>
+  </button>
+}

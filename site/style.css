@@ -39,6 +39,12 @@ body { min-height: 100dvh; background: var(--sidebar); font-variant-numeric: tab
 .swatch { display: inline-grid; place-items: center; flex: none; width: 1.125rem; height: 1.125rem; border-radius: 4px }
 .swatch svg { width: 0.75rem; height: 0.75rem; stroke-width: 3 }
 
+.requirement-links { display: inline-flex; flex-wrap: wrap; gap: 0.25rem }
+.requirement-link { padding: 0.1rem 0.4rem; border-radius: 4px; background: var(--secondary); font-size: 0.75rem; white-space: nowrap }
+.requirement-link:hover { background: var(--accent) }
+.requirement-link.critical { font-weight: 700 }
+.requirement-link.critical::after { content: " •" / "" }
+
 .status-bar { display: flex; gap: 2px; height: var(--bar-height, 0.375rem) }
 .status-bar > span { border-radius: 3px; transition: width 0.25s }
 
@@ -68,6 +74,7 @@ body { min-height: 100dvh; background: var(--sidebar); font-variant-numeric: tab
   border: 1px solid var(--border);
   border-radius: 12px;
   background: var(--card);
+  --background: var(--card);
 }
 
 .panel > header h2 { margin: 0; font-size: 1rem }

@@ -1,6 +1,7 @@
 // A release dashboard that shows which requirements still rest on valid test results.
 import widgets/tooltips
 import ./changes { Changes }
+import ./plan_panel { PlanPanel }
 import ./summary { Summary }
 import ./top_bar { TopBar }
 import ./trend { Trend }
@@ -13,6 +14,7 @@ view Page() {
       <Summary/>
       <Changes/>
       <div class="charts"><Wall/><Trend/></div>
+      <PlanPanel/>
     </main>
   </div>
   <tooltips.Tooltips/>

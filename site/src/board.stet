@@ -61,6 +61,10 @@ pub fn confidence(verdicts: [Verdict]) -> Confidence {
   }
 }
 
+pub fn Confidence.plus(self, points: Int) -> Confidence {
+  Confidence { ..self, held: @held + points }
+}
+
 // This rounds down, so it never shows 100 while anything is unproven.
 pub fn Confidence.percent(self) -> Int {
   claim if 0 <= @held < @possible { 0 <= result < 100 }

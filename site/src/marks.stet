@@ -2,6 +2,7 @@
 import icons { Icon }
 import ./board { Tally }
 import ./evidence { Status }
+import ./review
 
 // Each status has a shape as well as a color.
 pub view StatusIcon(status: Status) {
@@ -11,6 +12,27 @@ pub view StatusIcon(status: Status) {
     :failed => <Icon name={icons.x}/>
     :untested => <Icon name={icons.minus}/>
   }
+}
+
+pub view Swatch(status: Status) {
+  <span class="swatch fill" data-status={status.name} role="img" aria-label={status.label}>
+    <StatusIcon status={status}/>
+  </span>
+}
+
+pub view RequirementLinks(ids: [Text]) {
+  <span class="requirement-links">
+    for verdict in review.verdicts if ids.has(verdict.requirement.id) key verdict.requirement.id {
+      requirement = verdict.requirement
+      <button
+        class="requirement-link plain"
+        class.critical={requirement.priority == :critical}
+        data-tip="{requirement.title} ({requirement.priority.name})"
+      >
+        {requirement.id}
+      </button>
+    }
+  </span>
 }
 
 // The bar is full at `scale` requirements.

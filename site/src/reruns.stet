@@ -73,6 +73,8 @@ pub fn Prospect.needs(self) -> List<Test> {
   if @outlook is :restorable(needs) { needs } else { [] }
 }
 
+pub fn Prospect.hours_alone(self) -> Int { @needs().sum(test => test.hours) }
+
 pub spec fn points_restored(prospects: [Prospect], tests: [Test]) -> Int {
   prospects.sum(it => if it.is_restored_by(tests) { it.requirement.priority.points } else { 0 })
 }
@@ -130,9 +132,14 @@ pub fn Planner.propose(self, hours: Size) -> Proposal {
 
 // How many more hours it would take if each requirement had its tests run for it alone.
 pub fn Proposal.hours_saved(self) -> Int {
-  @restored.sum(prospect => prospect.needs().sum(test => test.hours)) - @hours
+  @restored.sum(prospect => prospect.hours_alone()) - @hours
 }
 
 pub fn Proposal.restored_through(self, test: Test) -> List<Prospect> {
   @restored.filter(prospect => prospect.needs().has(test))
+}
+
+// The fewest hours in which reruns could prove any one of these.
+pub fn quickest_gain(prospects: [Prospect]) -> Int? {
+  prospects.map(prospect => prospect.hours_alone()).filter(hours => hours > 0).min()
 }

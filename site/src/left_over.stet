@@ -1,0 +1,47 @@
+// What the plan leaves unproven, and why.
+import icons { Icon }
+import ./logbook
+import ./marks { RequirementLinks }
+import ./planning
+import ./reruns { Outlook }
+
+pub view LeftOver() {
+  live by_reason = planning.left_over.group_by(prospect => reason(prospect.outlook))
+
+  if not @by_reason.is_empty() {
+    <div class="left-over">
+      <h3>"Still unproven with this plan: {planning.left_over.size}"</h3>
+      <dl>
+        for words, prospects in @by_reason {
+          <dt>{words}</dt>
+          <dd><RequirementLinks ids={prospects.map(prospect => prospect.requirement.id)}/></dd>
+        }
+      </dl>
+    </div>
+  }
+  if not logbook.set_aside.is_empty() {
+    <div class="row set-aside">
+      <span class="muted">"Planning without"</span>
+      for test in logbook.set_aside {
+        <button
+          class="small"
+          aria-label="Bring back {test.id()}"
+          on.click={logbook.bring_back(test)}
+        >
+          "{test.id()} {test.title}"
+          <Icon name={icons.x}/>
+        </button>
+      }
+    </div>
+  }
+}
+
+fn reason(outlook: Outlook) -> Text {
+  match outlook {
+    :proven => "Already proven"
+    :restorable(_) => "More hours are needed"
+    :has_no_tests => "No test has been written"
+    :needs_fix(test) => "{test.id()} failed, and has no fix yet"
+    :set_aside(test) => "{test.id()} is set aside"
+  }
+}

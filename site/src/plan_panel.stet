@@ -1,0 +1,106 @@
+// Asks how many hours are left on the rig, and says what they could restore.
+import icons { Icon }
+import ./left_over { LeftOver }
+import ./logbook
+import ./marks { share }
+import ./planning
+import ./reruns { Proposal }
+import ./rerun_table { RerunTable }
+import ./review
+import ./rig
+
+// This is enough to run every test once.
+const slider_hours = 120
+
+pub view PlanPanel() {
+  <section class="panel plan" aria-label="Reruns">
+    <header>
+      <h2>"The best use of the rig"</h2>
+      if review.filter.is_everything() {
+        <p>
+          "These reruns restore the most confidence in the hours left. A critical requirement counts 5, a major one 3 and a minor one 1."
+        </p>
+      } else {
+        <p class="warning">
+          "This plan is only for the filtered requirements, and ignores the rest."
+        </p>
+      }
+    </header>
+    <div class="overview">
+      <div class="stack"><Forecast proposal={planning.proposal}/></div>
+      <div class="hours"><HoursLeft/></div>
+    </div>
+    if not planning.proposal.tests.is_empty() { <RerunTable/> }
+    <LeftOver/>
+  </section>
+}
+
+view HoursLeft() {
+  <label class="hours-field">
+    "Hours left on the rig"
+    <input inputmode="numeric" value={logbook.hours_left} on.change={logbook.set_hours(value)}/>
+  </label>
+  <input
+    type="range"
+    aria-label="Slide the hours left"
+    min="0"
+    max={slider_hours}
+    value={logbook.hours_left}
+    on.input={logbook.set_hours(value)}
+  />
+}
+
+view Forecast(proposal: Proposal) {
+  <div class="confidence">
+    <small>"Confidence now"</small>
+    <b>"{planning.confidence_now.percent()}%"</b>
+    if not proposal.tests.is_empty() {
+      <Icon name={icons.arrow_right}/>
+      <small>"If every rerun passes"</small>
+      <b class="success">"{planning.confidence_after.percent()}%"</b>
+    }
+  </div>
+  <p class="forecast" role="status">
+    if proposal.tests.is_empty() { {why_nothing()} } else { {describe(proposal)} }
+  </p>
+  if not proposal.tests.is_empty() { <Bookings proposal={proposal}/> }
+}
+
+// The hours left as a bar, with a block for each rerun.
+view Bookings(proposal: Proposal) {
+  <div
+    class="bookings"
+    role="img"
+    aria-label="{proposal.hours} of {logbook.hours_left} hours booked"
+  >
+    for test in proposal.tests.sorted_by(test => test.number) {
+      <span
+        style.width="{share(test.hours, logbook.hours_left)}%"
+        data-tip="{test.id()} {test.title}, {test.hours} h"
+      >
+        <span>{test.id()}</span>
+      </span>
+    }
+  </div>
+}
+
+fn describe(proposal: Proposal) -> Text {
+  reruns = proposal.tests.size.with_noun("rerun", "reruns")
+  restored = proposal.restored.size.with_noun("requirement", "requirements")
+  words = "{reruns} would prove {restored}, in {proposal.hours} of the {logbook.hours_left} h left."
+  saved = proposal.hours_saved()
+  if saved == 0 { words } else { "{words} Running shared tests once saves {saved} h." }
+}
+
+fn why_nothing() -> Text {
+  if review.in_view.is_empty() { return "There are no requirements to plan for." }
+  if planning.left_over.is_empty() {
+    return "Everything here is proven, so nothing needs a rerun."
+  }
+
+  match reruns.quickest_gain(planning.left_over) {
+    some(hours) =>
+      "No requirement can be proven in {logbook.hours_left} h. The quickest takes {hours} h."
+    none => "Reruns can't prove anything more. The reasons are below."
+  }
+}

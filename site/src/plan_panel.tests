@@ -1,0 +1,84 @@
+import test_tabs { BrowserTab, css, open_tab }
+
+with test_tabs
+
+fn set_hours(tab: BrowserTab, text: Str) {
+  tab.type("Hours left on the rig", text)
+  tab.press("enter")
+}
+
+fn proposed(tab: BrowserTab) -> Text {
+  tab.texts(css(".rerun b")).map(it => Text(it[..4])).join(" ")
+}
+
+fn forecast(tab: BrowserTab) -> Text { tab.texts(css(".forecast")).join("") }
+
+test "a day on the rig gets the best six reruns" {
+  tab = open_tab("/")
+  expect proposed(tab) == "T-01 T-03 T-11 T-15 T-17 T-27"
+  expect tab.texts(css(".rerun-hours")) == ["8", "3", "4", "3", "3", "3"]
+  expect tab.texts(css(".confidence b")) == ["41%", "68%"]
+  expect forecast(tab)
+    == "6 reruns would prove 10 requirements, in 24 of the 24 h left. Running shared tests once saves 27 h."
+  expect tab.texts(css(".rerun small"))[0] == "Passed on build 7, before CHG-114, CHG-115, CHG-117"
+  expect tab.texts(css(".reruns .requirement-link"))[..5]
+    == ["GNC-01", "GNC-02", "GNC-01", "GNC-04", "GNC-09"]
+}
+
+test "the field and the slider both set the hours, which outlast a reload" {
+  tab = open_tab("/")
+  set_hours(tab, "8")
+  expect proposed(tab) == "T-11 T-13 T-27" and tab.value("Slide the hours left") == "8"
+  expect tab.attribute(css(".bookings > :first-child"), "style") == "width: 50%;"
+  tab.type("Slide the hours left", "20")
+  tab.reload()
+  expect proposed(tab) == "T-01 T-03 T-11 T-12 T-27" and tab.value("Hours left on the rig") == "20"
+}
+
+test "hours that make no sense leave the plan as it was" {
+  tab = open_tab("/")
+  set_hours(tab, each("-3", "soon", "7.5", "1000", ""))
+  expect proposed(tab) == "T-01 T-03 T-11 T-15 T-17 T-27"
+}
+
+test "spare hours aren't filled, and what they can't buy is explained" {
+  tab = open_tab("/")
+  set_hours(tab, "999")
+  expect forecast(tab)
+    .starts_with("17 reruns would prove 25 requirements, in 76 of the 999 h left.")
+  expect tab.texts(css(".confidence b")) == ["41%", "96%"]
+  expect tab.texts(css(".left-over h3")) == ["Still unproven with this plan: 3"]
+  expect tab.texts(css(".left-over dt"))
+    == ["T-16 failed, and has no fix yet", "No test has been written"]
+  expect tab.texts(css(".left-over .requirement-link")) == ["PWR-03", "PWR-07", "THM-06"]
+}
+
+test "an empty plan says why it's empty" {
+  tab = open_tab("/")
+  set_hours(tab, "0")
+  expect forecast(tab) == "No requirement can be proven in 0 h. The quickest takes 1 h."
+  tab.click("CHG-118 Follow a lower Sun")
+  expect forecast(tab) == "Reruns can't prove anything more. The reasons are below."
+  tab.click("Guidance")
+  expect forecast(tab) == "There are no requirements to plan for."
+  tab.click("Remove the filter CHG-118")
+  tab.click("Build 8")
+  expect forecast(tab) == "Everything here is proven, so nothing needs a rerun."
+}
+
+test "the plan follows a filter, and warns that it does" {
+  tab = open_tab("/")
+  tab.click("Guidance")
+  expect proposed(tab) == "T-01 T-02 T-03 T-07"
+  expect tab.texts(css(".confidence b")) == ["35%", "100%"]  // It holds 12 of 34 points.
+  expect tab.is_visible("This plan is only for the filtered requirements, and ignores the rest.")
+}
+
+test "a test can be set aside, and brought back" {
+  tab = open_tab("/")
+  tab.click("Plan without T-03")
+  expect proposed(tab) == "T-11 T-14 T-15 T-17 T-27 T-31 T-36"
+  expect tab.is_visible("T-03 is set aside")
+  tab.click("Bring back T-03")
+  expect proposed(tab) == "T-01 T-03 T-11 T-15 T-17 T-27"
+}

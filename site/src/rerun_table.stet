@@ -1,0 +1,64 @@
+// The proposed reruns, with the reason for each and what it helps to prove.
+import fields
+import icons { Icon }
+import extra/data_table { column }
+import ./evidence { Status }
+import ./kestrel
+import ./logbook
+import ./marks { RequirementLinks, Swatch }
+import ./mission { Test }
+import ./planning
+import ./review
+import ./wording
+
+data Row { id: Text, test: Test, status: Status, history: Text, helps: List<Text> }
+Row is fields.Fields
+
+fn row_for(test: Test) -> Row {
+  found = evidence.of_test(kestrel.records, test, review.build)
+  helps = planning.proposal.restored_through(test).map(prospect => prospect.requirement.id)
+  Row { id: test.id(), test, status: found.status(), history: wording.history_of(found), helps }
+}
+
+pub view RerunTable() {
+  live rows = planning.proposal.tests.map(test => row_for(test))
+  live columns = [
+    column("id", "Rerun", cell_class: "wrap"),
+    column("test.hours", "Hours"),
+    column("helps", "Helps to prove", cell_class: "wrap", has_data: false),
+    data_table.actions_column("Actions"),
+  ]
+  live table = data_table.table(@rows, row => row.id, @columns, default_sort: "id")
+
+  <data_table.Table table={@table} label="Proposed reruns" class="reruns in-pane">
+    view cell(row, field) {
+      match field {
+        "id" => <Rerun row={row}/>
+        "test.hours" => <span class="rerun-hours">"{row.test.hours}"</span>
+        "helps" => <RequirementLinks ids={row.helps}/>
+        else => <Actions test={row.test}/>
+      }
+    }
+  </data_table.Table>
+}
+
+view Rerun(row: Row) {
+  <div class="rerun">
+    <Swatch status={row.status}/>
+    <b>"{row.test.id()} {row.test.title}"</b>
+    <small>{row.history}</small>
+  </div>
+}
+
+view Actions(test: Test) {
+  <div class="actions">
+    <button
+      class="small ghost icon"
+      aria-label="Plan without {test.id()}"
+      data-tip="Plan without this test"
+      on.click={logbook.put_aside(test)}
+    >
+      <Icon name={icons.ban}/>
+    </button>
+  </div>
+}

@@ -1,0 +1,9 @@
+// Sentences that more than one part of the page uses.
+import ./evidence { Evidence }
+
+pub fn history_of(found: Evidence) -> Text {
+  run = found.last_run else return "Hasn't been run"
+  result = if run.outcome == :passed { "Passed" } else { "Failed" }
+  if found.missed.is_empty() { return "{result} on build {run.build}, with no change since" }
+  "{result} on build {run.build}, before {found.missed.map(change => change.id).join(", ")}"
+}

@@ -27,8 +27,9 @@
   .bookings span span { display: none }
 }
 
-.hours { display: grid; gap: 0.25rem; align-content: start }
+.hours { display: flex; flex-wrap: wrap; gap: 0.25rem 1rem; align-items: center; justify-content: space-between }
+.hours > :global(.payoff) { width: 100% }
+.next-step { margin: 0; color: var(--muted-foreground); font-size: 0.8125rem }
 .hours-field { display: flex; gap: 0.75rem; align-items: center; font-weight: 600 }
 .hours-field input { width: 4.5rem; text-align: end }
 .hours-field input:invalid { border-color: var(--destructive) }
-input[type="range"] { width: 100%; margin: 0 }

@@ -3,14 +3,11 @@ import icons { Icon }
 import ./left_over { LeftOver }
 import ./logbook
 import ./marks { share }
+import ./payoff { Payoff }
 import ./planning
 import ./reruns { Proposal }
 import ./rerun_table { RerunTable }
 import ./review
-import ./rig
-
-// This is enough to run every test once.
-const slider_hours = 120
 
 pub view PlanPanel() {
   <section class="panel plan" aria-label="Reruns">
@@ -28,7 +25,7 @@ pub view PlanPanel() {
     </header>
     <div class="overview">
       <div class="stack"><Forecast proposal={planning.proposal}/></div>
-      <div class="hours"><HoursLeft/></div>
+      <div class="hours"><HoursLeft/><Payoff/></div>
     </div>
     if not planning.proposal.tests.is_empty() { <RerunTable/> }
     <LeftOver/>
@@ -40,14 +37,13 @@ view HoursLeft() {
     "Hours left on the rig"
     <input inputmode="numeric" value={logbook.hours_left} on.change={logbook.set_hours(value)}/>
   </label>
-  <input
-    type="range"
-    aria-label="Slide the hours left"
-    min="0"
-    max={slider_hours}
-    value={logbook.hours_left}
-    on.input={logbook.set_hours(value)}
-  />
+  <p class="next-step">
+    if planning.next_step is some((hours, percent)) {
+      "{(hours - logbook.hours_left).with_noun("more hour", "more hours")} would reach {percent}%."
+    } else {
+      "More hours wouldn't help."
+    }
+  </p>
 }
 
 view Forecast(proposal: Proposal) {

@@ -1,4 +1,5 @@
 import test_tabs { BrowserTab, css, open_tab }
+import ./kestrel
 
 with test_tabs
 
@@ -72,6 +73,22 @@ test "the plan follows a filter, and warns that it does" {
   expect proposed(tab) == "T-01 T-02 T-03 T-07"
   expect tab.texts(css(".confidence b")) == ["35%", "100%"]  // It holds 12 of 34 points.
   expect tab.is_visible("This plan is only for the filtered requirements, and ignores the rest.")
+}
+
+test "the curve steps up where another requirement can be afforded" {
+  tab = open_tab("/")
+  tab.click("Thermal")
+
+  // Thermal holds 11 of 18 points. T-23 wins 3 in 4 hours, and T-19 wins 3 more in 12.
+  expect tab.attribute(css("polyline"), "points") == "0,39 4,39 4,23 16,23 16,6 120,6"
+  expect tab.is_visible("More hours wouldn't help.")
+  set_hours(tab, "12")
+  expect tab.attribute(css(".marker"), "style") == "left: 10%; height: 77%;"
+  expect tab.is_visible("4 more hours would reach 94%.")
+}
+
+test "the chart has room for every test" {
+  expect kestrel.records.tests.sum(test => test.hours) <= planning.charted_hours
 }
 
 test "a test can be set aside, and brought back" {

@@ -80,6 +80,9 @@ body { min-height: 100dvh; background: var(--sidebar); font-variant-numeric: tab
 .panel > header h2 { margin: 0; font-size: 1rem }
 .panel > header p { margin: 0.125rem 0 0; color: var(--muted-foreground); font-size: 0.8125rem }
 
+/* The buttons that raise a toast are at the right, so it keeps to the left. */
+.toasts { --toasts-inset: auto auto 1rem 1rem }
+
 @media (prefers-reduced-motion: reduce) {
   * { transition: none !important }
 }

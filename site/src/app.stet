@@ -1,4 +1,6 @@
 // A release dashboard that shows which requirements still rest on valid test results.
+import widgets/dialog
+import widgets/toasts
 import widgets/tooltips
 import ./changes { Changes }
 import ./plan_panel { PlanPanel }
@@ -17,5 +19,7 @@ view Page() {
       <PlanPanel/>
     </main>
   </div>
+  <dialog.ConfirmDialog/>
+  <toasts.ToastList/>
   <tooltips.Tooltips/>
 }

@@ -1,6 +1,7 @@
 // The changes in the chosen build, newest first, each with what it did to the evidence.
 import ./focus
 import ./kestrel
+import ./logbook
 import ./marks { share }
 import ./mission { Build, Change }
 import ./review
@@ -35,7 +36,7 @@ view BuildChanges(build: Build) {
 }
 
 view ChangeButton(change: Change) {
-  live impact = focus.impact(kestrel.records, change, review.in_subsystem, review.build)
+  live impact = focus.impact(logbook.records, change, review.in_subsystem, review.build)
   live scale = review.in_subsystem.size
 
   <button

@@ -1,13 +1,20 @@
 // The rig's state, which is kept in the browser.
 import storage
 import ./kestrel
-import ./mission { Test }
-import ./rig { Hours, Rig }
+import ./mission { Build, Mission, Outcome, Test }
+import ./rig { Hours, Result, Rig }
 
 live store = storage.slot("rig", Rig {})
 
 pub live hours_left = @store.value.hours_left
 pub live set_aside = kestrel.records.tests.filter(test => @store.value.is_set_aside(test))
+pub live results = @store.value.results
+
+// Kestrel's records, with the board's own results added.
+pub live records = Mission {
+  ..kestrel.records,
+  runs: kestrel.records.runs + @results.map(it => it.run),
+}
 
 pub fn set_hours(hours: Hours) { @store.change(rig => rig.hours_left = hours) }
 
@@ -16,3 +23,12 @@ pub fn put_aside(test: Test) { @store.change(rig => rig.set_aside.push_unique(te
 pub fn bring_back(test: Test) {
   @store.change(rig => rig.set_aside.retain(number => number != test.number))
 }
+
+// Returns false if the hours have gone, which another tab may have spent.
+pub fn record(test: Test, build: Build, outcome: Outcome) -> Bool {
+  @store.change(rig => rig.record(test, build, outcome))
+}
+
+pub fn take_back(result: Result) { @store.change(rig => rig.take_back(result)) }
+
+pub fn clear() { @store.set(Rig {}) }

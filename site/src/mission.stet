@@ -51,7 +51,9 @@ pub data Mission {
   runs: List<Run>,
 }
 
-pub fn Test.id(self) -> Text { "T-{@number.zero_pad(2)}" }
+pub fn test_id(number: Int) -> Text { "T-{number.zero_pad(2)}" }
+
+pub fn Test.id(self) -> Text { test_id(@number) }
 
 pub fn Mission.dependencies(self, test: Test) -> List<Text> { modules.reach(@uses, test.exercises) }
 

@@ -5,12 +5,13 @@ import ./logbook
 import ./marks { share }
 import ./payoff { Payoff }
 import ./planning
+import ./recorded { Recorded }
 import ./reruns { Proposal }
 import ./rerun_table { RerunTable }
 import ./review
 
 pub view PlanPanel() {
-  <section class="panel plan" aria-label="Reruns">
+  <section class="panel plan" aria-label="Reruns" tabindex="-1">
     <header>
       <h2>"The best use of the rig"</h2>
       if review.filter.is_everything() {
@@ -29,6 +30,7 @@ pub view PlanPanel() {
     </div>
     if not planning.proposal.tests.is_empty() { <RerunTable/> }
     <LeftOver/>
+    <Recorded/>
   </section>
 }
 

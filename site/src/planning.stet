@@ -1,6 +1,5 @@
 // The plan for the requirements in view.
 import ./board { Confidence }
-import ./kestrel
 import ./logbook
 import ./reruns { Planner, Prospect }
 import ./review
@@ -9,7 +8,7 @@ import ./review
 pub const charted_hours = 120
 
 pub live planner = Planner(review.in_view.map(verdict => {
-  outlook = reruns.outlook(kestrel.records, verdict.requirement, review.build, logbook.set_aside)
+  outlook = reruns.outlook(logbook.records, verdict.requirement, review.build, logbook.set_aside)
   Prospect { requirement: verdict.requirement, outlook }
 }))
 

@@ -2,11 +2,11 @@
 import fields
 import icons { Icon }
 import extra/data_table { column }
+import widgets/toasts
 import ./evidence { Status }
-import ./kestrel
 import ./logbook
 import ./marks { RequirementLinks, Swatch }
-import ./mission { Test }
+import ./mission { Outcome, Test }
 import ./planning
 import ./review
 import ./wording
@@ -15,7 +15,7 @@ data Row { id: Text, test: Test, status: Status, history: Text, helps: List<Text
 Row is fields.Fields
 
 fn row_for(test: Test) -> Row {
-  found = evidence.of_test(kestrel.records, test, review.build)
+  found = evidence.of_test(logbook.records, test, review.build)
   helps = planning.proposal.restored_through(test).map(prospect => prospect.requirement.id)
   Row { id: test.id(), test, status: found.status(), history: wording.history_of(found), helps }
 }
@@ -26,7 +26,7 @@ pub view RerunTable() {
     column("id", "Rerun", cell_class: "wrap"),
     column("test.hours", "Hours"),
     column("helps", "Helps to prove", cell_class: "wrap", has_data: false),
-    data_table.actions_column("Actions"),
+    column("result", "Record the result", numeric: true, has_data: false),
   ]
   live table = data_table.table(@rows, row => row.id, @columns, default_sort: "id")
 
@@ -52,6 +52,15 @@ view Rerun(row: Row) {
 
 view Actions(test: Test) {
   <div class="actions">
+    for outcome in Outcome.all {
+      <button
+        class="small"
+        aria-label="{test.id()} {outcome.name}"
+        on.click={record(test, outcome)}
+      >
+        if outcome == :passed { "Passed" } else { "Failed" }
+      </button>
+    }
     <button
       class="small ghost icon"
       aria-label="Plan without {test.id()}"
@@ -61,4 +70,17 @@ view Actions(test: Test) {
       <Icon name={icons.ban}/>
     </button>
   </div>
+}
+
+fn record(test: Test, outcome: Outcome) {
+  if not logbook.record(test, review.build, outcome) {
+    toasts.show("The rig no longer has {test.hours} h for {test.id()}.", kind: :error)
+    return
+  }
+
+  proven = "{review.tally.proven} of {review.tally.total()}"
+  toasts.show(
+    "{test.id()} {outcome.name}. Build {review.build} has proof for {proven}.",
+    duration: 3s,
+  )
 }

@@ -2,22 +2,23 @@
 import ./board
 import ./focus { Focus }
 import ./kestrel
+import ./logbook
 import ./mission { Build, Change, Subsystem }
 
 pub var build: Build = kestrel.latest_build
 pub var filter = Focus {}
 
 // Every requirement's verdict, for each build from the first.
-live history = kestrel.builds.map(build => board.judge(kestrel.records, build))
+live history = kestrel.builds.map(build => board.judge(logbook.records, build))
 
 pub live verdicts = @history[@build - 1]
-pub live in_view = @filter.narrow(kestrel.records, @verdicts)
+pub live in_view = @filter.narrow(logbook.records, @verdicts)
 pub live tally = board.tally(@in_view)
-pub live trend = @history.map(verdicts => board.tally(@filter.narrow(kestrel.records, verdicts)))
+pub live trend = @history.map(verdicts => board.tally(@filter.narrow(logbook.records, verdicts)))
 
 // A chart that sets one of the filters follows only the other, so its other choices stay useful.
-pub live in_subsystem = Focus { subsystem: @filter.subsystem }.narrow(kestrel.records, @verdicts)
-pub live in_reach = Focus { ..@filter, subsystem: none }.narrow(kestrel.records, @verdicts)
+pub live in_subsystem = Focus { subsystem: @filter.subsystem }.narrow(logbook.records, @verdicts)
+pub live in_reach = Focus { ..@filter, subsystem: none }.narrow(logbook.records, @verdicts)
 
 pub fn choose_build(chosen: Build) {
   if kestrel.builds.has(chosen) { @build = chosen }

@@ -1,0 +1,51 @@
+// The results that the board has recorded, each of which can be taken back.
+import icons { Icon }
+import widgets/dialog
+import ./logbook
+import ./marks { Swatch }
+import ./mission
+import ./rig { Result }
+
+pub view Recorded() {
+  if not logbook.results.is_empty() {
+    <div class="recorded">
+      <div class="row">
+        <h3>"Your results, from {logbook.results.sum(it => it.hours)} h on the rig"</h3>
+        <button class="small ghost end" on.click={await start_over()}>"Start over"</button>
+      </div>
+      <ul>
+        for at, result in logbook.results key at { <Entry result={result}/> }
+      </ul>
+    </div>
+  }
+}
+
+view Entry(result: Result) {
+  run = result.run
+  words = "{mission.test_id(run.test)} {run.outcome.name} on build {run.build}"
+
+  <li>
+    <Swatch status={if run.outcome == :passed { :proven } else { :failed }}/>
+    <span class="entry">{words}</span>
+    <button
+      class="small ghost icon"
+      aria-label="Take back {words}"
+      data-tip="Take it back, and return its {result.hours} h"
+      on.click={logbook.take_back(result)}
+    >
+      <Icon name={icons.undo_2}/>
+    </button>
+  </li>
+}
+
+fn start_over() {
+  detail = "This forgets your results, your hours and the tests that you set aside."
+  if await dialog.confirm(
+    "Start over?",
+    detail: detail,
+    accept: "Forget them",
+    is_destructive: true,
+  ) {
+    logbook.clear()
+  }
+}

@@ -1,0 +1,79 @@
+import test_tabs { BrowserTab, css, open_tab, role }
+
+with test_tabs
+
+fn totals(tab: BrowserTab) -> Text { tab.texts(css(".total")).join(" ") }
+
+test "passing the whole plan gives just what it promised" {
+  tab = open_tab("/")
+  for id in ["T-01", "T-03", "T-11", "T-15", "T-17", "T-27"] { tab.click("{id} passed") }
+  expect totals(tab) == "30 12 3 3" and tab.texts(css(".confidence b")) == ["68%"]
+  expect tab.value("Hours left on the rig") == "0"
+  expect tab.is_visible("Your results, from 24 h on the rig")
+  expect tab.texts(css(".proven-count"))[10..] == ["26", "30"]
+}
+
+test "a requirement with two stale tests waits for both" {
+  tab = open_tab("/")
+  tab.click("T-01 passed")
+  expect tab.is_visible("GNC-02, proven") and tab.is_visible("GNC-01, stale")
+  expect tab.is_visible("T-01 passed. Build 12 has proof for 21 of 48.")
+  tab.click("T-03 passed")
+  expect tab.is_visible("GNC-01, proven")
+}
+
+test "a failure spends its hours, and isn't proposed again" {
+  tab = open_tab("/")
+  tab.click("T-03 failed")
+  expect totals(tab) == "20 19 6 3" and tab.value("Hours left on the rig") == "21"
+  expect not tab.is_visible(role(:button, "T-03 failed"))
+    and tab.is_visible("T-03 failed, and has no fix yet")
+  tab.click("Take back T-03 failed on build 12")
+  expect totals(tab) == "20 22 3 3" and tab.value("Hours left on the rig") == "24"
+  expect tab.is_visible(role(:button, "T-03 failed"))
+}
+
+test "a double click doesn't record the row that slides under the pointer" {
+  tab = open_tab("/")
+  tab.double_click("T-01 passed")
+  expect tab.texts(css(".entry")) == ["T-01 passed on build 12"]
+}
+
+test "a result on an old build goes stale at the next change" {
+  tab = open_tab("/")
+  tab.click("Build 9")
+  tab.click("T-01 passed")
+  expect tab.is_visible("GNC-02, stale")  // Its other test, T-10, hasn't seen the valves' change.
+  expect tab.is_visible("GNC-01, proven")
+  tab.click("Build 10")
+  expect tab.is_visible("GNC-01, stale")
+}
+
+test "two tabs spend the same hours, and a reload keeps the results" {
+  (first, second) = (open_tab("/"), open_tab("/"))
+  first.click("T-01 passed")
+  second.click("T-03 passed")
+  first.reload()
+  for tab in [first, second] {
+    expect tab.value("Hours left on the rig") == "13" and totals(tab) == "24 18 3 3"
+  }
+}
+
+test "starting over asks first" {
+  tab = open_tab("/")
+  tab.click("T-01 passed")
+  tab.click("Start over")
+  tab.click("Cancel")
+  expect totals(tab) == "21 21 3 3"
+  tab.click("Start over")
+  tab.click("Forget them")
+  expect totals(tab) == "20 22 3 3" and tab.value("Hours left on the rig") == "24"
+}
+
+test "saved text that is damaged or strange doesn't break the page" {
+  tab = open_tab("/")
+  unknown_test = `{"results":[{"run":{"test":99,"build":-4,"outcome":"passed"},"hours":2}]}`
+  tab.store(:local, "rig", each("\{", `{"hours_left":-5}`, unknown_test))
+  tab.reload()
+  expect totals(tab) == "20 22 3 3" and tab.value("Hours left on the rig") == "24"
+}

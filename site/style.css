@@ -38,6 +38,7 @@ body { min-height: 100dvh; background: var(--sidebar); font-variant-numeric: tab
 .fill { background: var(--pattern), var(--status); color: var(--on-status); print-color-adjust: exact }
 .swatch { display: inline-grid; place-items: center; flex: none; width: 1.125rem; height: 1.125rem; border-radius: 4px }
 .swatch svg { width: 0.75rem; height: 0.75rem; stroke-width: 3 }
+.status-badge { display: inline-flex; gap: 0.375rem; align-items: center; vertical-align: top; color: var(--status-ink); font-weight: 600 }
 
 .requirement-links { display: inline-flex; flex-wrap: wrap; gap: 0.25rem }
 .requirement-link { padding: 0.1rem 0.4rem; border-radius: 4px; background: var(--secondary); font-size: 0.75rem; white-space: nowrap }

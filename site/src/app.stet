@@ -3,7 +3,9 @@ import widgets/dialog
 import widgets/toasts
 import widgets/tooltips
 import ./changes { Changes }
+import ./dossier { Dossier }
 import ./plan_panel { PlanPanel }
+import ./review
 import ./summary { Summary }
 import ./top_bar { TopBar }
 import ./trend { Trend }
@@ -19,6 +21,7 @@ view Page() {
       <PlanPanel/>
     </main>
   </div>
+  if review.opened is some(verdict) { <Dossier verdict={verdict}/> }
   <dialog.ConfirmDialog/>
   <toasts.ToastList/>
   <tooltips.Tooltips/>

@@ -20,6 +20,13 @@ pub view Swatch(status: Status) {
   </span>
 }
 
+pub view StatusBadge(status: Status) {
+  <span class="status-badge" data-status={status.name}>
+    <span class="swatch fill"><StatusIcon status={status}/></span>
+    {status.label}
+  </span>
+}
+
 pub view RequirementLinks(ids: [Text]) {
   <span class="requirement-links">
     for verdict in review.verdicts if ids.has(verdict.requirement.id) key verdict.requirement.id {
@@ -28,6 +35,7 @@ pub view RequirementLinks(ids: [Text]) {
         class="requirement-link plain"
         class.critical={requirement.priority == :critical}
         data-tip="{requirement.title} ({requirement.priority.name})"
+        on.click={review.open_requirement(requirement)}
       >
         {requirement.id}
       </button>

@@ -3,15 +3,17 @@ import ./board
 import ./focus { Focus }
 import ./kestrel
 import ./logbook
-import ./mission { Build, Change, Subsystem }
+import ./mission { Build, Change, Requirement, Subsystem }
 
 pub var build: Build = kestrel.latest_build
 pub var filter = Focus {}
+var opened_id: Text? = none
 
 // Every requirement's verdict, for each build from the first.
 live history = kestrel.builds.map(build => board.judge(logbook.records, build))
 
 pub live verdicts = @history[@build - 1]
+pub live opened = @verdicts.first_where(verdict => verdict.requirement.id == @opened_id)
 pub live in_view = @filter.narrow(logbook.records, @verdicts)
 pub live tally = board.tally(@in_view)
 pub live trend = @history.map(verdicts => board.tally(@filter.narrow(logbook.records, verdicts)))
@@ -33,3 +35,7 @@ pub fn toggle_change(change: Change) {
 }
 
 pub fn clear_filter() { @filter = Focus {} }
+
+pub fn open_requirement(requirement: Requirement) { @opened_id = requirement.id }
+
+pub fn close_requirement() { @opened_id = none }

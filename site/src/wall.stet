@@ -45,6 +45,7 @@ view Tile(verdict: Verdict) {
     data-status={verdict.status.name}
     aria-label="{requirement.id}, {verdict.status.name}"
     data-tip="{requirement.id} {requirement.title}: {verdict.status.name}"
+    on.click={review.open_requirement(requirement)}
   >
     <StatusIcon status={verdict.status}/>
   </button>

@@ -1,0 +1,58 @@
+import test_tabs { BrowserTab, css, open_tab }
+import ./kestrel
+
+with test_tabs
+
+// Returns the builds whose cells match, in a dossier that has one test.
+fn builds_with(tab: BrowserTab, selector: Str) -> List<Int> {
+  kestrel.builds.filter(
+    build => tab.count(css("dialog .lifeline > :nth-child({build}){selector}")) > 0
+  )
+}
+
+test "a stale requirement is traced to the change that its test missed" {
+  tab = open_tab("/")
+  tab.click("GNC-04, stale")
+  expect tab.texts(css("dialog h2")) == ["Know its position to 30 m"]
+  expect tab.texts(css(".finding p")) == ["Passing T-03 would prove it, in 3 h on the rig."]
+  expect tab.texts(css(".history")) == ["Passed on build 10, before CHG-117"]
+  expect tab.texts(css(".chain"))
+    == ["T-03 exercises nav_filter, which uses gyros, which uses clock"]
+  tab.press("escape")
+  expect tab.count(css("dialog")) == 0
+}
+
+test "a lifeline shows each run, each change and the status between them" {
+  tab = open_tab("/")
+  tab.click("GNC-04, stale")
+  expect builds_with(tab, " .swatch") == [1, 5, 6, 10]
+  expect builds_with(tab, ".changed") == [2, 5, 6, 10, 11]
+  expect builds_with(tab, "[data-status=stale]") == [2, 3, 4, 11, 12]
+  expect builds_with(tab, "[data-status=failed]") == [5]
+}
+
+test "each kind of requirement gets its own advice" {
+  tab = open_tab("/")
+  for (tile, words) in [
+    ("GNC-01, stale", "Passing T-01 and T-03 would prove it, in 11 h on the rig."),
+    ("PLD-02, failed", "Passing T-31 would prove it, in 3 h on the rig."),
+    (
+      "PWR-03, failed",
+      "T-16 failed, and nothing that it depends on has changed since. It needs a fix first.",
+    ),
+    ("THM-06, untested", "No test has been written for it, so no rerun can prove it."),
+    ("PRP-01, proven", "Each of its tests last passed after the latest change that it depends on."),
+  ] {
+    tab.click(tile)
+    expect tab.texts(css(".finding p")) == [words]
+    tab.click("Close")
+  }
+}
+
+test "the plan's links open the evidence as it stood on the chosen build" {
+  tab = open_tab("/")
+  tab.click("Build 5")
+  tab.click(css(".left-over .requirement-link", text: "GNC-04"))
+  expect tab.texts(css(".history")) == ["Failed on build 5, with no change since"]
+  expect builds_with(tab, ".later") == [6, 7, 8, 9, 10, 11, 12]
+}

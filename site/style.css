@@ -75,11 +75,15 @@ body { min-height: 100dvh; background: var(--sidebar); font-variant-numeric: tab
   border: 1px solid var(--border);
   border-radius: 12px;
   background: var(--card);
-  --background: var(--card);
 }
 
 .panel > header h2 { margin: 0; font-size: 1rem }
-.panel > header p { margin: 0.125rem 0 0; color: var(--muted-foreground); font-size: 0.8125rem }
+.panel > header p, .note { margin: 0.125rem 0 0; color: var(--muted-foreground); font-size: 0.8125rem }
+
+/* A floor on the height keeps the page from jumping when a filter empties a tab. */
+.details { min-height: 34rem; padding-top: 0.375rem }
+.details tbody .link { text-align: start; text-decoration-color: transparent; white-space: normal }
+.details tbody .link:hover { text-decoration-color: currentColor }
 
 /* The buttons that raise a toast are at the right, so it keeps to the left. */
 .toasts { --toasts-inset: auto auto 1rem 1rem }

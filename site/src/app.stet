@@ -3,8 +3,8 @@ import widgets/dialog
 import widgets/toasts
 import widgets/tooltips
 import ./changes { Changes }
+import ./details { Details }
 import ./dossier { Dossier }
-import ./plan_panel { PlanPanel }
 import ./review
 import ./summary { Summary }
 import ./top_bar { TopBar }
@@ -18,7 +18,7 @@ view Page() {
       <Summary/>
       <Changes/>
       <div class="charts"><Wall/><Trend/></div>
-      <PlanPanel/>
+      <Details/>
     </main>
   </div>
   if review.opened is some(verdict) { <Dossier verdict={verdict}/> }

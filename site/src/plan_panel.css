@@ -1,5 +1,5 @@
 .plan:focus { outline: none }
-.plan > header .warning { color: var(--warning); font-weight: 600 }
+.filtered { color: var(--warning); font-weight: 600 }
 .overview { display: grid; grid-template-columns: repeat(auto-fit, minmax(min(22rem, 100%), 1fr)); gap: 1rem 2.5rem }
 .overview > .stack { --gap: 0.75rem; justify-content: space-between }
 

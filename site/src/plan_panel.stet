@@ -11,19 +11,17 @@ import ./rerun_table { RerunTable }
 import ./review
 
 pub view PlanPanel() {
-  <section class="panel plan" aria-label="Reruns" tabindex="-1">
-    <header>
-      <h2>"The best use of the rig"</h2>
-      if review.filter.is_everything() {
-        <p>
-          "These reruns restore the most confidence in the hours left. A critical requirement counts 5, a major one 3 and a minor one 1."
-        </p>
-      } else {
-        <p class="warning">
-          "This plan is only for the filtered requirements, and ignores the rest."
-        </p>
-      }
-    </header>
+  <div class="plan stack" tabindex="-1">
+    if review.filter.is_everything() {
+      <p class="note">
+        "These reruns restore the most confidence in the hours left. "
+        "A critical requirement counts 5, a major one 3 and a minor one 1."
+      </p>
+    } else {
+      <p class="note filtered">
+        "This plan is only for the filtered requirements, and ignores the rest."
+      </p>
+    }
     <div class="overview">
       <div class="stack"><Forecast proposal={planning.proposal}/></div>
       <div class="hours"><HoursLeft/><Payoff/></div>
@@ -31,7 +29,7 @@ pub view PlanPanel() {
     if not planning.proposal.tests.is_empty() { <RerunTable/> }
     <LeftOver/>
     <Recorded/>
-  </section>
+  </div>
 }
 
 view HoursLeft() {

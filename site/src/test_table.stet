@@ -1,0 +1,56 @@
+// The tests behind the requirements in view, each with its history.
+import fields
+import extra/data_table { column }
+import ./evidence { Status }
+import ./lifeline { BuildScale, Lifeline, LifelineKey }
+import ./logbook
+import ./marks { StatusBadge }
+import ./mission { Test }
+import ./review
+
+data Row { name: Text, test: Test, status: Status }
+Row is fields.Fields
+
+fn row_for(test: Test) -> Row {
+  status = evidence.of_test(logbook.records, test, review.build).status()
+  Row { name: "{test.id()} {test.title}", test, status }
+}
+
+pub view TestTable() {
+  live tests =
+    logbook.records.tests.filter(test => review.in_view.any(it => it.requirement.tests.has(test)))
+  live rows = @tests.map(test => row_for(test))
+  live columns = [
+    column("name", "Test"),
+    column("test.hours", "Hours"),
+    column("status", "Status"),
+    column("history", "History", has_data: false),
+  ]
+  live table =
+    data_table.table(@rows, row => row.name, @columns, default_sort: "name", is_paged: false)
+
+  <LifelineKey/>
+  <data_table.Table
+    table={@table}
+    label="Tests"
+    cards={false}
+    style.max-height="75dvh"
+    empty="No test matches these filters."
+  >
+    view header(index, column) {
+      if column.field == "history" {
+        <th scope="col" aria-label="History, by build" style.width="50%"><BuildScale/></th>
+      } else {
+        <data_table.Header table={@table} index={index} column={column}/>
+      }
+    }
+    view cell(row, field) {
+      match field {
+        "name" => <span class="test-name">{row.name}</span>
+        "test.hours" => "{row.test.hours}"
+        "status" => <StatusBadge status={row.status}/>
+        else => <Lifeline test={row.test}/>
+      }
+    }
+  </data_table.Table>
+}

@@ -42,9 +42,9 @@ view ChangeButton(change: Change) {
   <button
     class="change plain"
     aria-label="{change.id} {change.title}"
-    aria-pressed={review.filter.change == change}
+    aria-pressed={review.filter.source == some(:change(change))}
     data-tip="Touches {change.touches.join(" and ")}"
-    on.click={review.toggle_change(change)}
+    on.click={review.toggle_source(:change(change))}
   >
     <b>{change.title}</b>
     <small>{change.id}</small>

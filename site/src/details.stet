@@ -1,5 +1,6 @@
 // The tabs under the charts.
 import widgets/tabs
+import ./code_map { CodeMap }
 import ./plan_panel { PlanPanel }
 import ./requirement_table { RequirementTable }
 import ./test_table { TestTable }
@@ -8,6 +9,7 @@ table Detail   | label: Str {
   reruns       | "Reruns"
   requirements | "Requirements"
   tests        | "Tests"
+  modules      | "Modules"
 }
 
 pub view Details() {
@@ -28,6 +30,7 @@ pub view Details() {
         :reruns => <PlanPanel/>
         :requirements => <RequirementTable/>
         :tests => <TestTable/>
+        :modules => <CodeMap/>
       }
     </tabs.Panel>
   </section>

@@ -1,21 +1,38 @@
-// Narrows the charts to a subsystem, to the requirements that a change reaches, or to both.
+// Narrows the charts to a subsystem, to the requirements that rest on some code, or to both.
 import ./board { Verdict }
 import ./evidence
 import ./mission { Build, Change, Mission, Requirement, Subsystem }
 
-pub data Focus { subsystem: Subsystem? = none, change: Change? = none }
+pub type Source = change(Change) | module(Text)
+
+pub fn Source.modules(self) -> List<Text> {
+  match self {
+    :change(change) => change.touches
+    :module(name) => [name]
+  }
+}
+
+pub fn Source.label(self) -> Text {
+  match self {
+    :change(change) => change.id
+    :module(name) => name
+  }
+}
+
+pub data Focus { subsystem: Subsystem? = none, source: Source? = none }
 
 pub fn Focus.is_everything(self) -> Bool { self == Focus {} }
 
 pub fn Focus.admits(self, mission: Mission, requirement: Requirement) -> Bool {
   if @subsystem is some(subsystem) and requirement.subsystem != subsystem { return false }
-  change = @change else return true
-  requirement.tests.any(test => change.touches_any(mission.dependencies(test)))
+  source = @source else return true
+  requirement.tests.any(test => mission.dependencies(test).any(name => source.modules().has(name)))
 }
 
 // A filter leaves verdicts out, and never alters one.
 pub fn Focus.narrow(self, mission: Mission, verdicts: [Verdict]) -> List<Verdict> {
-  claim result == verdicts.filter(verdict => @admits(mission, verdict.requirement))
+  claim every verdict in result { verdicts.has(verdict) }
+  claim every verdict in verdicts { result.has(verdict) == @admits(mission, verdict.requirement) }
   claim if @is_everything() { result == verdicts }
 
   verdicts.filter(verdict => @admits(mission, verdict.requirement))
@@ -25,7 +42,7 @@ pub fn Focus.narrow(self, mission: Mission, verdicts: [Verdict]) -> List<Verdict
 pub data Impact { reached: Int, left_stale: Int }
 
 pub fn impact(mission: Mission, change: Change, verdicts: [Verdict], build: Build) -> Impact {
-  reached = Focus { change }.narrow(mission, verdicts)
+  reached = Focus { source: :change(change) }.narrow(mission, verdicts)
   left_stale = reached.count(verdict => {
     verdict.status == :stale
       and verdict.requirement.tests.any(
@@ -34,4 +51,17 @@ pub fn impact(mission: Mission, change: Change, verdicts: [Verdict], build: Buil
   })
 
   Impact { reached: reached.size, left_stale }
+}
+
+// The proven requirements that a new change would turn stale, and the hours to prove them again.
+pub data Cost { requirements: Int, hours: Int }
+
+pub fn cost_of_changing(mission: Mission, module: Str, verdicts: [Verdict]) -> Cost {
+  lost =
+    Focus { source: :module(module) }.narrow(mission, verdicts).filter(it => it.status == :proven)
+  reruns = mission.tests.filter(test => {
+    mission.dependencies(test).has(module) and lost.any(it => it.requirement.tests.has(test))
+  })
+
+  Cost { requirements: lost.size, hours: reruns.sum(test => test.hours) }
 }

@@ -47,7 +47,7 @@ pub proof fn filter_hides_no_victim(
   change: Change,
 ) {
   require requirement.tests.has(test) and evidence.of_test(mission, test, build).missed.has(change)
-  claim Focus { change }.admits(mission, requirement)
+  claim Focus { source: :change(change) }.admits(mission, requirement)
 }
 
 // Rig time is never spent on a false promise: if the tests that a requirement is said to need all

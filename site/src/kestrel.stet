@@ -22,28 +22,29 @@ const build_days: List<Text> = [
 
 pub fn day_of(build: Build) -> Text { build_days[build - 1] }
 
+// The map of modules draws each column in this order.
 const modules: List<(Text, List<Text>)> = [
   ("descent", ["nav_filter", "throttle"]),
   ("hazards", ["radar", "camera"]),
   ("safe_mode", ["load_shed", "commands"]),
   ("science", ["drill", "camera", "spectrometer"]),
-  ("nav_filter", ["star_tracker", "gyros", "radar"]),
   ("throttle", ["math", "valves"]),
+  ("nav_filter", ["star_tracker", "gyros", "radar"]),
   ("load_shed", ["heaters", "battery"]),
   ("telemetry", ["clock", "radio", "files"]),
   ("camera", ["files"]),
   ("solar_array", ["math"]),
+  ("valves", ["data_bus"]),
   ("star_tracker", ["math", "data_bus"]),
   ("gyros", ["data_bus", "clock"]),
   ("radar", ["data_bus"]),
-  ("valves", ["data_bus"]),
+  ("battery", ["math"]),
   ("heaters", ["data_bus"]),
   ("louvers", ["data_bus"]),
-  ("drill", ["data_bus"]),
-  ("battery", ["math"]),
-  ("spectrometer", ["math"]),
   ("commands", ["radio"]),
   ("files", ["flash"]),
+  ("drill", ["data_bus"]),
+  ("spectrometer", ["math"]),
   ("math", []),
   ("data_bus", []),
   ("clock", []),

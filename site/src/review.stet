@@ -1,9 +1,9 @@
 // What the board is looking at.
 import ./board
-import ./focus { Focus }
+import ./focus { Focus, Source }
 import ./kestrel
 import ./logbook
-import ./mission { Build, Change, Requirement, Subsystem }
+import ./mission { Build, Requirement, Subsystem }
 
 pub var build: Build = kestrel.latest_build
 pub var filter = Focus {}
@@ -30,8 +30,8 @@ pub fn toggle_subsystem(subsystem: Subsystem) {
   @filter.subsystem = if @filter.subsystem == subsystem { none } else { subsystem }
 }
 
-pub fn toggle_change(change: Change) {
-  @filter.change = if @filter.change == change { none } else { change }
+pub fn toggle_source(source: Source) {
+  @filter.source = if @filter.source == source { none } else { source }
 }
 
 pub fn clear_filter() { @filter = Focus {} }

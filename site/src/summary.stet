@@ -53,7 +53,10 @@ fn describe(filter: Focus, build: Build) -> Text {
   if filter.is_everything() { return "All requirements" }
   var words = "Requirements"
   if filter.subsystem is some(subsystem) { words.add(" of {subsystem.label}") }
-  change = filter.change else return words
-  verb = if change.build <= build { "reaches" } else { "will reach in build {change.build}" }
-  "{words} that {change.id} {verb}"
+  match filter.source {
+    none => words
+    some(:module(name)) => "{words} that depend on {name}"
+    some(:change(change)) if change.build <= build => "{words} that {change.id} reaches"
+    some(:change(change)) => "{words} that {change.id} will reach in build {change.build}"
+  }
 }

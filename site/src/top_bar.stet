@@ -12,8 +12,8 @@ pub view TopBar() {
       if review.filter.subsystem is some(subsystem) {
         <Chip label={subsystem.label} on.remove={review.toggle_subsystem(subsystem)}/>
       }
-      if review.filter.change is some(change) {
-        <Chip label={change.id} on.remove={review.toggle_change(change)}/>
+      if review.filter.source is some(source) {
+        <Chip label={source.label()} on.remove={review.toggle_source(source)}/>
       }
     </div>
     <BuildPicker/>

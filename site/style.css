@@ -64,7 +64,9 @@ body { min-height: 100dvh; background: var(--sidebar); font-variant-numeric: tab
   .dashboard { grid-template: "." "changes" / minmax(0, 1fr); padding-inline: var(--gutter) }
 }
 
-.charts { display: grid; grid-template-columns: repeat(auto-fit, minmax(min(26rem, 100%), 1fr)); gap: 1.25rem }
+.charts { display: flex; flex-wrap: wrap; gap: 1.25rem }
+.charts > :first-child { flex: 1 1 33rem }
+.charts > :last-child { flex: 1 1 21rem }
 
 .panel {
   display: flex;

@@ -1,5 +1,5 @@
 // The figures in the page tests were worked out apart from this program, from Kestrel's records.
-import test_tabs { css, open_tab }
+import test_tabs { css, open_tab, role }
 
 with test_tabs
 
@@ -24,4 +24,21 @@ test "the wall has one tile for each requirement, in its status's color" {
   }
 
   expect tab.texts(css(".score")) == ["4 of 10", "3 of 8", "2 of 8", "3 of 6", "4 of 8", "4 of 8"]
+}
+
+test "every tab fits a phone" {
+  set_time_limit(2m)
+  tab = open_tab("/")
+  tab.resize(360, 740)
+  tab.click("Communications")
+  tab.click("CHG-117 One-line fix for clock rollover")
+  for name in ["Reruns", "Requirements", "Tests", "Modules"] {
+    tab.click(role(:tab, name))
+    expect not tab.overflows_horizontally(css("html"))
+  }
+}
+
+test "clicking at random never breaks the page" {
+  set_time_limit(2m)
+  open_tab("/").run_random_steps(80)
 }

@@ -36,6 +36,7 @@ test "filters that leave nothing say so, and offer a way back" {
   tab.click("CHG-118 Follow a lower Sun")
   expect tab.texts(css(".summary h2")) == ["No requirement matches these filters."]
   expect tab.texts(css(".total")) == ["0", "0", "0", "0"]
+  expect tab.texts(css(".score")) == ["none", "none", "0 of 2", "none", "none", "none"]
   tab.click("Show everything")
   expect tab.texts(css(".total")) == ["20", "22", "3", "3"]
 }

@@ -23,8 +23,8 @@ pub view PlanPanel() {
       </p>
     }
     <div class="overview">
-      <div class="stack"><Forecast proposal={planning.proposal}/></div>
       <div class="hours"><HoursLeft/><Payoff/></div>
+      <div class="stack"><Forecast proposal={planning.proposal}/></div>
     </div>
     if not planning.proposal.tests.is_empty() { <RerunTable/> }
     <LeftOver/>

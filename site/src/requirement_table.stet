@@ -41,12 +41,7 @@ pub view RequirementTable() {
   ]
   live table = data_table.table(review.in_view.map(row_for), row => row.id, @columns)
 
-  <DataTable
-    table={@table}
-    label="Requirements"
-    class="in-pane"
-    empty="No requirement matches these filters."
-  >
+  <DataTable table={@table} label="Requirements" empty="No requirement matches these filters.">
     view cell(row, field) {
       match field {
         "title" => <button class="link" on.click={review.open_requirement(row.requirement)}>

@@ -30,7 +30,7 @@ pub view RerunTable() {
   ]
   live table = data_table.table(@rows, row => row.id, @columns, default_sort: "id")
 
-  <data_table.Table table={@table} label="Proposed reruns" class="reruns in-pane">
+  <data_table.Table table={@table} label="Proposed reruns" class="reruns">
     view cell(row, field) {
       match field {
         "id" => <Rerun row={row}/>

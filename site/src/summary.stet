@@ -7,10 +7,10 @@ import ./mission { Build }
 import ./review
 
 table meaning(status: Status) -> Str {
-  :proven   => "Passed since the code changed"
-  :stale    => "Passed, but on older code"
+  :proven   => "Passed on this code"
+  :stale    => "Passed on older code"
   :failed   => "A test's last run failed"
-  :untested => "A test is missing or never ran"
+  :untested => "Lacks a test, or a run"
 }
 
 pub view Summary() {

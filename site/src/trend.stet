@@ -10,7 +10,7 @@ pub view Trend() {
   <section class="panel" aria-label="Build by build">
     <header>
       <h2>"Build by build"</h2>
-      <p>"The figure is how many were proven. Choose a build to judge it."</p>
+      <p>"Choose a build. The green figure counts the proven."</p>
     </header>
     <div class="trend">
       for at, tally in review.trend key at { <Column build={at + 1} tally={tally}/> }

@@ -1,5 +1,5 @@
 .wall { display: grid; gap: 0.375rem }
-.wall-row { display: grid; grid-template-columns: 8.5rem minmax(0, 1fr) 3.25rem; gap: 0.5rem; align-items: center }
+.wall-row { display: grid; grid-template-columns: 7.75rem minmax(0, 1fr) 3.25rem; gap: 0.5rem; align-items: center }
 .subsystem { padding: 0.3rem 0.5rem; margin-inline-start: -0.5rem; border-radius: 6px; font-weight: 500; text-align: start }
 .subsystem:hover { background: var(--secondary) }
 .subsystem[aria-pressed="true"] { background: var(--selected); box-shadow: inset 0 0 0 1.5px var(--ring) }
@@ -18,6 +18,7 @@
   transition: background-color 0.25s, opacity 0.25s, scale 0.1s;
 }
 
+.tile :global(svg) { width: 0.875rem; height: 0.875rem; stroke-width: 2.5 }
 .tile.faded { opacity: 0.14 }
 .tile:hover { scale: 1.1 }
 

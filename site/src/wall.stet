@@ -31,7 +31,9 @@ view WallRow(subsystem: Subsystem) {
     <div class="tiles">
       for verdict in @verdicts key verdict.requirement.id { <Tile verdict={verdict}/> }
     </div>
-    <span class="score"><b>"{@tally.proven}"</b>" of {@tally.total()}"</span>
+    <span class="score">
+      if @tally.total() == 0 { "none" } else { <b>"{@tally.proven}"</b>" of {@tally.total()}" }
+    </span>
   </div>
 }
 

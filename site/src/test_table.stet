@@ -21,9 +21,9 @@ pub view TestTable() {
     logbook.records.tests.filter(test => review.in_view.any(it => it.requirement.tests.has(test)))
   live rows = @tests.map(test => row_for(test))
   live columns = [
-    column("name", "Test"),
-    column("test.hours", "Hours"),
-    column("status", "Status"),
+    column("name", "Test", width: 220),
+    column("status", "Status", width: 116),
+    column("test.hours", "Hours", width: 80),
     column("history", "History", has_data: false),
   ]
   live table =
@@ -34,12 +34,12 @@ pub view TestTable() {
     table={@table}
     label="Tests"
     cards={false}
-    style.max-height="75dvh"
+    class="tests"
     empty="No test matches these filters."
   >
     view header(index, column) {
       if column.field == "history" {
-        <th scope="col" aria-label="History, by build" style.width="50%"><BuildScale/></th>
+        <th scope="col" aria-label="History, by build"><BuildScale/></th>
       } else {
         <data_table.Header table={@table} index={index} column={column}/>
       }

@@ -33,4 +33,3 @@
 .next-step { margin: 0; color: var(--muted-foreground); font-size: 0.8125rem }
 .hours-field { display: flex; gap: 0.75rem; align-items: center; font-weight: 600 }
 .hours-field input { width: 4.5rem; text-align: end }
-.hours-field input:invalid { border-color: var(--destructive) }

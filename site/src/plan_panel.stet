@@ -1,5 +1,6 @@
 // Asks how many hours are left on the rig, and says what they could restore.
 import icons { Icon }
+import widgets/toasts
 import ./left_over { LeftOver }
 import ./logbook
 import ./marks { share }
@@ -9,6 +10,7 @@ import ./recorded { Recorded }
 import ./reruns { Proposal }
 import ./rerun_table { RerunTable }
 import ./review
+import ./rig
 
 pub view PlanPanel() {
   <div class="plan stack" tabindex="-1">
@@ -35,7 +37,7 @@ pub view PlanPanel() {
 view HoursLeft() {
   <label class="hours-field">
     "Hours left on the rig"
-    <input inputmode="numeric" value={logbook.hours_left} on.change={logbook.set_hours(value)}/>
+    <input inputmode="numeric" value="{logbook.hours_left}" on.change={enter_hours(value)}/>
   </label>
   <p class="next-step">
     if planning.next_step is some((hours, percent)) {
@@ -44,6 +46,14 @@ view HoursLeft() {
       "More hours wouldn't help."
     }
   </p>
+}
+
+fn enter_hours(typed: Str) {
+  if typed.trim().to_int() is some(number) and rig.Hours.of(number) is some(hours) {
+    logbook.set_hours(hours)
+  } else {
+    toasts.show("Enter whole hours, from 0 to {rig.most_hours}.", kind: :error)
+  }
 }
 
 view Forecast(proposal: Proposal) {

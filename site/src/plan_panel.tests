@@ -39,6 +39,8 @@ test "the field and the slider both set the hours, which outlast a reload" {
 test "hours that make no sense leave the plan as it was" {
   tab = open_tab("/")
   set_hours(tab, each("-3", "soon", "7.5", "1000", ""))
+  expect tab.is_visible("Enter whole hours, from 0 to 999.")
+  expect tab.value("Hours left on the rig") == "24"
   expect proposed(tab) == "T-01 T-03 T-11 T-15 T-17 T-27"
 }
 

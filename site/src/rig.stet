@@ -4,7 +4,7 @@ import ./mission { Build, Outcome, RigHours, Run, Test }
 
 pub const most_hours = 999
 
-pub type Hours = Int where 0 <= it <= most_hours, "Enter whole hours, from 0 to 999."
+pub type Hours = Int where 0 <= it <= most_hours
 
 pub data Result { run: Run, hours: RigHours }
 

@@ -69,13 +69,25 @@ pub spec fn passed_since_changes(mission: Mission, test: Test, build: Build) -> 
   any at, run in mission.runs {
     is_last_run(mission.runs, at, test.number, build)
       and run.outcome == :passed
-      and every change in mission.changes {
-        every name in change.touches {
-          if change.build <= build and mission.dependencies(test).has(name) {
-            change.build <= run.build
-          }
-        }
+      and saw_every_change(mission, test, run, build)
+  }
+}
+
+pub spec fn failed_since_changes(mission: Mission, test: Test, build: Build) -> Bool {
+  any at, run in mission.runs {
+    is_last_run(mission.runs, at, test.number, build)
+      and run.outcome == :failed
+      and saw_every_change(mission, test, run, build)
+  }
+}
+
+pub spec fn saw_every_change(mission: Mission, test: Test, run: Run, build: Build) -> Bool {
+  every change in mission.changes {
+    every name in change.touches {
+      if change.build <= build and mission.dependencies(test).has(name) {
+        change.build <= run.build
       }
+    }
   }
 }
 

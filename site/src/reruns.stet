@@ -60,6 +60,8 @@ pub fn outlook(
 
 // Whether the test last failed, and nothing that it depends on has changed since.
 pub fn is_awaiting_fix(mission: Mission, test: Test, build: Build) -> Bool {
+  claim result == evidence.failed_since_changes(mission, test, build)
+
   found = evidence.of_test(mission, test, build)
   found.status() == :failed and found.missed.is_empty()
 }

@@ -27,15 +27,14 @@ pub spec fn counts_once(plan: Plan) -> Bool {
   }
 }
 
+// The plan has at least the points that it says. It may meet a goal that it didn't pursue.
 spec fn is_honest(plan: Plan, goals: [Goal]) -> Bool {
   counts_once(plan) and plan.points <= points_of(goals, plan.tests)
 }
 
 // The plans that are worth having, for any number of hours.
-pub type Frontier { pub readonly goals: List<Goal>, pub readonly plans: List<Plan> }
-  claim every plan in @plans {
-    counts_once(plan) and plan.points <= points_of(@goals, plan.tests)
-  }
+pub type Frontier { pub readonly goals: List<Goal>, plans: List<Plan> }
+  claim every plan in @plans { is_honest(plan, @goals) }
   claim every rival: List<Test> {
     any plan in @plans {
       plan.hours <= hours_of(rival) and plan.points >= points_of(@goals, rival)
@@ -46,7 +45,6 @@ pub fn Frontier.new(take goals: List<Goal>) -> Frontier {
   claim result.goals == goals
 
   var plans: List<Plan> = [Plan {}]
-
   for at in 0..goals.size {
     invariant every rival: List<Test> {
       any plan in plans { keeps_up(plan, rival, goals, at) }
@@ -118,6 +116,7 @@ fn branched(plans: [Plan], goals: [Goal], at: Int) -> List<Plan> {
   branches
 }
 
+// Only the proof uses `pending`, which is this goal and those after it.
 fn Plan.pursuing(self, goal: Goal, pending: [Goal]) -> Plan {
   proved require counts_once(self) and pending.has(goal)
   claim counts_once(result) and result.points == @points + goal.points
@@ -137,7 +136,6 @@ fn Plan.pursuing(self, goal: Goal, pending: [Goal]) -> Plan {
     }
 
     if plan.tests.has(test) { continue }
-
     plan.tests.push(test)
     plan.hours += test.hours
   }

@@ -53,6 +53,7 @@ test "a change is blamed only for requirements whose tests haven't seen it" {
   ]
   expect tab.texts(css("[aria-label^=CHG-107] .impact")) == ["Reaches 34"]
   expect tab.attribute(css("[aria-label^=CHG-117] .fill"), "style") == "width: 75%;"
+  expect tab.attribute(css("[aria-label^=CHG-114] .reach"), "style") == "width: 25%;"
   tab.click("Guidance")
   expect tab.texts(css("[aria-label^=CHG-117] .impact")) == ["Reaches 7 · leaves 5 stale"]
 }

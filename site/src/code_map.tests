@@ -46,3 +46,15 @@ test "a module shows its last change up to the chosen build" {
   tab.click("Build 11")
   expect tab.texts(battery) == ["2"]
 }
+
+test "a wire runs from a module to its user, whether or not it skips a column" {
+  (used, user) = each(("nav_filter", "descent"), ("spectrometer", "science"))
+  tab = open_map()
+  tab.click("Module {used}")
+  line = tab.bounding_box(css("path.lit"))
+  (from, to) = (tab.bounding_box("Module {used}"), tab.bounding_box("Module {user}"))
+
+  // The user is the higher of the two. The slack is for the width of the stroke.
+  expect (line.x - (from.x + from.width)).abs() < 3.0 and (line.x + line.width - to.x).abs() < 3.0
+  expect (line.y - (to.y + to.height / 2.0)).abs() < 3.0
+}

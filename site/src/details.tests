@@ -8,6 +8,8 @@ test "the table of requirements follows the filter, and opens their evidence" {
   tab.click("Thermal")
   expect tab.texts(css("tbody .status-badge"))
     == ["Proven", "Proven", "Proven", "Stale", "Stale", "Untested"]
+  expect tab.texts(css("tbody td:nth-child(3)"))
+    == ["Critical", "Major", "Major", "Major", "Major", "Minor"]
   expect tab.is_visible("T-22, T-23") and tab.is_visible("None written")
   tab.click("Withstand the engine's plume")
   expect tab.texts(css(".history"))
@@ -30,6 +32,7 @@ test "the table of tests has those behind the requirements in view, as of the ch
   expect tab.texts(css(".test-name")).map(name => Text(name[..4]))
     == ["T-19", "T-20", "T-21", "T-22", "T-23"]
   expect tab.texts(css("tbody .status-badge")) == ["Stale", "Proven", "Proven", "Proven", "Stale"]
+  expect tab.texts(css("tbody td:nth-child(3)")) == ["12", "2", "1", "3", "4"]
   tab.click("Build 2")
   expect tab.texts(css("tbody .status-badge"))
     == ["Untested", "Proven", "Failed", "Proven", "Untested"]

@@ -3,7 +3,7 @@ import ./kestrel
 
 with test_tabs
 
-// Returns the builds whose cells match, in a dossier that has one test.
+// Returns the builds on which any of the open requirement's lifelines has a cell that matches.
 fn builds_with(tab: BrowserTab, selector: Str) -> List<Int> {
   kestrel.builds.filter(
     build => tab.count(css("dialog .lifeline > :nth-child({build}){selector}")) > 0
@@ -55,4 +55,12 @@ test "the plan's links open the evidence as it stood on the chosen build" {
   tab.click(css(".left-over .requirement-link", text: "GNC-04"))
   expect tab.texts(css(".history")) == ["Failed on build 5, with no change since"]
   expect builds_with(tab, ".later") == [6, 7, 8, 9, 10, 11, 12]
+}
+
+test "a recorded pass shows in the evidence, beside a test that is still stale" {
+  tab = open_tab("/")
+  tab.click("T-03 passed")
+  tab.click("GNC-01, stale")
+  expect tab.texts(css(".test-card .status-badge")) == ["Stale", "Proven"]
+  expect builds_with(tab, " .swatch").last() == 12
 }

@@ -50,6 +50,7 @@ test "spare hours aren't filled, and what they can't buy is explained" {
   expect forecast(tab)
     .starts_with("17 reruns would prove 25 requirements, in 76 of the 999 h left.")
   expect tab.texts(css(".confidence b")) == ["41%", "96%"]
+  expect tab.attribute(css(".marker"), "style") == "left: 100%; height: 96%;"
   expect tab.texts(css(".left-over h3")) == ["Still unproven with this plan: 3"]
   expect tab.texts(css(".left-over dt"))
     == ["T-16 failed, and has no fix yet", "No test has been written"]
@@ -91,6 +92,21 @@ test "the curve steps up where another requirement can be afforded" {
 
 test "the chart has room for every test" {
   expect kestrel.records.tests.sum(test => test.hours) <= planning.charted_hours
+}
+
+test "each rerun gives its reason as of the chosen build" {
+  tab = open_tab("/")
+  tab.click("Payload")
+  tab.click("Build 10")
+  expect proposed(tab) == "T-31 T-33 T-36"
+  expect tab.texts(css(".rerun small"))
+    == ["Failed on build 9, before CHG-116", "Passed on build 8, before CHG-116", "Hasn't been run"]
+  for status in ["failed", "stale", "untested"] {
+    expect tab.count(css(".rerun [data-status={status}]")) == 1
+  }
+
+  // The plan takes 13 of the 24 hours, and the bar leaves the rest empty.
+  expect tab.attribute(css(".bookings > :first-child"), "style") == "width: 12.5%;"
 }
 
 test "a test can be set aside, and brought back" {

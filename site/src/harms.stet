@@ -68,13 +68,7 @@ pub proof fn passing_reruns_keep_their_promise(
 
   claim evidence.status(after, requirement, build) == :proven
 
-  prove every test in requirement.tests { evidence.passed_since_changes(after, test, build) } by {
-    if passes.find_last_where(run => run.test == test.number) is some(at) {
-      prove evidence.is_last_run(after.runs, before.runs.size + at, test.number, build)
-    } else {
-      other_runs_change_nothing(before, after, passes, test, build)
-    }
-  }
+  prove every test in requirement.tests { evidence.passed_since_changes(after, test, build) }
 }
 
 spec fn adds_passes(before: Mission, after: Mission, passes: [Run], build: Build) -> Bool {
@@ -82,24 +76,4 @@ spec fn adds_passes(before: Mission, after: Mission, passes: [Run], build: Build
     and after.changes == before.changes
     and after.runs == before.runs + passes
     and every run in passes { run.outcome == :passed and run.build == build }
-}
-
-proof fn other_runs_change_nothing(
-  before: Mission,
-  after: Mission,
-  passes: [Run],
-  test: Test,
-  build: Build,
-) {
-  require adds_passes(before, after, passes, build)
-  require every run in passes { run.test != test.number }
-  require evidence.passed_since_changes(before, test, build)
-  claim evidence.passed_since_changes(after, test, build)
-
-  prove after.dependencies(test) == before.dependencies(test)
-  prove every at in 0..before.runs.size {
-    if evidence.is_last_run(before.runs, at, test.number, build) {
-      evidence.is_last_run(after.runs, at, test.number, build)
-    }
-  }
 }

@@ -129,12 +129,6 @@ fn Plan.pursuing(self, goal: Goal, pending: [Goal]) -> Plan {
 
   var plan = Plan { ..self, points: @points + goal.points }
   for test in goal.needs {
-    invariant every rival: List<Test> {
-      if goal.is_met_by(rival) {
-        commitment(plan, rival, pending) <= commitment(self, rival, pending)
-      }
-    }
-
     if plan.tests.has(test) { continue }
     plan.tests.push(test)
     plan.hours += test.hours

@@ -44,6 +44,8 @@ pub data Evidence {
 }
 
 pub fn of_test(mission: Mission, test: Test, build: Build) -> Evidence {
+  claim terminates
+  claim never panics
   claim (result.status() == :proven) == passed_since_changes(mission, test, build)
   claim (result.status() == :failed) == last_failed(mission, test, build)
   claim (result.status() == :untested) == never_ran(mission, test, build)
@@ -84,9 +86,7 @@ pub spec fn failed_since_changes(mission: Mission, test: Test, build: Build) -> 
 pub spec fn saw_every_change(mission: Mission, test: Test, run: Run, build: Build) -> Bool {
   every change in mission.changes {
     every name in change.touches {
-      if change.build <= build and mission.dependencies(test).has(name) {
-        change.build <= run.build
-      }
+      if change.build <= build and mission.depends_on(test, name) { change.build <= run.build }
     }
   }
 }
@@ -103,6 +103,9 @@ pub spec fn never_ran(mission: Mission, test: Test, build: Build) -> Bool {
 
 // A requirement is as bad as the worst of its tests. Having no tests proves nothing.
 pub fn status(mission: Mission, requirement: Requirement, build: Build) -> Status {
+  claim terminates
+  claim never panics
+
   spec tests = requirement.tests
   spec has_failure = any test in tests { last_failed(mission, test, build) }
   spec has_gap = tests.is_empty() or any test in tests { never_ran(mission, test, build) }

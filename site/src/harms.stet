@@ -24,7 +24,7 @@ pub proof fn unseen_code_is_never_proven(
   claim evidence.status(mission, requirement, build) != :proven
 
   // The test's dependencies include the changed module.
-  modules.reaches_end_of_chain(mission.uses, test.exercises, chain)
+  modules.end_of_chain_is_beneath(mission.uses, test.exercises, chain)
 }
 
 // An earlier pass never hides a failure on the build that is about to fly.

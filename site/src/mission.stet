@@ -55,6 +55,14 @@ pub fn test_id(number: Int) -> Text { "T-{number.zero_pad(2)}" }
 
 pub fn Test.id(self) -> Text { test_id(@number) }
 
-pub fn Mission.dependencies(self, test: Test) -> List<Text> { modules.reach(@uses, test.exercises) }
+pub spec fn Mission.depends_on(self, test: Test, module: Text) -> Bool {
+  modules.is_beneath(@uses, test.exercises, module)
+}
+
+pub fn Mission.dependencies(self, test: Test) -> List<Text> {
+  claim every module: Text { result.has(module) == @depends_on(test, module) }
+
+  modules.reach(@uses, test.exercises)
+}
 
 pub fn Change.touches_any(self, names: [Text]) -> Bool { @touches.any(name => names.has(name)) }

@@ -55,11 +55,17 @@ pub fn Tally.summary(self) -> Text {
 pub data Confidence { held: Int, possible: Int }
 
 pub fn confidence(verdicts: [Verdict]) -> Confidence {
+  claim result.held == points_of(verdicts.filter(it => it.status == :proven))
+  claim result.possible == points_of(verdicts)
+  claim (result.held == result.possible) == every it in verdicts { it.status == :proven }
+
   Confidence {
     held: verdicts.sum(it => if it.status == :proven { it.requirement.priority.points } else { 0 }),
     possible: verdicts.sum(it => it.requirement.priority.points),
   }
 }
+
+spec fn points_of(verdicts: [Verdict]) -> Int { verdicts.sum(it => it.requirement.priority.points) }
 
 pub fn Confidence.plus(self, points: Int) -> Confidence {
   Confidence { ..self, held: @held + points }
@@ -68,6 +74,9 @@ pub fn Confidence.plus(self, points: Int) -> Confidence {
 // This rounds down, so it never shows 100 while anything is unproven.
 pub fn Confidence.percent(self) -> Int {
   claim if 0 <= @held < @possible { 0 <= result < 100 }
+  claim if @held >= 0 and @possible > 0 {
+    result * @possible <= @held * 100 < (result + 1) * @possible
+  }
 
   if @possible == 0 { 0 } else { @held * 100 / @possible }
 }

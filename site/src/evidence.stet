@@ -49,6 +49,14 @@ pub fn of_test(mission: Mission, test: Test, build: Build) -> Evidence {
   claim (result.status() == :proven) == passed_since_changes(mission, test, build)
   claim (result.status() == :failed) == last_failed(mission, test, build)
   claim (result.status() == :untested) == never_ran(mission, test, build)
+  claim if result.last_run is some(run) {
+    any at, it in mission.runs {
+      it == run and is_last_run(mission.runs, at, test.number, build)
+    }
+  }
+
+  // It lists just the changes that the test missed, in the records' order.
+  claim result.missed == mission.changes.filter(change => has_missed(mission, test, change, build))
 
   at = find_last_run(mission.runs, test.number, build)
     else return Evidence { last_run: none, missed: [] }
@@ -89,6 +97,16 @@ pub spec fn saw_every_change(mission: Mission, test: Test, run: Run, build: Buil
       if change.build <= build and mission.depends_on(test, name) { change.build <= run.build }
     }
   }
+}
+
+// The change is in the build and reaches the test, which has run, but only on builds before it.
+pub spec fn has_missed(mission: Mission, test: Test, change: Change, build: Build) -> Bool {
+  change.build <= build
+    and mission.reaches(change, test)
+    and not never_ran(mission, test, build)
+    and not any run in mission.runs {
+      run.test == test.number and change.build <= run.build <= build
+    }
 }
 
 pub spec fn last_failed(mission: Mission, test: Test, build: Build) -> Bool {

@@ -21,6 +21,14 @@ test "a run on the build that brought a change has seen it" {
   expect of_test(mission, fix, 4).missed == [change_to("nav", 4)]
 }
 
+test "a test misses the changes after its last run, up to the build, in whatever order they come" {
+  changes =
+    [4, 9_000_000, 2, 3, 1].map(build => change_to("clock", build)) + [change_to("radio", 3)]
+  mission = mission_with([failure(fix, 2), pass(fix, 1), pass(fix, 5)], changes: changes)
+  expect of_test(mission, fix, 4).missed.map(change => change.id) == ["clock 4", "clock 3"]
+  expect of_test(mission, call, 4).missed.is_empty()  // It has never run.
+}
+
 test "a failure stands until the test passes, even after a fix" {
   runs: List<Run> = [pass(fix, 1), failure(fix, 2), pass(fix, 4)]
   expect by_build(mission_with(runs, changes: [change_to("nav", 3)]), [fix])

@@ -23,16 +23,26 @@ pub data Focus { subsystem: Subsystem? = none, source: Source? = none }
 
 pub fn Focus.is_everything(self) -> Bool { self == Focus {} }
 
+// What the filters mean. A change or a module covers a requirement through any one of its tests.
+pub spec fn Focus.covers(self, mission: Mission, requirement: Requirement) -> Bool {
+  (@subsystem is none or @subsystem == requirement.subsystem) and match @source {
+    none => true
+    some(:change(change)) => any test in requirement.tests { mission.reaches(change, test) }
+    some(:module(name)) => any test in requirement.tests { mission.depends_on(test, name) }
+  }
+}
+
 pub fn Focus.admits(self, mission: Mission, requirement: Requirement) -> Bool {
+  claim result == @covers(mission, requirement)
+
   if @subsystem is some(subsystem) and requirement.subsystem != subsystem { return false }
   source = @source else return true
   requirement.tests.any(test => mission.dependencies(test).any(name => source.modules().has(name)))
 }
 
-// A filter leaves verdicts out, and never alters one.
+// A filter leaves verdicts out, and never alters, repeats or moves one.
 pub fn Focus.narrow(self, mission: Mission, verdicts: [Verdict]) -> List<Verdict> {
-  claim every verdict in result { verdicts.has(verdict) }
-  claim every verdict in verdicts { result.has(verdict) == @admits(mission, verdict.requirement) }
+  claim result == verdicts.filter(verdict => @covers(mission, verdict.requirement))
   claim if @is_everything() { result == verdicts }
 
   verdicts.filter(verdict => @admits(mission, verdict.requirement))
@@ -42,15 +52,29 @@ pub fn Focus.narrow(self, mission: Mission, verdicts: [Verdict]) -> List<Verdict
 pub data Impact { reached: Int, left_stale: Int }
 
 pub fn impact(mission: Mission, change: Change, verdicts: [Verdict], build: Build) -> Impact {
+  claim result.reached
+    == verdicts.count(it => any test in it.requirement.tests { mission.reaches(change, test) })
+  claim if mission.changes.has(change) {
+    result.left_stale == verdicts.count(it => {
+      it.status == :stale
+        and any test in it.requirement.tests { evidence.has_missed(mission, test, change, build) }
+    })
+  }
+
   reached = Focus { source: :change(change) }.narrow(mission, verdicts)
   left_stale = reached.count(verdict => {
-    verdict.status == :stale
-      and verdict.requirement.tests.any(
-        test => evidence.of_test(mission, test, build).missed.has(change)
-      )
+    verdict.status == :stale and was_missed(mission, change, verdict.requirement, build)
   })
 
   Impact { reached: reached.size, left_stale }
+}
+
+fn was_missed(mission: Mission, change: Change, requirement: Requirement, build: Build) -> Bool {
+  claim if mission.changes.has(change) {
+    result == any test in requirement.tests { evidence.has_missed(mission, test, change, build) }
+  }
+
+  requirement.tests.any(test => evidence.of_test(mission, test, build).missed.has(change))
 }
 
 // The proven requirements that a new change would turn stale, and the hours to prove them again.

@@ -59,6 +59,10 @@ pub spec fn Mission.depends_on(self, test: Test, module: Text) -> Bool {
   modules.is_beneath(@uses, test.exercises, module)
 }
 
+pub spec fn Mission.reaches(self, change: Change, test: Test) -> Bool {
+  any module in change.touches { @depends_on(test, module) }
+}
+
 pub fn Mission.dependencies(self, test: Test) -> List<Text> {
   claim every module: Text { result.has(module) == @depends_on(test, module) }
 

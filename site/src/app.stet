@@ -5,11 +5,15 @@ import widgets/tooltips
 import ./changes { Changes }
 import ./details { Details }
 import ./dossier { Dossier }
+import ./logbook
 import ./review
 import ./summary { Summary }
 import ./top_bar { TopBar }
 import ./trend { Trend }
 import ./wall { Wall }
+
+// The board's results can't be brought back once they're cleared.
+claim before logbook.clear() { dialog.confirm returned true }
 
 view Page() {
   <div class="app">

@@ -29,6 +29,8 @@ pub fn record(test: Test, build: Build, outcome: Outcome) -> Bool {
   @store.change(rig => rig.record(test, build, outcome))
 }
 
-pub fn take_back(result: Result) { @store.change(rig => rig.take_back(result)) }
+pub fn take_back(result: Result, shown_at: Int) {
+  @store.change(rig => rig.take_back(result, shown_at))
+}
 
 pub fn clear() { @store.set(Rig {}) }

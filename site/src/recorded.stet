@@ -14,13 +14,13 @@ pub view Recorded() {
         <button class="small ghost end" on.click={await start_over()}>"Start over"</button>
       </div>
       <ul>
-        for at, result in logbook.results key at { <Entry result={result}/> }
+        for at, result in logbook.results key at { <Entry result={result} at={at}/> }
       </ul>
     </div>
   }
 }
 
-view Entry(result: Result) {
+view Entry(result: Result, at: Int) {
   run = result.run
   words = "{mission.test_id(run.test)} {run.outcome.name} on build {run.build}"
 
@@ -31,7 +31,7 @@ view Entry(result: Result) {
       class="small ghost icon"
       aria-label="Take back {words}"
       data-tip="Take it back, and return its {result.hours} h"
-      on.click={logbook.take_back(result)}
+      on.click={logbook.take_back(result, at)}
     >
       <Icon name={icons.undo_2}/>
     </button>

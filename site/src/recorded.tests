@@ -1,3 +1,4 @@
+import json
 import test_tabs { BrowserTab, css, open_tab, role }
 
 with test_tabs
@@ -31,6 +32,26 @@ test "a failure spends its hours, and isn't proposed again" {
   tab.click("Take back T-03 failed on build 12")
   expect totals(tab) == "20 22 3 3" and tab.value("Hours left on the rig") == "24"
   expect tab.is_visible(role(:button, "T-03 failed"))
+}
+
+test "taking back one of several results removes just that one, and returns just its hours" {
+  tab = open_tab("/")
+  for label in ["T-01 passed", "T-11 passed", "T-27 failed"] { tab.click(label) }
+  tab.click("Take back T-11 passed on build 12")
+  expect tab.texts(css(".entry")) == ["T-01 passed on build 12", "T-27 failed on build 12"]
+  expect tab.value("Hours left on the rig") == "13" and tab.is_visible("PRP-04, stale")
+}
+
+test "of two equal results, the one that was clicked goes" {
+  tab = open_tab("/")
+  results = ["failed", "passed", "failed"].map(outcome => {
+    json.fill(`{"run":{"test":3,"build":12,"outcome":?},"hours":3}`, outcome)
+  })
+
+  tab.store(:local, "rig", "\{\"results\":[{results.join(",")}]}")
+  tab.click(css(".recorded li:first-child button"))
+  expect tab.texts(css(".entry")) == ["T-03 passed on build 12", "T-03 failed on build 12"]
+  expect tab.is_visible("GNC-04, failed")
 }
 
 test "a double click doesn't record the row that slides under the pointer" {

@@ -30,17 +30,37 @@ pub fn Rig.record(edit self, test: Test, build: Build, outcome: Outcome) -> Bool
         + [Result { run: Run { test: test.number, build, outcome }, hours: test.hours }]
   }
 
+  claim identical(self, Rig { ..old self, hours_left: @hours_left, results: @results })
+
   if test.hours > @hours_left { return false }
   @hours_left -= test.hours
   @results.push(Result { run: Run { test: test.number, build, outcome }, hours: test.hours })
   true
 }
 
-// Its hours go back to the rig. Nothing happens if it has gone already, as by another tab.
-pub fn Rig.take_back(edit self, taken: Result) {
-  claim if not (old @results).has(taken) { identical(self, old self) }
+// Removes the result that was shown at this position, and returns its hours to the rig. Another tab
+// may have moved it since. If that tab has taken it back already, nothing happens.
+pub fn Rig.take_back(edit self, taken: Result, shown_at: Int) {
+  spec before = old @results
+  claim if not before.has(taken) { identical(self, old self) }
+  claim if before.has(taken) {
+    any at, it in before { it == taken and @results == before.without(at) }
+  }
 
-  at = @results.find_last(taken) else return
+  // The order decides which run is the last, so an equal result elsewhere won't do in its place.
+  claim if before.get(shown_at) == taken { @results == before.without(shown_at) }
+  claim if before.has(taken) {
+    @hours_left == min(old @hours_left + taken.hours, most_hours)
+  }
+
+  claim identical(self, Rig { ..old self, hours_left: @hours_left, results: @results })
+
+  at = if @results.get(shown_at) == taken {
+    shown_at
+  } else {
+    @results.find_last(taken) else return
+  }
+
   @results.remove(at)
   @hours_left = min(@hours_left + taken.hours, most_hours)
 }

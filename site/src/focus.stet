@@ -84,7 +84,7 @@ pub fn cost_of_changing(mission: Mission, module: Str, verdicts: [Verdict]) -> C
   lost =
     Focus { source: :module(module) }.narrow(mission, verdicts).filter(it => it.status == :proven)
   reruns = mission.tests.filter(test => {
-    mission.dependencies(test).has(module) and lost.any(it => it.requirement.tests.has(test))
+    mission.dependencies(test).has(module) and lost.any(it => test.is_among(it.requirement.tests))
   })
 
   Cost { requirements: lost.size, hours: reruns.sum(test => test.hours) }

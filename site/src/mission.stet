@@ -23,6 +23,7 @@ pub table Priority | label: Str | points: Size {
 
 pub type RigHours = Int where 1 <= it <= 24
 
+// A test is known by its number, whatever title a record gives it.
 pub data Test { key number: Int, title: Text, hours: RigHours, exercises: List<Text> }
 
 pub data Requirement {
@@ -49,7 +50,32 @@ pub data Mission {
   changes: List<Change>,
   // These may be in any order of builds. Of two runs on one build, the later is listed later.
   runs: List<Run>,
+} where agree_on_tests(tests, requirements)
+
+// If records gave one test two lengths, no plan could be said to fit, and if they gave it two sets
+// of modules, it could be both stale and proven. So each test is listed once, and a requirement
+// names it at most once, and as it's listed.
+pub fn agree_on_tests(tests: [Test], requirements: [Requirement]) -> Bool {
+  has_no_repeat(tests) and requirements.all(requirement => {
+    has_no_repeat(requirement.tests) and requirement.tests.all(test => test.is_listed_in(tests))
+  })
 }
+
+fn has_no_repeat(tests: [Test]) -> Bool {
+  claim result == tests.all_distinct(test => test.number)
+
+  for at, test in tests {
+    if test.is_among(tests[..at]) { return false }
+  }
+
+  true
+}
+
+pub fn Test.is_listed_in(self, tests: [Test]) -> Bool {
+  tests.any(it => it.number == @number and it.hours == @hours and it.exercises == @exercises)
+}
+
+pub fn Test.is_among(self, tests: [Test]) -> Bool { tests.any(it => it.number == @number) }
 
 pub fn test_id(number: Int) -> Text { "T-{number.zero_pad(2)}" }
 

@@ -30,7 +30,7 @@ pub fn outlook(
 
   claim if result is :restorable(needs) {
     every test in needs {
-      not set_aside.has(test) and not is_awaiting_fix(mission, test, build)
+      not test.is_among(set_aside) and not is_awaiting_fix(mission, test, build)
     }
   }
 
@@ -42,7 +42,7 @@ pub fn outlook(
 
   claim if result is :set_aside(test) {
     requirement.tests.has(test)
-      and set_aside.has(test)
+      and test.is_among(set_aside)
       and not evidence.passed_since_changes(mission, test, build)
   }
 
@@ -54,7 +54,7 @@ pub fn outlook(
     return :needs_fix(test)
   }
 
-  if needs.first_where(test => set_aside.has(test)) is some(test) { return :set_aside(test) }
+  if needs.first_where(test => test.is_among(set_aside)) is some(test) { return :set_aside(test) }
   :restorable(needs)
 }
 
@@ -67,7 +67,7 @@ pub fn is_awaiting_fix(mission: Mission, test: Test, build: Build) -> Bool {
 }
 
 pub fn Prospect.is_restored_by(self, tests: [Test]) -> Bool {
-  @outlook is :restorable(needs) and needs.all(test => tests.has(test))
+  @outlook is :restorable(needs) and needs.all(test => test.is_among(tests))
 }
 
 // The tests that reruns would have to pass. It's empty if reruns can't help.
@@ -81,10 +81,30 @@ pub spec fn points_restored(prospects: [Prospect], tests: [Test]) -> Int {
   prospects.sum(it => if it.is_restored_by(tests) { it.requirement.priority.points } else { 0 })
 }
 
+// Whether a rival plan allows each of its tests all the hours that the requirements say it takes.
+pub spec fn pays_in_full(rival: [Test], prospects: [Prospect]) -> Bool {
+  every prospect in prospects {
+    if prospect.outlook is :restorable(needs) {
+      every need in needs {
+        every test in rival {
+          if test.number == need.number { test.hours >= need.hours }
+        }
+      }
+    }
+  }
+}
+
+spec fn come_from(goals: [Goal], prospects: [Prospect]) -> Bool {
+  every goal in goals {
+    any prospect in prospects { prospect.outlook == :restorable(goal.needs) }
+  }
+}
+
 pub data Proposal { tests: List<Test>, hours: Int, points: Int, restored: List<Prospect> }
 
 // It searches once, and can then answer for any number of hours.
 pub type Planner { pub readonly prospects: List<Prospect>, frontier: Frontier }
+  claim come_from(@frontier.goals, @prospects)
   claim every tests: List<Test> {
     search.points_of(@frontier.goals, tests) == points_restored(@prospects, tests)
   }
@@ -94,6 +114,7 @@ pub fn Planner.new(take prospects: List<Prospect>) -> Planner {
 
   var goals = List<Goal>()
   for at, prospect in prospects {
+    invariant come_from(goals, prospects)
     invariant every tests: List<Test> {
       search.points_of(goals, tests) == points_restored(prospects[..at], tests)
     }
@@ -110,7 +131,11 @@ pub fn Planner.propose(self, hours: Size) -> Proposal {
   // The reruns fit, and a test that several requirements share is listed and counted once.
   claim result.hours == result.tests.sum(test => test.hours) and result.hours <= hours
   claim every later in 0..result.tests.size {
-    every earlier in 0..later { result.tests[earlier] != result.tests[later] }
+    every earlier in 0..later { result.tests[earlier].number != result.tests[later].number }
+  }
+
+  claim every test in result.tests {
+    any prospect in @prospects { prospect.outlook is :restorable(needs) and needs.has(test) }
   }
 
   claim result.restored == @prospects.filter(prospect => prospect.is_restored_by(result.tests))
@@ -118,18 +143,21 @@ pub fn Planner.propose(self, hours: Size) -> Proposal {
 
   // No other reruns that fit restore more, and none restore as much in less time.
   claim every rival: List<Test> {
-    if search.hours_of(rival) <= hours { points_restored(@prospects, rival) <= result.points }
+    if pays_in_full(rival, @prospects) and search.hours_of(rival) <= hours {
+      points_restored(@prospects, rival) <= result.points
+    }
   }
 
   claim every rival: List<Test> {
-    if points_restored(@prospects, rival) >= result.points {
+    if pays_in_full(rival, @prospects) and points_restored(@prospects, rival) >= result.points {
       search.hours_of(rival) >= result.hours
     }
   }
 
   plan = @frontier.best(hours)
   restored = @prospects.filter(prospect => prospect.is_restored_by(plan.tests))
-  Proposal { tests: plan.tests, hours: plan.hours, points: plan.points, restored }
+  points = restored.sum(prospect => prospect.requirement.priority.points)
+  Proposal { tests: plan.tests, hours: plan.hours, points, restored }
 }
 
 // How many more hours it would take if each requirement had its tests run for it alone.
@@ -138,7 +166,7 @@ pub fn Proposal.hours_saved(self) -> Int {
 }
 
 pub fn Proposal.restored_through(self, test: Test) -> List<Prospect> {
-  @restored.filter(prospect => prospect.needs().has(test))
+  @restored.filter(prospect => test.is_among(prospect.needs()))
 }
 
 // The fewest hours in which reruns could prove any one of these.

@@ -42,6 +42,15 @@ test "a proposal weighs priorities, and counts a shared test once" {
   expect proposal.restored_through(fix).map(it => it.requirement.id) == ["land", "locate"]
 }
 
+test "a test under another title is the same test, to book, to credit and to set aside" {
+  retitled = Test { ..call, title: "Phone home" }
+  requirements = [needing([call], id: "report"), needing([retitled], id: "listen")]
+  proposal = planner_for(mission_with([]), requirements, 1).propose(6)
+  expect proposal.tests == [call] and proposal.hours == 3 and proposal.hours_saved() == 3
+  expect proposal.restored_through(call).map(it => it.requirement.id) == ["report", "listen"]
+  expect outlook(mission_with([]), needing([retitled]), 1, [call]) == :set_aside(retitled)
+}
+
 test "on Kestrel, passing a proposal proves just what it names" {
   build = each(1..=12)
   before = kestrel.records

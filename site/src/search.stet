@@ -12,7 +12,7 @@ pub data Goal { points: Size, needs: List<Test> }
 
 pub data Plan { tests: List<Test> = [], hours: Int = 0, points: Int = 0 }
 
-pub fn Goal.is_met_by(self, tests: [Test]) -> Bool { @needs.all(test => tests.has(test)) }
+pub fn Goal.is_met_by(self, tests: [Test]) -> Bool { @needs.all(test => test.is_among(tests)) }
 
 pub spec fn hours_of(tests: [Test]) -> Int { tests.sum(test => test.hours) }
 
@@ -20,24 +20,48 @@ pub spec fn points_of(goals: [Goal], tests: [Test]) -> Int {
   goals.sum(goal => if goal.is_met_by(tests) { goal.points } else { 0 })
 }
 
+// Whether a rival plan allows each of its tests all the hours that the goals say it takes.
+pub spec fn pays_in_full(rival: [Test], goals: [Goal]) -> Bool {
+  every goal in goals { pays_for(rival, goal) }
+}
+
+pub spec fn pays_for(rival: [Test], goal: Goal) -> Bool {
+  every need in goal.needs {
+    every test in rival {
+      if test.number == need.number { test.hours >= need.hours }
+    }
+  }
+}
+
+// Whether each test is one that a goal asks for.
+pub spec fn are_asked_for(tests: [Test], goals: [Goal]) -> Bool {
+  every test in tests {
+    any goal in goals { goal.needs.has(test) }
+  }
+}
+
 // No test is booked twice, and the plan's hours are those of its tests.
 pub spec fn counts_once(plan: Plan) -> Bool {
   plan.hours == hours_of(plan.tests) and every later in 0..plan.tests.size {
-    every earlier in 0..later { plan.tests[earlier] != plan.tests[later] }
+    every earlier in 0..later { plan.tests[earlier].number != plan.tests[later].number }
   }
 }
 
 // The plan has at least the points that it says. It may meet a goal that it didn't pursue.
 spec fn is_honest(plan: Plan, goals: [Goal]) -> Bool {
-  counts_once(plan) and plan.points <= points_of(goals, plan.tests)
+  counts_once(plan)
+    and are_asked_for(plan.tests, goals)
+    and plan.points <= points_of(goals, plan.tests)
 }
 
 // The plans that are worth having, for any number of hours.
 pub type Frontier { pub readonly goals: List<Goal>, plans: List<Plan> }
   claim every plan in @plans { is_honest(plan, @goals) }
   claim every rival: List<Test> {
-    any plan in @plans {
-      plan.hours <= hours_of(rival) and plan.points >= points_of(@goals, rival)
+    if pays_in_full(rival, @goals) {
+      any plan in @plans {
+        plan.hours <= hours_of(rival) and plan.points >= points_of(@goals, rival)
+      }
     }
   }
 
@@ -47,7 +71,9 @@ pub fn Frontier.new(take goals: List<Goal>) -> Frontier {
   var plans: List<Plan> = [Plan {}]
   for at in 0..goals.size {
     invariant every rival: List<Test> {
-      any plan in plans { keeps_up(plan, rival, goals, at) }
+      if pays_in_full(rival, goals) {
+        any plan in plans { keeps_up(plan, rival, goals, at) }
+      }
     }
 
     plans = without_outdone(branched(plans, goals, at), goals, at + 1)
@@ -57,16 +83,21 @@ pub fn Frontier.new(take goals: List<Goal>) -> Frontier {
 }
 
 pub fn Frontier.best(self, hours: Size) -> Plan {
-  claim result.hours <= hours and counts_once(result)
-  claim result.points == points_of(@goals, result.tests)
+  claim result.hours <= hours and counts_once(result) and are_asked_for(result.tests, @goals)
+  claim result.points <= points_of(@goals, result.tests)
+  claim if pays_in_full(result.tests, @goals) { result.points == points_of(@goals, result.tests) }
 
   // No choice of tests that fits wins more, and none wins as much in less time.
   claim every rival: List<Test> {
-    if hours_of(rival) <= hours { points_of(@goals, rival) <= result.points }
+    if pays_in_full(rival, @goals) and hours_of(rival) <= hours {
+      points_of(@goals, rival) <= result.points
+    }
   }
 
   claim every rival: List<Test> {
-    if points_of(@goals, rival) >= result.points { hours_of(rival) >= result.hours }
+    if pays_in_full(rival, @goals) and points_of(@goals, rival) >= result.points {
+      hours_of(rival) >= result.hours
+    }
   }
 
   var best = Plan {}
@@ -121,15 +152,16 @@ fn Plan.pursuing(self, goal: Goal, pending: [Goal]) -> Plan {
   proved require counts_once(self) and pending.has(goal)
   claim counts_once(result) and result.points == @points + goal.points
   claim goal.is_met_by(result.tests) and every test in @tests { result.tests.has(test) }
+  claim every test in result.tests { @tests.has(test) or goal.needs.has(test) }
   claim every rival: List<Test> {
-    if goal.is_met_by(rival) {
+    if goal.is_met_by(rival) and pays_for(rival, goal) {
       commitment(result, rival, pending) <= commitment(self, rival, pending)
     }
   }
 
   var plan = Plan { ..self, points: @points + goal.points }
   for test in goal.needs {
-    if plan.tests.has(test) { continue }
+    if test.is_among(plan.tests) { continue }
     plan.tests.push(test)
     plan.hours += test.hours
   }
@@ -137,12 +169,12 @@ fn Plan.pursuing(self, goal: Goal, pending: [Goal]) -> Plan {
   plan
 }
 
-fn is_needed(test: Test, goals: [Goal]) -> Bool { goals.any(goal => goal.needs.has(test)) }
+fn is_needed(test: Test, goals: [Goal]) -> Bool { goals.any(goal => test.is_among(goal.needs)) }
 
 fn Plan.outdoes(self, other: Plan, pending: [Goal]) -> Bool {
   @hours <= other.hours
     and @points >= other.points
-    and other.tests.all(test => @tests.has(test) or not is_needed(test, pending))
+    and other.tests.all(test => test.is_among(@tests) or not is_needed(test, pending))
 }
 
 // `done` is how many of the goals have been decided.

@@ -17,8 +17,9 @@ fn row_for(test: Test) -> Row {
 }
 
 pub view TestTable() {
-  live tests =
-    logbook.records.tests.filter(test => review.in_view.any(it => it.requirement.tests.has(test)))
+  live tests = logbook.records.tests.filter(
+    test => review.in_view.any(it => test.is_among(it.requirement.tests))
+  )
   live rows = @tests.map(test => row_for(test))
   live columns = [
     column("name", "Test", width: 220),

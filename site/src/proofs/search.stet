@@ -5,7 +5,11 @@ part of search
 
 // The hours of the rival's tests that a pending goal needs, and that aren't booked yet.
 spec fn owed(rival: [Test], booked: [Test], pending: [Goal]) -> Int {
-  rival.sum(test => if is_needed(test, pending) and not booked.has(test) { test.hours } else { 0 })
+  rival.sum(test => if is_needed(test, pending) and not test.is_among(booked) {
+    test.hours
+  } else {
+    0
+  })
 }
 
 spec fn commitment(plan: Plan, rival: [Test], pending: [Goal]) -> Int {
@@ -14,6 +18,7 @@ spec fn commitment(plan: Plan, rival: [Test], pending: [Goal]) -> Int {
 
 spec fn keeps_up(plan: Plan, rival: [Test], goals: [Goal], done: Int) -> Bool {
   0 <= done <= goals.size
+    and pays_in_full(rival, goals)
     and plan.points >= points_of(goals[..done], rival)
     and commitment(plan, rival, goals[done..]) <= hours_of(rival)
 }
@@ -26,8 +31,8 @@ proof fn owes_no_more(
   other_pending: [Goal],
 ) {
   require every test in rival {
-    if is_needed(test, pending) and not booked.has(test) {
-      is_needed(test, other_pending) and not other.has(test)
+    if is_needed(test, pending) and not test.is_among(booked) {
+      is_needed(test, other_pending) and not test.is_among(other)
     }
   }
 
@@ -43,6 +48,7 @@ proof fn branches_are_honest(plan: Plan, longer: Plan, goals: [Goal], at: Int) {
   require 0 <= at < goals.size and is_honest(plan, goals[..at])
   require counts_once(longer) and longer.points == plan.points + goals[at].points
   require goals[at].is_met_by(longer.tests) and every test in plan.tests { longer.tests.has(test) }
+  require every test in longer.tests { plan.tests.has(test) or goals[at].needs.has(test) }
   claim is_honest(plan, goals[..at + 1]) and is_honest(longer, goals[..at + 1])
 
   more_tests_win_more(goals[..at], plan.tests, longer.tests)

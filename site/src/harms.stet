@@ -58,7 +58,7 @@ pub proof fn passing_reruns_keep_their_promise(
   passes: [Run],
   requirement: Requirement,
   build: Build,
-  set_aside: [Test],
+  set_aside: [Int],
 ) {
   require adds_passes(before, after, passes, build)
   require reruns.outlook(before, requirement, build, set_aside) is :restorable(needs)

@@ -7,6 +7,7 @@ import ./reruns { Outlook }
 
 pub view LeftOver() {
   live by_reason = planning.left_over.group_by(prospect => reason(prospect.outlook))
+  live set_aside = logbook.records.tests.filter(test => logbook.set_aside.has(test.number))
 
   if not @by_reason.is_empty() {
     <div class="left-over">
@@ -19,10 +20,10 @@ pub view LeftOver() {
       </dl>
     </div>
   }
-  if not logbook.set_aside.is_empty() {
+  if not @set_aside.is_empty() {
     <div class="row set-aside">
       <span class="muted">"Planning without"</span>
-      for test in logbook.set_aside {
+      for test in @set_aside {
         <button
           class="small"
           aria-label="Bring back {test.id()}"

@@ -7,7 +7,7 @@ import ./rig { Hours, Result, Rig }
 live store = storage.slot("rig", Rig {})
 
 pub live hours_left = @store.value.hours_left
-pub live set_aside = kestrel.records.tests.filter(test => @store.value.is_set_aside(test))
+pub live set_aside = @store.value.set_aside
 pub live results = @store.value.results
 
 // Kestrel's records, with the board's own results added.

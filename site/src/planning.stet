@@ -1,33 +1,30 @@
 // The plan for the requirements in view.
-import ./board { Confidence }
+import ./forecast { Forecaster, Question }
 import ./logbook
-import ./reruns { Planner, Prospect }
 import ./review
 
 // This is enough to run every test once.
 pub const charted_hours = 120
 
-pub live planner = Planner(review.in_view.map(verdict => {
-  outlook = reruns.outlook(logbook.records, verdict.requirement, review.build, logbook.set_aside)
-  Prospect { requirement: verdict.requirement, outlook }
-}))
+live forecaster = Forecaster(Question {
+  mission: logbook.records,
+  build: review.build,
+  focus: review.filter,
+  set_aside: logbook.set_aside,
+})
 
-pub live proposal = @planner.propose(logbook.hours_left)
+live shown = @forecaster.forecast(logbook.hours_left)
 
-pub live confidence_now = board.confidence(review.in_view)
-pub live confidence_after = @confidence_now.plus(@proposal.points)
+pub live proposal = @shown.proposal
+pub live confidence_now = @shown.now
+pub live confidence_after = @shown.after
+pub live left_over = @shown.left_over
 
 // The percent of confidence that the best plan reaches, for each number of hours from 0.
-pub live payoff = List.filled_by(charted_hours + 1, hours => {
-  @confidence_now.plus(@planner.propose(hours).points).percent()
-})
+pub live payoff =
+  List.filled_by(charted_hours + 1, hours => @forecaster.forecast(hours).after.percent())
 
 // The fewest hours that would beat the proposal, and the percent that they'd reach.
 pub live next_step = @payoff
   .find_where(percent => percent > @confidence_after.percent())
   .map(hours => (hours, @payoff[hours]))
-
-// The requirements that would still be unproven if every proposed rerun passed.
-pub live left_over = @planner.prospects.filter(prospect => {
-  prospect.outlook is not :proven and not prospect.is_restored_by(@proposal.tests)
-})

@@ -12,11 +12,12 @@ pub type Outlook =
 
 pub data Prospect { requirement: Requirement, outlook: Outlook }
 
+// `set_aside` has the numbers of the tests to plan without.
 pub fn outlook(
   mission: Mission,
   requirement: Requirement,
   build: Build,
-  set_aside: [Test],
+  set_aside: [Int],
 ) -> Outlook {
   claim (result is :proven) == (evidence.status(mission, requirement, build) == :proven)
 
@@ -30,7 +31,7 @@ pub fn outlook(
 
   claim if result is :restorable(needs) {
     every test in needs {
-      not test.is_among(set_aside) and not is_awaiting_fix(mission, test, build)
+      not set_aside.has(test.number) and not is_awaiting_fix(mission, test, build)
     }
   }
 
@@ -42,7 +43,7 @@ pub fn outlook(
 
   claim if result is :set_aside(test) {
     requirement.tests.has(test)
-      and test.is_among(set_aside)
+      and set_aside.has(test.number)
       and not evidence.passed_since_changes(mission, test, build)
   }
 
@@ -54,7 +55,7 @@ pub fn outlook(
     return :needs_fix(test)
   }
 
-  if needs.first_where(test => test.is_among(set_aside)) is some(test) { return :set_aside(test) }
+  if needs.first_where(test => set_aside.has(test.number)) is some(test) { return :set_aside(test) }
   :restorable(needs)
 }
 

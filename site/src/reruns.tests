@@ -23,8 +23,8 @@ test "a failed test is worth rerunning only once the code beneath it has changed
 
 test "setting a test aside matters only if it's needed" {
   records = mission_with([pass(fix, 1)])
-  expect outlook(records, needing([fix, call]), 1, [call]) == :set_aside(call)
-  expect outlook(records, needing([fix, call]), 1, [fix]) == :restorable([call])
+  expect outlook(records, needing([fix, call]), 1, [call.number]) == :set_aside(call)
+  expect outlook(records, needing([fix, call]), 1, [fix.number]) == :restorable([call])
 }
 
 test "a proposal weighs priorities, and counts a shared test once" {
@@ -48,7 +48,7 @@ test "a test under another title is the same test, to book, to credit and to set
   proposal = planner_for(mission_with([]), requirements, 1).propose(6)
   expect proposal.tests == [call] and proposal.hours == 3 and proposal.hours_saved() == 3
   expect proposal.restored_through(call).map(it => it.requirement.id) == ["report", "listen"]
-  expect outlook(mission_with([]), needing([retitled]), 1, [call]) == :set_aside(retitled)
+  expect outlook(mission_with([]), needing([retitled]), 1, [call.number]) == :set_aside(retitled)
 }
 
 test "on Kestrel, passing a proposal proves just what it names" {

@@ -17,8 +17,6 @@ pub data Rig {
 
 pub Rig is Json
 
-pub fn Rig.is_set_aside(self, test: Test) -> Bool { @set_aside.has(test.number) }
-
 // A run uses up its hours whether it passes or fails. Returns false if it doesn't fit.
 pub fn Rig.record(edit self, test: Test, build: Build, outcome: Outcome) -> Bool {
   claim result == (test.hours <= old @hours_left)

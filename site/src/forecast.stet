@@ -1,0 +1,138 @@
+// Joins the rules up, from the records and the board's choices to the plan and what it promises.
+// The claims here are put in terms of the records alone, and not of the steps in between.
+import ./board { Confidence, Verdict }
+import ./evidence
+import ./focus { Focus }
+import ./mission { Build, Mission, Requirement, Test }
+import ./reruns { Planner, Proposal, Prospect }
+import ./search
+
+part proofs/forecast
+
+// All that a plan depends on, but for the hours. `set_aside` has the numbers of tests.
+pub data Question { mission: Mission, build: Build, focus: Focus, set_aside: List<Int> }
+
+pub spec fn Question.in_view(self) -> List<Requirement> {
+  @mission.requirements.filter(requirement => @focus.covers(@mission, requirement))
+}
+
+// Whether the board could run the test: it's a real one, isn't set aside and doesn't await a fix.
+pub spec fn Question.allows(self, test: Test) -> Bool {
+  test.is_listed_in(@mission.tests)
+    and not @set_aside.has(test.number)
+    and not evidence.failed_since_changes(@mission, test, @build)
+}
+
+pub spec fn Question.allows_all(self, tests: [Test]) -> Bool {
+  every test in tests { @allows(test) }
+}
+
+pub spec fn Question.is_proven_after(self, requirement: Requirement, passes: [Test]) -> Bool {
+  not requirement.tests.is_empty() and every test in requirement.tests {
+    test.is_among(passes) or evidence.passed_since_changes(@mission, test, @build)
+  }
+}
+
+// The points that the requirements in view would hold if these tests were run, and passed.
+pub spec fn Question.points_after(self, passes: [Test]) -> Int {
+  @in_view().sum(it => if @is_proven_after(it, passes) { it.priority.points } else { 0 })
+}
+
+// `left_over` has the requirements that would still be unproven if every proposed rerun passed.
+pub data Forecast {
+  proposal: Proposal,
+  now: Confidence,
+  after: Confidence,
+  left_over: List<Prospect>,
+}
+
+// It searches once, and can then answer for any number of hours.
+pub type Forecaster { pub readonly question: Question, planner: Planner, now: Confidence }
+  claim @planner.prospects.map(it => it.requirement) == @question.in_view()
+  claim every prospect in @planner.prospects { is_sound(@question, prospect) }
+  claim @now.held == @question.points_after([])
+  claim @now.possible == @question.in_view().sum(it => it.priority.points)
+
+pub fn Forecaster.new(take question: Question) -> Forecaster {
+  claim identical(result.question, question)
+
+  Question { mission, build, focus, .. } = question
+  judged = board.judge(mission, build)
+  verdicts = focus.narrow(mission, judged)
+  prove judged.map(it => it.requirement) == mission.requirements
+  proof filter_by_part(
+    judged,
+    it => it.requirement,
+    it => focus.covers(mission, it.requirement),
+    it => focus.covers(mission, it),
+  )
+  prospects = verdicts.map(verdict => prospect_of(question, verdict.requirement))
+  prove verdicts.map(it => it.requirement) == question.in_view()
+  proof verdicts_count_truly(question, verdicts)
+  Forecaster { question, planner: Planner(prospects), now: board.confidence(verdicts) }
+}
+
+fn prospect_of(question: Question, requirement: Requirement) -> Prospect {
+  claim result.requirement == requirement and is_sound(question, result)
+
+  outlook = reruns.outlook(question.mission, requirement, question.build, question.set_aside)
+  Prospect { requirement, outlook }
+}
+
+pub fn Forecaster.forecast(self, hours: Size) -> Forecast {
+  spec tests = result.proposal.tests
+
+  // The reruns fit, each is listed once, and each is allowed and needed by a requirement in view.
+  claim result.proposal.hours == search.hours_of(tests) and result.proposal.hours <= hours
+  claim tests.all_distinct(test => test.number) and @question.allows_all(tests)
+  claim every test in tests {
+    not evidence.passed_since_changes(@question.mission, test, @question.build)
+      and any requirement in @question.in_view() { requirement.tests.has(test) }
+  }
+
+  // Both figures are for the requirements in view.
+  claim result.now.held == @question.points_after([])
+  claim result.after.held == @question.points_after(tests)
+  claim result.now.possible == @question.in_view().sum(it => it.priority.points)
+  claim result.after.possible == result.now.possible
+
+  // It names just the requirements that it would prove, and just those that it would leave.
+  claim result.proposal.restored.map(it => it.requirement) == @question.in_view().filter(it => {
+    @question.is_proven_after(it, tests) and not @question.is_proven_after(it, [])
+  })
+
+  claim result.left_over.map(it => it.requirement)
+    == @question.in_view().filter(it => not @question.is_proven_after(it, tests))
+
+  // No other allowed reruns that fit end higher, and none end as high in less time.
+  claim every rival: List<Test> {
+    if @question.allows_all(rival) and search.hours_of(rival) <= hours {
+      @question.points_after(rival) <= result.after.held
+    }
+  }
+
+  claim every rival: List<Test> {
+    if @question.allows_all(rival) and @question.points_after(rival) >= result.after.held {
+      search.hours_of(rival) >= result.proposal.hours
+    }
+  }
+
+  proposal = @planner.propose(hours)
+  left_over = @planner.prospects.filter(prospect => {
+    prospect.outlook is not :proven and not prospect.is_restored_by(proposal.tests)
+  })
+
+  prove @question.allows_all(proposal.tests)
+  proof planner_counts_truly(@question, @planner.prospects, proposal.tests)
+  prove every rival: List<Test> {
+    if @question.allows_all(rival) {
+      reruns.pays_in_full(rival, @planner.prospects)
+        and @question.points_after(rival)
+          == @now.held + reruns.points_restored(@planner.prospects, rival)
+    }
+  } by {
+    planner_counts_truly(@question, @planner.prospects, rival)
+  }
+
+  Forecast { proposal, now: @now, after: @now.plus(proposal.points), left_over }
+}

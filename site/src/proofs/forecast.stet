@@ -1,0 +1,111 @@
+// Why the planner's points, which it counts from outlooks, are those that the records would give.
+part of forecast
+
+// Whether the outlook is the true one for its requirement.
+spec fn is_sound(question: Question, prospect: Prospect) -> Bool {
+  tests = prospect.requirement.tests
+  match prospect.outlook {
+    :proven => question.is_proven_after(prospect.requirement, [])
+    :restorable(needs) => not needs.is_empty()
+      and (every test in needs {
+        tests.has(test) and is_due(question, test) and not is_barred(question, test)
+      })
+      and every test in tests {
+        if is_due(question, test) { needs.has(test) }
+      }
+    :has_no_tests => tests.is_empty()
+    :needs_fix(test) | :set_aside(test) =>
+      tests.has(test) and is_due(question, test) and is_barred(question, test)
+  }
+}
+
+spec fn is_due(question: Question, test: Test) -> Bool {
+  not evidence.passed_since_changes(question.mission, test, question.build)
+}
+
+spec fn is_barred(question: Question, test: Test) -> Bool {
+  question.set_aside.has(test.number)
+    or evidence.failed_since_changes(question.mission, test, question.build)
+}
+
+// The records agree about each test, so what holds of one record of it holds of another.
+proof fn one_number_is_one_test(question: Question, a: Test, b: Test) {
+  require a.is_listed_in(question.mission.tests) and b.is_listed_in(question.mission.tests)
+  require a.number == b.number
+  claim a.hours == b.hours and is_barred(question, a) == is_barred(question, b)
+
+  prove a.exercises == b.exercises
+}
+
+proof fn outlook_comes_true(question: Question, prospect: Prospect, passes: [Test]) {
+  require is_sound(question, prospect) and question.allows_all(passes)
+  require question.mission.requirements.has(prospect.requirement)
+  claim question.is_proven_after(prospect.requirement, []) == (prospect.outlook is :proven)
+  claim question.is_proven_after(prospect.requirement, passes)
+    == (prospect.outlook is :proven or prospect.is_restored_by(passes))
+  claim every need in prospect.requirement.tests {
+    every test in passes {
+      if test.number == need.number { test.hours == need.hours }
+    }
+  }
+
+  prove every need in prospect.requirement.tests {
+    every test in passes {
+      if test.number == need.number { test.hours == need.hours and not is_barred(question, need) }
+    }
+  } by {
+    one_number_is_one_test(question, test, need)
+  }
+}
+
+proof fn planner_counts_truly(question: Question, prospects: [Prospect], passes: [Test]) {
+  require prospects.map(it => it.requirement) == question.in_view()
+  require every prospect in prospects { is_sound(question, prospect) }
+  require question.allows_all(passes)
+  claim reruns.pays_in_full(passes, prospects)
+  claim question.points_after(passes)
+    == question.points_after([]) + reruns.points_restored(prospects, passes)
+  claim every prospect in prospects {
+    question.is_proven_after(prospect.requirement, []) == (prospect.outlook is :proven)
+      and question.is_proven_after(prospect.requirement, passes)
+        == (prospect.outlook is :proven or prospect.is_restored_by(passes))
+  }
+
+  prove every prospect in prospects {
+    question.is_proven_after(prospect.requirement, []) == (prospect.outlook is :proven)
+      and question.is_proven_after(prospect.requirement, passes)
+        == (prospect.outlook is :proven or prospect.is_restored_by(passes))
+      and every need in prospect.requirement.tests {
+        every test in passes {
+          if test.number == need.number { test.hours == need.hours }
+        }
+      }
+  } by {
+    outlook_comes_true(question, prospect, passes)
+  }
+}
+
+proof fn verdicts_count_truly(question: Question, verdicts: [Verdict]) {
+  require verdicts.map(it => it.requirement) == question.in_view()
+  require every it in verdicts {
+    (it.status == :proven) == question.is_proven_after(it.requirement, [])
+  }
+
+  claim verdicts.sum(it => if it.status == :proven { it.requirement.priority.points } else { 0 })
+    == question.points_after([])
+}
+
+// Filtering items by a part of them is the same as filtering those parts.
+proof fn filter_by_part<T: Exact>(
+  items: [T],
+  part: fn(T) -> Requirement,
+  keeps_item: fn(T) -> Bool,
+  keeps_part: fn(Requirement) -> Bool,
+) {
+  require every item in items { keeps_item(item) == keeps_part(part(item)) }
+  claim items.filter(keeps_item).map(part) == items.map(part).filter(keeps_part)
+
+  if items.size > 0 {
+    filter_by_part(items[..items.size - 1], part, keeps_item, keeps_part)
+  }
+}

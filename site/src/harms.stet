@@ -71,7 +71,7 @@ pub proof fn passing_reruns_keep_their_promise(
   prove every test in requirement.tests { evidence.passed_since_changes(after, test, build) }
 }
 
-spec fn adds_passes(before: Mission, after: Mission, passes: [Run], build: Build) -> Bool {
+pub spec fn adds_passes(before: Mission, after: Mission, passes: [Run], build: Build) -> Bool {
   identical(after.uses, before.uses)
     and after.changes == before.changes
     and after.runs == before.runs + passes

@@ -1,7 +1,7 @@
 // The rig's state, which is kept in the browser.
 import storage
 import ./kestrel
-import ./mission { Build, Mission, Outcome, Test }
+import ./mission { Build, Outcome, Test }
 import ./rig { Hours, Result, Rig }
 
 live store = storage.slot("rig", Rig {})
@@ -11,26 +11,23 @@ pub live set_aside = @store.value.set_aside
 pub live results = @store.value.results
 
 // Kestrel's records, with the board's own results added.
-pub live records = Mission {
-  ..kestrel.records,
-  runs: kestrel.records.runs + @results.map(it => it.run),
-}
+pub live records = rig.with_results(kestrel.records, @results)
 
-pub fn set_hours(hours: Hours) { @store.change(rig => rig.hours_left = hours) }
+pub fn set_hours(hours: Hours) { @store.change(it => it.hours_left = hours) }
 
-pub fn put_aside(test: Test) { @store.change(rig => rig.set_aside.push_unique(test.number)) }
+pub fn put_aside(test: Test) { @store.change(it => it.set_aside.push_unique(test.number)) }
 
 pub fn bring_back(test: Test) {
-  @store.change(rig => rig.set_aside.retain(number => number != test.number))
+  @store.change(it => it.set_aside.retain(number => number != test.number))
 }
 
 // Returns false if the hours have gone, which another tab may have spent.
 pub fn record(test: Test, build: Build, outcome: Outcome) -> Bool {
-  @store.change(rig => rig.record(test, build, outcome))
+  @store.change(it => it.record(test, build, outcome))
 }
 
 pub fn take_back(result: Result, shown_at: Int) {
-  @store.change(rig => rig.take_back(result, shown_at))
+  @store.change(it => it.take_back(result, shown_at))
 }
 
 pub fn clear() { @store.set(Rig {}) }

@@ -1,6 +1,6 @@
 // The hours left on the test rig, and the results that the board has recorded from it.
 import json { Json }
-import ./mission { Build, Outcome, RigHours, Run, Test }
+import ./mission { Build, Mission, Outcome, RigHours, Run, Test }
 
 pub const most_hours = 999
 
@@ -16,6 +16,11 @@ pub data Rig {
 }
 
 pub Rig is Json
+
+// The board's own results are listed last, since they were run after all that the records have.
+pub fn with_results(records: Mission, results: [Result]) -> Mission {
+  Mission { ..records, runs: records.runs + results.map(it => it.run) }
+}
 
 // A run uses up its hours whether it passes or fails. Returns false if it doesn't fit.
 pub fn Rig.record(edit self, test: Test, build: Build, outcome: Outcome) -> Bool {

@@ -1,0 +1,165 @@
+// The rules are proved, but no proof says which values the page gives them. So these tests keep
+// their own account of what the board has chosen, and hold the page to it after every step.
+import random
+import test_tabs { BrowserTab, css, open_tab, wait }
+import ./evidence { Status }
+import ./focus { Focus }
+import ./kestrel
+import ./mission { Build, Mission, Outcome, Run, Subsystem, Test }
+
+with test_tabs
+
+// This picks a row of a list, counting around again if the list is shorter.
+type Pick = Size
+
+type Step =
+  | choose_build(Build)
+  | toggle_subsystem(Subsystem)
+  | toggle_change(Pick)
+  | set_hours(Size)
+  | set_aside(Pick)
+  | bring_back(Pick)
+  | record(Pick, Outcome)
+  | take_back(Pick)
+  | reload
+
+data Account {
+  build: Build = 12,
+  focus: Focus = Focus {},
+  hours: Size = 24,
+  set_aside: List<Int> = [],
+  results: List<(Test, Run)> = [],
+}
+
+fn Account.question(self) -> Question {
+  runs = kestrel.records.runs + @results.map(((_, run)) => run)
+  mission = Mission { ..kestrel.records, runs }
+  Question { mission, build: @build, focus: @focus, set_aside: @set_aside }
+}
+
+fn Account.forecast(self) -> forecast.Forecast { Forecaster(@question()).forecast(@hours) }
+
+fn pick<T: Copy>(items: [T], at: Pick) -> T? {
+  if items.is_empty() { none } else { items[at % items.size] }
+}
+
+fn Account.take_step(edit self, tab: BrowserTab, step: Step) {
+  match step {
+    :choose_build(build) => {
+      tab.click("Build {build}")
+      @build = build
+    }
+    :toggle_subsystem(subsystem) => {
+      tab.click(css(".subsystem", text: subsystem.label))
+      @focus.subsystem = if @focus.subsystem == subsystem { none } else { subsystem }
+    }
+    :toggle_change(at) => {
+      change = pick(kestrel.records.changes.filter(it => it.build <= @build), at) else return
+      tab.click("{change.id} {change.title}")
+      @focus.source = if @focus.source == some(:change(change)) { none } else { :change(change) }
+    }
+    :set_hours(hours) => {
+      tab.type("Slide the hours left", "{hours}")
+      @hours = hours
+    }
+    :set_aside(at) => {
+      test = pick(@forecast().proposal.tests, at) else return
+      tab.click("Plan without {test.id()}")
+      @set_aside.push(test.number)
+    }
+    :bring_back(at) => {
+      number = pick(@set_aside, at) else return
+      tab.click("Bring back {mission.test_id(number)}")
+      @set_aside.retain(other => other != number)
+    }
+    :record(at, outcome) => {
+      test = pick(@forecast().proposal.tests, at) else return
+      tab.click("{test.id()} {outcome.name}")
+      @results.push((test, Run { test: test.number, build: @build, outcome }))
+      @hours -= test.hours
+    }
+    :take_back(at) => {
+      if @results.is_empty() { return }
+      (test, run) = @results.remove(at % @results.size)
+      tab.click("Take back {test.id()} {run.outcome.name} on build {run.build}")
+      @hours += test.hours
+    }
+    :reload => {
+      tab.reload()
+      @build = 12
+      @focus = Focus {}
+    }
+  }
+}
+
+fn Account.expect_on(self, tab: BrowserTab) {
+  records = @question().mission
+  statuses = records.requirements
+    .filter(requirement => @focus.admits(records, requirement))
+    .map(requirement => evidence.status(records, requirement, @build))
+  expect tab.texts(css(".total"))
+    == Status.all.map(status => "{statuses.count(it => it == status)}")
+
+  due = @forecast()
+  tests = due.proposal.tests.sorted_by(test => test.number)
+  percents: List<Text> = ["{due.now.percent()}%", "{due.after.percent()}%"]
+  expect tab.value("Hours left on the rig") == "{@hours}"
+  expect tab.texts(css(".rerun b")) == tests.map(test => "{test.id()} {test.title}")
+  expect tab.texts(css(".confidence b")) == percents[..if tests.is_empty() { 1 } else { 2 }]
+  expect tab.texts(css(".left-over .requirement-link")).sorted()
+    == due.left_over.map(it => it.requirement.id).sorted()
+}
+
+fn play(steps: [Step]) {
+  tab = open_tab("/")
+  var account = Account {}
+  for step in steps {
+    account.take_step(tab, step)
+    wait(1s)  // Or the next click might be taken for half of a double click.
+    account.expect_on(tab)
+  }
+}
+
+test "the plan follows the build, the filters, the tests set aside and the hours, all at once" {
+  play([
+    :set_aside(1), :record(0, :passed), :record(2, :failed), :choose_build(10), :toggle_change(6),
+    :toggle_subsystem(:propulsion), :set_hours(9), :record(0, :passed), :set_aside(0),
+    :take_back(1), :bring_back(0), :reload,
+  ])
+}
+
+// A few long sessions get further than many short ones, for the same time.
+test "the page agrees with the account, whatever the board does" {
+  set_time_limit(2m)
+  var dice = random.new(each(1..=8))
+  play(List.filled_by(25, _ => {
+    at = dice.below(20)
+    match dice.below(12) {
+      0 | 1 => Step.choose_build(1 + at % 12)
+      2 => :toggle_subsystem(Subsystem.all[at % Subsystem.all.size])
+      3 => :toggle_change(at)
+      4 => :set_hours(2 * at)
+      5 => :set_aside(at)
+      6 => :bring_back(at)
+      7 | 8 => :record(at, :passed)
+      9 => :record(at, :failed)
+      10 => :take_back(at)
+      else => :reload
+    }
+  }))
+}
+
+// The page plans again after each result, and may change its mind between equally good plans.
+test "passing whatever is proposed next ends at the confidence that was first forecast" {
+  (build, hours) = each((12, 40), (5, 17), (3, 9))
+  tab = open_tab("/")
+  tab.click("Build {build}")
+  tab.type("Slide the hours left", "{hours}")
+  promised = tab.texts(css(".confidence b"))[1]
+  while tab.texts(css(".rerun b")).last() is some(name) {
+    tab.click("{name[..4]} passed")
+    wait(1s)
+  }
+
+  expect tab.texts(css(".confidence b")) == [promised]
+}

@@ -3,6 +3,7 @@ import widgets/dialog
 import widgets/toasts
 import widgets/tooltips
 import ./changes { Changes }
+import ./damage_notice { DamageNotice }
 import ./details { Details }
 import ./dossier { Dossier }
 import ./logbook
@@ -18,6 +19,7 @@ claim before logbook.clear() { dialog.confirm returned true }
 view Page() {
   <div class="app">
     <TopBar/>
+    <DamageNotice/>
     <main class="dashboard">
       <Summary/>
       <Changes/>

@@ -2,13 +2,17 @@
 import storage
 import ./kestrel
 import ./mission { Build, Outcome, Test }
-import ./rig { Hours, Result, Rig }
+import ./rig { Hours, Result, Rig, Unread }
+import ./salvage
 
-live store = storage.slot("rig", Rig {})
+live store = storage.slot("rig", Rig {}, from_text: from_saved)
+
+fn from_saved(text: Str) -> Rig? { salvage.read_rig(text) }
 
 pub live hours_left = @store.value.hours_left
 pub live set_aside = @store.value.set_aside
 pub live results = @store.value.results
+pub live unread = @store.value.unread
 
 // Kestrel's records, with the board's own results added.
 pub live records = rig.with_results(kestrel.records, @results)
@@ -28,6 +32,10 @@ pub fn record(test: Test, build: Build, outcome: Outcome) -> Bool {
 
 pub fn take_back(result: Result, shown_at: Int) {
   @store.change(it => it.take_back(result, shown_at))
+}
+
+pub fn dismiss(seen: List<Unread>) {
+  @store.change(it => it.unread.retain(unread => not seen.has(unread)))
 }
 
 pub fn clear() { @store.set(Rig {}) }

@@ -2,17 +2,27 @@
 import json { Json }
 import ./mission { Build, Mission, Outcome, RigHours, Run, Test }
 
+pub const first_hours = 24
 pub const most_hours = 999
 
 pub type Hours = Int where 0 <= it <= most_hours
 
 pub data Result { run: Run, hours: RigHours }
+pub Result is Json
+
+pub type Part = hours | set_aside | results | notices | everything
+
+// A piece of saved text that couldn't be read, and the part of the rig that it stood for.
+pub data Unread { part: Part, text: Text }
+pub Unread is Json
 
 pub data Rig {
-  hours_left: Hours = 24,
+  hours_left: Hours = first_hours,
   // The numbers of the tests to plan without.
   set_aside: List<Int> = [],
   results: List<Result> = [],
+  // This is saved too, so that the notice stays until the board dismisses it.
+  unread: List<Unread> = [],
 }
 
 pub Rig is Json

@@ -1,0 +1,61 @@
+import test_tabs { BrowserTab, css, open_tab }
+
+with test_tabs
+
+const misspelled = `{"run":{"test":3,"build":12,"outcome":"faild"},"hours":3}`
+
+// The board records three results and sets a test aside, and then the second result is damaged.
+fn open_damaged() -> BrowserTab {
+  tab = open_tab("/")
+  for label in ["T-01 passed", "T-03 failed", "T-11 passed", "Plan without T-15"] {
+    tab.click(label)
+  }
+
+  expect tab.count(css(".damage")) == 0
+  saved = tab.stored(:local, "rig") else panic("the results were saved")
+  tab.store(:local, "rig", saved.replace("failed", "faild"))
+  tab.reload()
+  tab
+}
+
+test "one unreadable result costs no other, nor the hours, and the board is told" {
+  tab = open_damaged()
+  expect tab.texts(css(".entry")) == ["T-01 passed on build 12", "T-11 passed on build 12"]
+  expect tab.value("Hours left on the rig") == "9" and tab.is_visible("Bring back T-15")
+  expect tab.texts(css(".total")) == ["22", "20", "3", "3"]
+  expect tab.texts(css("[role=alert] li span"))
+    == ["A result is left out. If it was a failure, the statuses may look too good."]
+  expect tab.texts(css("[role=alert] li code")) == [misspelled]
+}
+
+test "the notice outlasts a save and a reload, and goes from every tab once it's dismissed" {
+  tab = open_damaged()
+  tab.click("T-03 passed")
+  tab.reload()
+  other = open_tab("/")
+  expect [tab, other].all(it => it.texts(css(".damage code")) == [misspelled])
+  other.click("Dismiss this notice")
+  for each_tab in [tab, other] {
+    expect each_tab.count(css(".damage")) == 0 and each_tab.count(css(".entry")) == 3
+  }
+}
+
+test "the board is told when the hours, or everything, can't be read" {
+  (text, words) = each(
+    (`{"hours_left":-5}`, "The hours left have been reset, so enter them again."),
+    ("\{", "Your results, your hours and the tests that you set aside are all left out."),
+  )
+  tab = open_tab("/")
+  tab.store(:local, "rig", text)
+  expect tab.texts(css(".damage li span")) == [words]
+  tab.click("Dismiss this notice")
+  tab.reload()
+  expect tab.count(css(".damage")) == 0
+}
+
+test "the board is told when a result can't be saved" {
+  tab = open_tab("/")
+  tab.set_storage_full(true)
+  tab.click("T-01 passed")
+  expect tab.has_text(css("[role=alert]"), "Your changes couldn't be saved on this device.")
+}

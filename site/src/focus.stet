@@ -42,6 +42,8 @@ pub fn Focus.admits(self, mission: Mission, requirement: Requirement) -> Bool {
 
 // A filter leaves verdicts out, and never alters, repeats or moves one.
 pub fn Focus.narrow(self, mission: Mission, verdicts: [Verdict]) -> List<Verdict> {
+  claim terminates
+  claim never panics
   claim result == verdicts.filter(verdict => @covers(mission, verdict.requirement))
   claim if @is_everything() { result == verdicts }
 

@@ -54,6 +54,7 @@ pub type Forecaster { pub readonly question: Question, planner: Planner, now: Co
   claim @now.possible == @question.in_view().sum(it => it.priority.points)
 
 pub fn Forecaster.new(take question: Question) -> Forecaster {
+  claim terminates
   claim identical(result.question, question)
 
   Question { mission, build, focus, .. } = question
@@ -80,6 +81,9 @@ fn prospect_of(question: Question, requirement: Requirement) -> Prospect {
 }
 
 pub fn Forecaster.forecast(self, hours: Size) -> Forecast {
+  claim terminates
+  claim never panics
+
   spec tests = result.proposal.tests
 
   // The reruns fit, each is listed once, and each is allowed and needed by a requirement in view.

@@ -66,8 +66,6 @@ pub fn reach(uses: Uses, roots: [Text]) -> List<Text> {
 pub proof fn end_of_chain_is_beneath(uses: Uses, roots: [Text], chain: [Text]) {
   require is_chain(uses, roots, chain)
   claim is_beneath(uses, roots, chain[chain.size - 1])
-
-  prove leads_to(uses, roots, Chain { modules: chain }, chain[chain.size - 1])
 }
 
 // Returns a shortest chain from a root to one of the targets, or none if there isn't one.

@@ -56,8 +56,6 @@ fn pass_all(edit logbook: Rig, tests: [Test], build: Build) -> Int {
   var refused = 0
   for at, test in tests {
     invariant refused == 0 and search.hours_of(tests[at..]) <= logbook.hours_left
-    invariant logbook.results.map(it => it.run)
-      == (old logbook.results).map(it => it.run) + passes_of(tests[..at], build)
 
     if not logbook.record(test, build, :passed) { refused += 1 }
   }

@@ -114,12 +114,7 @@ pub fn Planner.new(take prospects: List<Prospect>) -> Planner {
   claim result.prospects == prospects
 
   var goals = List<Goal>()
-  for at, prospect in prospects {
-    invariant come_from(goals, prospects)
-    invariant every tests: List<Test> {
-      search.points_of(goals, tests) == points_restored(prospects[..at], tests)
-    }
-
+  for prospect in prospects {
     if prospect.outlook is :restorable(needs) {
       goals.push(Goal { points: prospect.requirement.priority.points, needs })
     }

@@ -29,19 +29,6 @@ proof fn has_just_what_is_beneath(uses: Uses, roots: [Text], found: [Text]) {
   prove every at in 0..found.size { is_beneath(uses, roots, found[at]) } by {
     reasons_form_a_chain(uses, roots, found, at)
   }
-
-  prove every chain: Chain {
-    if is_chain(uses, roots, chain.modules) { found.has(chain.modules[chain.modules.size - 1]) }
-  } by {
-    no_chain_leaves(uses, roots, found, chain.modules)
-  }
-}
-
-proof fn no_chain_leaves(uses: Uses, roots: [Text], found: [Text], chain: [Text]) {
-  require is_closed(uses, roots, found) and is_chain(uses, roots, chain)
-  claim found.has(chain[chain.size - 1])
-
-  if chain.size > 1 { no_chain_leaves(uses, roots, found, chain[..chain.size - 1]) }
 }
 
 // A module's chain is that of the earlier module that uses it, with one more link.

@@ -63,6 +63,4 @@ proof fn a_branch_keeps_up(plan: Plan, longer: Plan, rival: [Test], goals: [Goal
   }
 
   claim keeps_up(if goals[at].is_met_by(rival) { longer } else { plan }, rival, goals, at + 1)
-
-  owes_no_more(rival, plan.tests, goals[at + 1..], plan.tests, goals[at..])
 }

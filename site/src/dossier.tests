@@ -49,6 +49,13 @@ test "each kind of requirement gets its own advice" {
   }
 }
 
+test "the advice heeds a test that has been set aside" {
+  tab = open_tab("/")
+  tab.click("Plan without T-03")
+  tab.click("GNC-01, stale")
+  expect tab.texts(css(".finding p")) == ["It needs a pass of T-03, which you have set aside."]
+}
+
 test "the plan's links open the evidence as it stood on the chosen build" {
   tab = open_tab("/")
   tab.click("Build 5")

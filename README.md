@@ -26,32 +26,60 @@ These are this page's answers, which the owner may want to change.
 - **What is "after"?** Time goes by builds. A run on a build has seen that build's changes, and says nothing about earlier builds. Of two runs on one build, the later counts.
 - **What is confidence?** The share of points that proven requirements hold, rounded down. A critical one has 5 points, a major one 3 and a minor one 1. So several lesser requirements can outweigh a critical one, and half of a requirement's tests earn nothing.
 - **Which tests can be proposed?** Stale ones, those never run, and failed ones whose code has changed since. One that has already failed on this same code is not. The forecast supposes that every rerun passes.
-- **How is time counted?** There's one rig, booked in whole hours up to 999. A recorded run spends its hours whether it passes or fails, and counts for the chosen build.
+- **How is time counted?** There's one rig, booked in whole hours up to 999. A recorded run spends its hours whether it passes or fails, and counts for the chosen build. Taking it back returns them, as far as 999.
+- **When are two tests the same?** When they have the same number, whatever their titles. Records are refused if they give one number two lengths or two lists of modules, name a test that isn't listed, or name it twice for one requirement.
+- **What if the saved text is damaged?** Every result and set-aside test that can still be read is kept, and so are the hours. A notice shows the rest until it's dismissed. Hours that can't be read go back to 24, and text that isn't JSON at all costs everything. A field that's missing altogether takes its default, with no notice.
 
 ## The rules, and how they're checked
 
-These are proved for any records, not just Kestrel's, and for calls that return. The files are in site/src.
+The files are in site/src.
+
+### Proved
+
+These hold for any records that aren't refused, and not just Kestrel's.
 
 | Proved | Where |
 |-|-|
 | A requirement is proven exactly when it has tests, and all of them last passed after the latest change to anything that they depend on. | evidence.stet |
-| A test's dependencies miss nothing, however deep or circular, and include nothing without a reason. | modules.stet |
+| A test depends on just the modules that a chain of uses leads to, however deep or circular. The chain that explains a stale test is a real one. | modules.stet |
+| The changes that a test missed are exactly those in the build that reach it and came after its last run. | evidence.stet |
 | A requirement is never proven while one of its tests depends on a change that none of its passes has seen. An earlier pass never hides a newer failure on the same build. | harms.stet |
 | Every requirement has exactly one status, and is counted once, under that status. | board.stet |
-| Proposed reruns fit the hours, and a shared test is listed and counted once. | reruns.stet |
-| No other reruns that fit restore more points, and none restore as many in less time. That's among the requirements given to the planner that reruns can restore. | reruns.stet, search.stet |
+| Confidence is the share of points that proven requirements hold, rounded down. | board.stet |
+| A filter keeps exactly the requirements of its subsystem that have a test which depends on its module, or on one that its change touches. It never alters a status, or hides a requirement that the change outdated. | focus.stet, harms.stet |
+| Each change's counts, of the requirements that it reaches and that it leaves stale, are exact. | focus.stet |
+| For a given build, filter, set-aside tests and hours, the proposed reruns fit, and no test number is listed or counted twice. Each is needed by a requirement in view, and none is set aside or awaits a fix. | forecast.stet |
+| No other reruns that fit, of tests that aren't set aside or awaiting a fix, restore more points in view. None restore as many in less time. | forecast.stet |
+| The plan names exactly the requirements that it would prove, and those that it would leave. | forecast.stet |
+| The rig has time to record every proposed rerun, and once they have all passed, the confidence is exactly what was forecast. | rehearsal.stet |
 | Reruns are ruled out for a requirement only if it has no tests, or needs one that awaits a fix or is set aside. | reruns.stet |
 | If the tests that a requirement is said to need all pass, it becomes proven. | harms.stet |
-| A filter never alters a status, and a change's filter never hides a requirement that the change outdated. | focus.stet, harms.stet |
-| A result is recorded exactly when its hours fit, and spends just those. | rig.stet |
+| A result is recorded exactly when its hours fit, and spends just those. Taking it back removes just that result, and returns just its hours, as far as 999. | rig.stet |
+| What the page saves is read back unchanged, and text that can't be read as a whole always leaves a notice to show. | salvage.stet |
+| Starting over happens only after a yes to a question. | app.stet |
 
-The rest is only tested: all that the page draws and says, the state that feeds the rules, saving, and taking a result back. So are the confidence percentage, the hours that sharing saves, each change's count of stale requirements, a module's price, and the chain of modules that explains a stale test. The page tests compare what's shown with figures that were worked out separately.
+### Where the proofs stop
+
+- Finding dependencies, judging a status and filtering are proved to end without a panic, and planning is proved to end. The search's sums of hours and points, and the percentage, are checked for overflow at run time. No proof covers running out of memory, or says how long a call takes.
+- The proofs start from the values that the rules are given. That the page gives them the board's current choices, and draws their answers, is only tested.
+- The claim about starting over assumes Stet's experimental model of a page.
+
+### Checked when records are made
+
+That the records agree about each test is a `where` on `Mission`. Kestrel's are checked as the page is built, so a contradiction stops the build.
+
+### Only tested
+
+- **The state that feeds the rules.** planning.tests plays random sessions, keeps its own account of the build, filters, set-aside tests, results and hours, and after each step compares the page with what the proved rules give for that account. It also passes whatever is proposed next, as the page plans again, and ends at the first forecast.
+- **All that the page draws and says.** The other page tests compare it with figures that were worked out separately.
+- **Storage:** two tabs, reloads, storage that is full, and which parts of damaged text are kept.
+- **Smaller figures:** the hours that sharing saves, the quickest gain, a module's price, and that an explaining chain is the shortest.
 
 The search is exact, so its time can grow steeply if many tests are shared between requirements that are far apart in the list. On Kestrel's hardest build, it and the redraw take about a tenth of a second.
 
 ## The code
 
-- **The rules** have no vars or views. They're the files above, with mission.stet for the types and layers.stet for the map's layout. kestrel.stet has the made-up records.
+- **The rules** have no vars or views. They're the files above, with mission.stet for the types and layers.stet for the map's layout. kestrel.stet has the made-up records, and proofs/ has the longer proofs.
 - **The state** is in review.stet (the build and the filter), logbook.stet (what's saved) and planning.stet.
 - **The views** start from app.stet, and most have a style sheet beside them.
 

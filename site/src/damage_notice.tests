@@ -59,3 +59,15 @@ test "the board is told when a result can't be saved" {
   tab.click("T-01 passed")
   expect tab.has_text(css("[role=alert]"), "Your changes couldn't be saved on this device.")
 }
+
+test "a failure doesn't vanish without a word when the name of its list is damaged" {
+  tab = open_tab("/")
+  tab.click("T-03 failed")
+  saved = tab.stored(:local, "rig") else panic("the result was saved")
+  tab.store(:local, "rig", saved.replace("results", "resalts"))
+  tab.reload()
+  expect tab.texts(css(".damage li span"))
+    == ["A result is left out. If it was a failure, the statuses may look too good."]
+  expect tab.has_text(css(".damage code"), `{"test":3,"build":12,"outcome":"failed"}`)
+  expect tab.value("Hours left on the rig") == "21"
+}

@@ -60,3 +60,50 @@ test "new damage doesn't wipe out the notice of the old" {
   found = read_rig(`{"results":[7],"unread":[{"part":"hours","text":"-5"},8]}`)
   expect losses(found) == ["hours -5", "results 7", "notices 8"]
 }
+
+// Each part of the rig has to come back as it was saved, or else be named in a notice.
+fn expect_kept_or_told(saved: Rig, text: Str) {
+  found = read_rig(text)
+  told = found.unread.map(it => it.part)
+  if told.has(:everything) { return }
+  expect found.hours_left == saved.hours_left or told.has(:hours)
+  expect found.set_aside == saved.set_aside or told.has(:set_aside)
+  expect found.results == saved.results or told.has(:results)
+}
+
+test "whichever character is damaged, nothing is lost without a notice" (
+  hours_left: Hours,
+  aside: u8,
+  results: [Result; 2],
+) {
+  saved = Rig { hours_left, set_aside: [Int(aside)], results: results.list() }
+  text = json.encode(saved)
+  for at in 0..text.size { expect_kept_or_told(saved, "{text[..at]}x{text[at + 1..]}") }
+}
+
+type Fate = intact | missing | misnamed | nulled
+
+fn member(name: Str, value: Str, fate: Fate) -> Text? {
+  match fate {
+    :intact => "\"{name}\":{value}"
+    :missing => none
+    :misnamed => "\"{name}_\":{value}"
+    :nulled => "\"{name}\":null"
+  }
+}
+
+// The first release saved these three fields, and no list of notices.
+test "just the fields that are gone get a notice, and the others are kept" (
+  saved: Rig,
+  fates: [Fate; 3],
+) {
+  members = [
+    member("hours_left", json.encode(saved.hours_left), fates[0]),
+    member("set_aside", json.encode(saved.set_aside), fates[1]),
+    member("results", json.encode(saved.results), fates[2]),
+  ]
+  text = "\{{members.filter_map(it => it).join(",")}}"
+  parts = [Part.hours, :set_aside, :results]
+  expect read_rig(text).unread.map(it => it.part) == parts.filter(it => fates[Int(it)] != :intact)
+  expect_kept_or_told(saved, text)
+}

@@ -42,7 +42,10 @@ test "the notice outlasts a save and a reload, and goes from every tab once it's
 
 test "the board is told when the hours, or everything, can't be read" {
   (text, words) = each(
-    (`{"hours_left":-5}`, "The hours left have been reset, so enter them again."),
+    (
+      `{"hours_left":-5,"set_aside":[],"results":[]}`,
+      "The hours left have been reset, so enter them again.",
+    ),
     ("\{", "Your results, your hours and the tests that you set aside are all left out."),
   )
   tab = open_tab("/")

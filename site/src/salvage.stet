@@ -4,21 +4,34 @@ import json { Json, RawJson }
 import ./rig { Hours, Part, Result, Rig, Unread }
 
 pub fn read_rig(text: Str) -> Rig {
-  // Whatever the page saved is read back unchanged, and text that isn't a Rig always gets a notice.
-  claim every saved: Rig {
-    if json.spells(text, saved) { result == saved }
-  }
+  // Text that isn't a Rig always gets a notice.
+  claim if result.unread.is_empty() { json.try_decode<Rig>(text) == result }
 
-  claim if json.try_decode<Rig>(text) is none { not result.unread.is_empty() }
+  // Text can be a Rig and still have lost a field, since each has a default.
+  whole = json.try_decode<Rig>(text)
+  if whole is some(saved) and json.encode(saved) == text { return saved }
+  if read_damaged(text) is some(remains) { return remains }
+  whole else Rig { unread: [Unread { part: :everything, text }] }
+}
 
-  if json.try_decode<Rig>(text) is some(whole) { return whole }
-  fields = json.try_decode<Fields>(text) else Fields {}
+// Whatever the page saved is read back unchanged.
+pub proof fn reads_back(saved: Rig) { claim read_rig(json.encode(saved)) == saved }
+
+// Returns none unless the text has fields, and some of them are damaged or missing.
+fn read_damaged(text: Str) -> Rig? {
+  fields = try json.try_decode<Fields>(text)
   var unread = List<Unread>()
   hours_left = read_hours(fields.hours_left, edit unread)
   set_aside = read_list<Int>(fields.set_aside, :set_aside, edit unread)
   results = read_list<Result>(fields.results, :results, edit unread)
   earlier = read_list<Unread>(fields.unread, :notices, edit unread)
-  if unread.is_empty() { unread.push(Unread { part: :everything, text }) }
+
+  // Every release has saved these three. One that's missing may be there under a damaged name, so
+  // its notice has the whole text.
+  if fields.hours_left is none { unread.push(Unread { part: :hours, text }) }
+  if fields.set_aside is none { unread.push(Unread { part: :set_aside, text }) }
+  if fields.results is none { unread.push(Unread { part: :results, text }) }
+  if unread.is_empty() { return none }
   Rig { hours_left, set_aside, results, unread: earlier + unread }
 }
 

@@ -47,7 +47,7 @@ test "damage to the hours or the tests set aside costs no result" {
 }
 
 test "results that aren't a list cost no hours" {
-  found = read_rig(`{"hours_left":5,"results":"none"}`)
+  found = read_rig(`{"hours_left":5,"set_aside":[],"results":"none"}`)
   expect found.hours_left == 5 and losses(found) == [`results "none"`]
 }
 
@@ -57,7 +57,9 @@ test "text that isn't a rig at all is kept whole" {
 }
 
 test "new damage doesn't wipe out the notice of the old" {
-  found = read_rig(`{"results":[7],"unread":[{"part":"hours","text":"-5"},8]}`)
+  found = read_rig(
+    `{"hours_left":5,"set_aside":[],"results":[7],"unread":[{"part":"hours","text":"-5"},8]}`
+  )
   expect losses(found) == ["hours -5", "results 7", "notices 8"]
 }
 
@@ -104,6 +106,7 @@ test "just the fields that are gone get a notice, and the others are kept" (
   ]
   text = "\{{members.filter_map(it => it).join(",")}}"
   parts = [Part.hours, :set_aside, :results]
-  expect read_rig(text).unread.map(it => it.part) == parts.filter(it => fates[Int(it)] != :intact)
+  gone = parts.filter(part => fates[Int(part)] != :intact)
+  expect read_rig(text).unread.map(it => it.part).sorted_by(part => Int(part)) == gone
   expect_kept_or_told(saved, text)
 }

@@ -74,3 +74,12 @@ test "a failure doesn't vanish without a word when the name of its list is damag
   expect tab.has_text(css(".damage code"), `{"test":3,"build":12,"outcome":"failed"}`)
   expect tab.value("Hours left on the rig") == "21"
 }
+
+test "when the text is cut short, the notice still shows the last result" {
+  tab = open_tab("/")
+  for id in ["T-01", "T-03", "T-11", "T-15", "T-17"] { tab.click("{id} passed") }
+  tab.click("T-27 failed")
+  saved = tab.stored(:local, "rig") else panic("the results were saved")
+  tab.store(:local, "rig", saved[..saved.size - 1])
+  expect tab.has_text(css(".damage code"), `{"test":27,"build":12,"outcome":"failed"}`)
+}

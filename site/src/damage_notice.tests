@@ -1,4 +1,7 @@
+import json
 import test_tabs { BrowserTab, css, open_tab }
+import ./mission { Run }
+import ./rig { Result, Rig }
 
 with test_tabs
 
@@ -82,4 +85,20 @@ test "when the text is cut short, the notice still shows the last result" {
   saved = tab.stored(:local, "rig") else panic("the results were saved")
   tab.store(:local, "rig", saved[..saved.size - 1])
   expect tab.has_text(css(".damage code"), `{"test":27,"build":12,"outcome":"failed"}`)
+}
+
+test "however many results there are, each is still listed or can be read in the notice" {
+  results = List.filled_by(each(1, 10, 200), at => {
+    Result { run: Run { test: 1 + at % 36, build: 1 + at / 36, outcome: :failed }, hours: 1 }
+  })
+
+  // Each of these leaves the results' own text as it was.
+  (sound, damaged) = each(("hours_left", "x"), ("results", "x"), ("results\"", "x"), ("[]}", ""))
+  tab = open_tab("/")
+  tab.store(:local, "rig", json.encode(Rig { results }).replace(sound, damaged))
+  (listed, notice) = (tab.texts(css(".entry")), tab.texts(css(".damage code")).join(""))
+  for result in results {
+    expect listed.has("{mission.test_id(result.run.test)} failed on build {result.run.build}")
+      or notice.contains(json.encode(result))
+  }
 }

@@ -2,8 +2,6 @@
 import ./logbook
 import ./rig { Part }
 
-const most_bytes_shown = 300
-
 table explain(part: Part) -> Str {
   :results    => "A result is left out. If it was a failure, the statuses may look too good."
   :hours      => "The hours left have been reset, so enter them again."
@@ -21,7 +19,7 @@ pub view DamageNotice() {
           for at, unread in logbook.unread key at {
             <li>
               <span>{explain(unread.part)}</span>
-              <code>{unread.text.first_bytes(most_bytes_shown)}</code>
+              <code tabindex="0">{unread.text}</code>
             </li>
           }
         </ul>

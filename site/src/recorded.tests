@@ -98,3 +98,20 @@ test "saved text that is damaged or strange doesn't break the page" {
   tab.reload()
   expect totals(tab) == "20 22 3 3" and tab.value("Hours left on the rig") == "24"
 }
+
+test "pressing Enter twice on one result doesn't take back the next as well" {
+  tab = open_tab("/")
+  for label in ["T-01 passed", "T-03 failed"] { tab.click(label) }
+  tab.press_in("Take back T-01 passed on build 12", "enter")
+  tab.press("enter")
+  expect tab.texts(css(".entry")) == ["T-03 failed on build 12"]
+}
+
+test "Enter takes back the result that was chosen, or none, after another tab has moved it" {
+  (tab, other) = (open_tab("/"), open_tab("/"))
+  for label in ["T-01 passed", "T-11 passed", "T-03 failed"] { tab.click(label) }
+  tab.focus("Take back T-11 passed on build 12")
+  other.click("Take back T-01 passed on build 12")
+  tab.press("enter")
+  expect tab.texts(css(".entry")).has("T-03 failed on build 12")
+}

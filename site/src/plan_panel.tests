@@ -1,4 +1,4 @@
-import test_tabs { BrowserTab, css, open_tab }
+import test_tabs { BrowserTab, css, open_tab, wait }
 import ./kestrel
 
 with test_tabs
@@ -116,4 +116,44 @@ test "a test can be set aside, and brought back" {
   expect tab.is_visible("T-03 is set aside")
   tab.click("Bring back T-03")
   expect proposed(tab) == "T-01 T-03 T-11 T-15 T-17 T-27"
+}
+
+fn focused_command(tab: BrowserTab) -> Text? {
+  target = css(".plan button[aria-label]:focus")
+  if tab.count(target) == 0 { none } else { tab.name_of(target) }
+}
+
+// Finds the panel's commands as a keyboard would, so one that's added later is tried too.
+fn commands_on(tab: BrowserTab) -> List<Text> {
+  var found = List<Text>()
+  tab.focus("Slide the hours left")
+  while found.size < tab.count(css(".plan button[aria-label]")) {
+    tab.press("tab")
+    if focused_command(tab) is some(name) { found.push(name) }
+  }
+
+  expect Set.of(found).size == found.size
+  found
+}
+
+test "when a row goes, in this tab or another, the focus never passes to a different command" {
+  set_time_limit(2m)
+  (tab, other) = (open_tab("/"), open_tab("/"))
+
+  // This gives each list several rows, so that one can move up into another's place.
+  for label in ["T-03 passed", "T-11 failed", "Plan without T-17", "Plan without T-27"] {
+    tab.click(label)
+  }
+
+  saved = tab.stored(:local, "rig") else panic("the results were saved")
+  commands = commands_on(tab)
+  for at, chosen in commands {
+    for (presser, pressed) in [(tab, chosen), (other, commands[max(at - 1, 0)])] {
+      tab.focus(chosen)
+      presser.press_in(pressed, "enter")
+      expect (focused_command(tab) else chosen) == chosen
+      tab.store(:local, "rig", saved)
+      wait(1s)
+    }
+  }
 }

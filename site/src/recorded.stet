@@ -8,12 +8,14 @@ import ./rig { Result }
 
 pub view Recorded() {
   if not logbook.results.is_empty() {
-    <div class="recorded">
+    <div class="recorded" tabindex="-1">
       <div class="row">
         <h3>"Your results, from {logbook.results.sum(it => it.hours)} h on the rig"</h3>
         <button class="small ghost end" on.click={await start_over()}>"Start over"</button>
       </div>
-      <ul>
+      // Results have no ids, and two can be equal. So the rows start afresh when the list changes,
+      // or a button that has the focus would become another result's.
+      <ul key={logbook.results}>
         for at, result in logbook.results key at { <Entry result={result} at={at}/> }
       </ul>
     </div>

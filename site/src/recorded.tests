@@ -99,12 +99,20 @@ test "saved text that is damaged or strange doesn't break the page" {
   expect totals(tab) == "20 22 3 3" and tab.value("Hours left on the rig") == "24"
 }
 
+test "a double click on one result doesn't take back the next as well" {
+  tab = open_tab("/")
+  for label in ["T-01 passed", "T-11 passed"] { tab.click(label) }
+  tab.double_click("Take back T-01 passed on build 12")
+  expect tab.texts(css(".entry")) == ["T-11 passed on build 12"]
+}
+
 test "pressing Enter twice on one result doesn't take back the next as well" {
   tab = open_tab("/")
   for label in ["T-01 passed", "T-03 failed"] { tab.click(label) }
   tab.press_in("Take back T-01 passed on build 12", "enter")
   tab.press("enter")
   expect tab.texts(css(".entry")) == ["T-03 failed on build 12"]
+  expect tab.is_focused(css(".recorded"))
 }
 
 test "Enter takes back the result that was chosen, or none, after another tab has moved it" {

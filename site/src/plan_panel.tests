@@ -90,6 +90,20 @@ test "the curve steps up where another requirement can be afforded" {
   expect tab.is_visible("4 more hours would reach 94%.")
 }
 
+test "an hour that would prove a requirement is offered, even if the percentage wouldn't move" {
+  tab = open_tab("/")
+  tab.click("Plan without T-11")
+  set_hours(tab, "71")
+  expect tab.is_visible("More hours are needed")
+
+  // T-13 would prove PRP-07, which takes 126 of the 140 points to 127. Both round down to 90%.
+  expect tab.texts(css(".next-step")) == ["1 more hour would add less than 1%."]
+  set_hours(tab, "72")
+  expect tab.texts(css(".confidence b")) == ["41%", "90%"]
+  expect tab.texts(css(".next-step")) == ["More hours wouldn't help."]
+  expect not tab.is_visible("More hours are needed")
+}
+
 test "the chart has room for every test" {
   expect kestrel.records.tests.sum(test => test.hours) <= planning.charted_hours
 }

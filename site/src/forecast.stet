@@ -140,3 +140,42 @@ pub fn Forecaster.forecast(self, hours: Size) -> Forecast {
 
   Forecast { proposal, now: @now, after: @now.plus(proposal.points), left_over }
 }
+
+// The plan for the fewest hours, up to `most`, that would end higher than the plan for `hours`.
+pub fn Forecaster.next_step(self, hours: Size, most: Size) -> Forecast? {
+  claim terminates
+
+  spec held = @forecast(hours).after.held
+
+  // More hours are said not to help only if no allowed reruns that fit in `most` end higher.
+  claim if result is none {
+    every rival: List<Test> {
+      if @question.allows_all(rival) and search.hours_of(rival) <= most {
+        @question.points_after(rival) <= held
+      }
+    }
+  }
+
+  // Entering its hours does end higher, and no allowed reruns do that in less time.
+  claim if result is some(step) {
+    hours < step.proposal.hours <= most
+      and step.after.held > held
+      and step.after == @forecast(step.proposal.hours).after
+  }
+
+  claim if result is some(step) {
+    every rival: List<Test> {
+      if @question.allows_all(rival) and @question.points_after(rival) > held {
+        search.hours_of(rival) >= step.proposal.hours
+      }
+    }
+  }
+
+  to_beat = @forecast(hours).after.percent()
+  for more in hours + 1..=most {
+    step = @forecast(more)
+    if step.after.percent() > to_beat { return step }
+  }
+
+  none
+}

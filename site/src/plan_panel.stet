@@ -39,13 +39,13 @@ view HoursLeft() {
     "Hours left on the rig"
     <input inputmode="numeric" value="{logbook.hours_left}" on.change={enter_hours(value)}/>
   </label>
-  <p class="next-step">
-    if planning.next_step is some((hours, percent)) {
-      "{(hours - logbook.hours_left).with_noun("more hour", "more hours")} would reach {percent}%."
-    } else {
-      "More hours wouldn't help."
-    }
-  </p>
+  <p class="next-step">{describe_next_step()}</p>
+}
+
+fn describe_next_step() -> Text {
+  step = planning.next_step else return "More hours wouldn't help."
+  more = (step.proposal.hours - logbook.hours_left).with_noun("more hour", "more hours")
+  "{more} would reach {step.after.percent()}%."
 }
 
 fn enter_hours(typed: Str) {

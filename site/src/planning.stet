@@ -19,12 +19,8 @@ pub live proposal = @shown.proposal
 pub live confidence_now = @shown.now
 pub live confidence_after = @shown.after
 pub live left_over = @shown.left_over
+pub live next_step = @forecaster.next_step(logbook.hours_left, charted_hours)
 
 // The percent of confidence that the best plan reaches, for each number of hours from 0.
 pub live payoff =
   List.filled_by(charted_hours + 1, hours => @forecaster.forecast(hours).after.percent())
-
-// The fewest hours that would beat the proposal, and the percent that they'd reach.
-pub live next_step = @payoff
-  .find_where(percent => percent > @confidence_after.percent())
-  .map(hours => (hours, @payoff[hours]))

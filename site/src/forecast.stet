@@ -171,11 +171,12 @@ pub fn Forecaster.next_step(self, hours: Size, most: Size) -> Forecast? {
     }
   }
 
-  to_beat = @forecast(hours).after.percent()
-  for more in hours + 1..=most {
+  to_beat = @forecast(hours).after.held
+  if @forecast(most).after.held <= to_beat { return none }
+  for more in hours + 1..most {
     step = @forecast(more)
-    if step.after.percent() > to_beat { return step }
+    if step.after.held > to_beat { return step }
   }
 
-  none
+  @forecast(most)
 }

@@ -45,7 +45,9 @@ view HoursLeft() {
 fn describe_next_step() -> Text {
   step = planning.next_step else return "More hours wouldn't help."
   more = (step.proposal.hours - logbook.hours_left).with_noun("more hour", "more hours")
-  "{more} would reach {step.after.percent()}%."
+  percent = step.after.percent()
+  if percent == planning.confidence_after.percent() { return "{more} would add less than 1%." }
+  "{more} would reach {percent}%."
 }
 
 fn enter_hours(typed: Str) {

@@ -2,6 +2,7 @@
 import ./forecast { Forecaster, Question }
 import ./logbook
 import ./review
+import ./rig
 
 // This is enough to run every test once.
 pub const charted_hours = 120
@@ -19,7 +20,7 @@ pub live proposal = @shown.proposal
 pub live confidence_now = @shown.now
 pub live confidence_after = @shown.after
 pub live left_over = @shown.left_over
-pub live next_step = @forecaster.next_step(logbook.hours_left, charted_hours)
+pub live next_step = @forecaster.next_step(logbook.hours_left, rig.most_hours)
 
 // The percent of confidence that the best plan reaches, for each number of hours from 0.
 pub live payoff =

@@ -27,15 +27,24 @@ pub proof fn unseen_code_is_never_proven(
   modules.end_of_chain_is_beneath(mission.uses, test.exercises, chain)
 }
 
-// An earlier pass never hides a failure on the build that is about to fly.
-pub proof fn fresh_failure_always_shows(mission: Mission, requirement: Requirement, test: Test) {
-  require requirement.tests.has(test) and not mission.runs.is_empty()
+// An earlier pass never hides a newer failure on the same build, whatever has been run since,
+// unless that's a pass of this test on this build.
+pub proof fn fresh_failure_always_shows(
+  mission: Mission,
+  requirement: Requirement,
+  test: Test,
+  at: Int,
+) {
+  require requirement.tests.has(test) and 0 <= at < mission.runs.size
 
-  spec newest = mission.runs[mission.runs.size - 1]
+  spec failure = mission.runs[at]
 
-  require newest.test == test.number and newest.outcome == :failed
+  require failure.test == test.number and failure.outcome == :failed
+  require every later in at + 1..mission.runs.size {
+    mission.runs[later] != Run { ..failure, outcome: :passed }
+  }
 
-  claim evidence.status(mission, requirement, newest.build) == :failed
+  claim evidence.status(mission, requirement, failure.build) == :failed
 }
 
 // Filtering by a change never hides a requirement whose evidence that change outdated.

@@ -56,7 +56,8 @@ view TestCard(test: Test) {
 }
 
 view MissedChange(test: Test, change: Change) {
-  chain = modules.route(logbook.records.uses, test.exercises, change.touches) else return
+  chain = modules.route(logbook.records.uses, test.exercises, change.touches)
+    else panic("a test misses only the changes that reach it")
 
   <div class="missed">
     <p><b>{change.title}</b> <small>" {change.id}, build {change.build}"</small></p>

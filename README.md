@@ -9,6 +9,14 @@ It's a web page with no server, written in Stet. Stet's pages are experimental, 
     stet prove
     stet release        # writes the site to site/dist
 
+## Open questions for the owner
+
+The first should be settled before a board relies on the page.
+
+1. **Should a new failure on an older build undo a later build's pass of the same code?** Today it doesn't, since time goes by builds. Record T-03 as passed on build 12 and then as failed on build 11, and GNC-04 is still proven on build 12, though nothing that T-03 depends on differs between the two. The alternatives are to let such a failure stand on every build with that code, or to record results only on the latest build.
+2. **Should the board be able to record a test that isn't proposed?** Today it can't, and the page plans again after each result. If the first six reruns are run overnight and T-03's failure is entered first, T-01 leaves the plan, and its result can't be entered until a plan has it again. The alternative is to have Passed and Failed on every row under Tests.
+3. **Must results outlast a crash of the browser?** One that's killed can lose the last minute of saves. Stet's `:unsent` storage would keep them, but what's saved would have to move there, where an earlier release wouldn't find it.
+
 ## Using it
 
 - **Choose a build** in the top bar, or by its column. Everything is judged as of that build.
@@ -28,7 +36,7 @@ These are this page's answers, which the owner may want to change.
 - **Which tests can be proposed?** Stale ones, those never run, and failed ones whose code has changed since. One that has already failed on this same code is not. The forecast supposes that every rerun passes.
 - **How is time counted?** There's one rig, booked in whole hours up to 999. A recorded run spends its hours whether it passes or fails, and counts for the chosen build. Taking it back returns them, as far as 999.
 - **When are two tests the same?** When they have the same number, whatever their titles. Records are refused if they give one number two lengths or two lists of modules, name a test that isn't listed, or name it twice for one requirement.
-- **What if the saved text is damaged?** Every result and set-aside test that can still be read is kept, and so are the hours. A notice shows the rest until it's dismissed. Hours that can't be read go back to 24, and text that isn't JSON at all costs everything. A field that's missing altogether takes its default, with no notice.
+- **What if the saved text is damaged?** Every result and set-aside test that can still be read is kept, and so are the hours. A notice shows the rest in full until it's dismissed, which erases it. Hours that are missing or can't be read go back to 24, and text that isn't JSON at all costs everything. There's no notice for damage that turns one number into another, even a test or a build that Kestrel doesn't have, or for a missing list of earlier notices, which the first release didn't save.
 
 ## The rules, and how they're checked
 
@@ -50,19 +58,21 @@ These hold for any records that aren't refused, and not just Kestrel's.
 | Each change's counts, of the requirements that it reaches and that it leaves stale, are exact. | focus.stet |
 | For a given build, filter, set-aside tests and hours, the proposed reruns fit, and no test number is listed or counted twice. Each is needed by a requirement in view, and none is set aside or awaits a fix. | forecast.stet |
 | No other reruns that fit, of tests that aren't set aside or awaiting a fix, restore more points in view. None restore as many in less time. | forecast.stet |
+| More hours are said not to help only if no such reruns that fit in 999 would restore more points. Otherwise the hours that are offered are the fewest that would. | forecast.stet |
 | The plan names exactly the requirements that it would prove, and those that it would leave. | forecast.stet |
 | The rig has time to record every proposed rerun, and once they have all passed, the confidence is exactly what was forecast. | rehearsal.stet |
 | Reruns are ruled out for a requirement only if it has no tests, or needs one that awaits a fix or is set aside. | reruns.stet |
 | If the tests that a requirement is said to need all pass, it becomes proven. | harms.stet |
 | A result is recorded exactly when its hours fit, and spends just those. Taking it back removes just that result, and returns just its hours, as far as 999. | rig.stet |
-| What the page saves is read back unchanged, and text that can't be read as a whole always leaves a notice to show. | salvage.stet |
-| Starting over happens only after a yes to a question. | app.stet |
+| What the page saves is read back unchanged, and text that can't be read as a whole always leaves a notice to show. That a missing field does is only tested. | salvage.stet |
+| The function that starts over is called only after a yes to a question. | app.stet |
 
 ### Where the proofs stop
 
 - Finding dependencies, judging a status and filtering are proved to end without a panic, and planning is proved to end. The search's sums of hours and points, and the percentage, are checked for overflow at run time. No proof covers running out of memory, or says how long a call takes.
 - The proofs start from the values that the rules are given. That the page gives them the board's current choices, and draws their answers, is only tested.
-- The claim about starting over assumes Stet's experimental model of a page.
+- The proofs take names as they're written. A change to a misspelled module would reach no test, and an id that two requirements share would have two statuses. kestrel.tests checks that Kestrel has neither.
+- The claim about starting over assumes Stet's experimental model of a page. It doesn't stop new code in logbook.stet from erasing results in another way.
 
 ### Checked when records are made
 
@@ -72,10 +82,11 @@ That the records agree about each test is a `where` on `Mission`. Kestrel's are 
 
 - **The state that feeds the rules.** planning.tests plays random sessions, keeps its own account of the build, filters, set-aside tests, results and hours, and after each step compares the page with what the proved rules give for that account. It also passes whatever is proposed next, as the page plans again, and ends at the first forecast.
 - **All that the page draws and says.** The other page tests compare it with figures that were worked out separately.
-- **Storage:** two tabs, reloads, storage that is full, and which parts of damaged text are kept.
+- **Storage:** two tabs, reloads, storage that is full, which parts of damaged text are kept, and that the rest are named and shown in the notice.
+- **The keyboard's focus,** which never passes from one of the plan's commands to another when a row goes.
 - **Smaller figures:** the hours that sharing saves, the quickest gain, a module's price, and that an explaining chain is the shortest.
 
-The search is exact, so its time can grow steeply if many tests are shared between requirements that are far apart in the list. On Kestrel's hardest build, it and the redraw take about a tenth of a second.
+The search is exact, so its time can grow steeply if many tests are shared between requirements that are far apart in the list. On Kestrel's hardest build, it and the redraw take about a tenth of a second. With the same requirements shuffled and no test yet run, it hadn't finished after 15 seconds, so keep requirements that share tests together.
 
 ## The code
 

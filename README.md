@@ -15,7 +15,6 @@ The first should be settled before a board relies on the page.
 
 1. **Should a new failure on an older build undo a later build's pass of the same code?** Today it doesn't, since time goes by builds. Record T-03 as passed on build 12 and then as failed on build 11, and GNC-04 is still proven on build 12, though nothing that T-03 depends on differs between the two. The alternatives are to let such a failure stand on every build with that code, or to record results only on the latest build.
 2. **Should the board be able to record a test that isn't proposed?** Today it can't, and the page plans again after each result. If the first six reruns are run overnight and T-03's failure is entered first, T-01 leaves the plan, and its result can't be entered until a plan has it again. The alternative is to have Passed and Failed on every row under Tests.
-3. **Must results outlast a crash of the browser?** One that's killed can lose the last minute of saves. Stet's `:unsent` storage would keep them, but what's saved would have to move there, where an earlier release wouldn't find it.
 
 ## Using it
 
@@ -27,7 +26,7 @@ The first should be settled before a board relies on the page.
 
 ## Where the brief is silent
 
-These are this page's answers, which the owner may want to change.
+The owner has accepted these answers.
 
 - **Which status wins?** Failed, then untested, then stale. A requirement with no tests is untested. A failure stands until the test passes, even if a fix has landed.
 - **What does a test depend on?** The modules that it exercises, and all that those use, however deep.
@@ -36,6 +35,7 @@ These are this page's answers, which the owner may want to change.
 - **Which tests can be proposed?** Stale ones, those never run, and failed ones whose code has changed since. One that has already failed on this same code is not. The forecast supposes that every rerun passes.
 - **How is time counted?** There's one rig, booked in whole hours up to 999. A recorded run spends its hours whether it passes or fails, and counts for the chosen build. Taking it back returns them, as far as 999.
 - **When are two tests the same?** When they have the same number, whatever their titles. Records are refused if they give one number two lengths or two lists of modules, name a test that isn't listed, or name it twice for one requirement.
+- **Do results outlast a crash?** They're in the browser's local storage, so a browser that's killed can lose the last minute of saves.
 - **What if the saved text is damaged?** Every result and set-aside test that can still be read is kept, and so are the hours. A notice shows the rest in full until it's dismissed, which erases it. Hours that are missing or can't be read go back to 24, and text that isn't JSON at all costs everything. There's no notice for damage that turns one number into another, even a test or a build that Kestrel doesn't have, or for a missing list of earlier notices, which the first release didn't save.
 
 ## The rules, and how they're checked

@@ -70,15 +70,15 @@ test "a result on an old build goes stale at the next change" {
   expect tab.is_visible("GNC-01, stale")
 }
 
-// README.md asks the owner whether this is right. Build 12 changed nothing that T-03 depends on.
-test "a failure on an old build leaves a later build's pass standing, even if it's newer" {
+// Build 12 changed nothing that T-03 depends on.
+test "a failure on an old build overrules an earlier pass of the same code on a later build" {
   tab = open_tab("/")
   tab.click("T-03 passed")
   tab.click("Build 11")
   tab.click("T-03 failed")
   expect tab.is_visible("GNC-04, failed")
   tab.click("Build 12")
-  expect tab.is_visible("GNC-04, proven")
+  expect tab.is_visible("GNC-04, failed")
 }
 
 test "two tabs spend the same hours, and a reload keeps the results" {

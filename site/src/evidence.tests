@@ -1,3 +1,4 @@
+import ./mission { Outcome }
 import ./samples { call, change_to, failure, fix, flight, mission_with, needing, pass }
 
 fn by_build(mission: Mission, tests: List<Test>) -> Text {
@@ -83,4 +84,38 @@ test "statuses agree with a replay of the history" (events: List<Event>) {
 
   mission.runs.reverse()
   for build, then in expected { expect status(mission, needing([fix]), build) == then }
+}
+
+type FewBuilds = Int where 1 <= it <= 5
+
+// This holds each failure against every pass, in the owner's words, and shares no code with the
+// rules. It returns the builds of the failures that stand.
+fn failures_standing(runs: [Run], changed_on: [Build], build: Build) -> List<Build> {
+  var standing = List<Build>()
+  for made, failed in runs {
+    if failed.outcome != :failed or failed.build > build { continue }
+    var is_answered = false
+    for other_made, other in runs {
+      if other.outcome != :passed or not failed.build <= other.build <= build { continue }
+      saw_more = changed_on.any(changed => changed <= other.build and not changed <= failed.build)
+      if other_made > made or saw_more { is_answered = true }
+    }
+
+    if not is_answered { standing.push(failed.build) }
+  }
+
+  standing
+}
+
+test "a test is failed just where a failure stands, in whatever order its builds were run" (
+  results: List<(FewBuilds, Outcome)>,
+  changes: List<(FewBuilds, Part)>,
+) {
+  runs = results.map(((build, outcome)) => Run { test: fix.number, build, outcome })
+  mission = mission_with(runs, changes: changes.map(((build, part)) => change_to(part.name, build)))
+  changed_on = changes.filter(it => it.1 is :nav | :clock).map(it => Build(it.0))
+  for build in 1..=5 {
+    standing = failures_standing(runs, changed_on, build)
+    expect (status(mission, needing([fix]), build) == :failed) == not standing.is_empty()
+  }
 }

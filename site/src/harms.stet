@@ -27,24 +27,31 @@ pub proof fn unseen_code_is_never_proven(
   modules.end_of_chain_is_beneath(mission.uses, test.exercises, chain)
 }
 
-// An earlier pass never hides a newer failure on the same build, whatever has been run since,
-// unless that's a pass of this test on this build.
+// A failure shows on its own build and on every later one, whatever else has been run, so long as
+// the test's only passes on those builds are older ones, of the code that failed.
 pub proof fn fresh_failure_always_shows(
   mission: Mission,
   requirement: Requirement,
   test: Test,
   at: Int,
+  build: Build,
 ) {
   require requirement.tests.has(test) and 0 <= at < mission.runs.size
 
   spec failure = mission.runs[at]
 
-  require failure.test == test.number and failure.outcome == :failed
-  require every later in at + 1..mission.runs.size {
-    mission.runs[later] != Run { ..failure, outcome: :passed }
+  require failure.test == test.number and failure.outcome == :failed and failure.build <= build
+  require every i, run in mission.runs {
+    if run.test == test.number and run.outcome == :passed and failure.build <= run.build <= build {
+      i < at and every change in mission.changes {
+        if mission.reaches(change, test) {
+          (change.build <= run.build) == (change.build <= failure.build)
+        }
+      }
+    }
   }
 
-  claim evidence.status(mission, requirement, failure.build) == :failed
+  claim evidence.status(mission, requirement, build) == :failed
 }
 
 // Filtering by a change never hides a requirement whose evidence that change outdated.

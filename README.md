@@ -11,10 +11,7 @@ It's a web page with no server, written in Stet. Stet's pages are experimental, 
 
 ## Open questions for the owner
 
-The first should be settled before a board relies on the page.
-
-1. **Should a new failure on an older build undo a later build's pass of the same code?** Today it doesn't, since time goes by builds. Record T-03 as passed on build 12 and then as failed on build 11, and GNC-04 is still proven on build 12, though nothing that T-03 depends on differs between the two. The alternatives are to let such a failure stand on every build with that code, or to record results only on the latest build.
-2. **Should the board be able to record a test that isn't proposed?** Today it can't, and the page plans again after each result. If the first six reruns are run overnight and T-03's failure is entered first, T-01 leaves the plan, and its result can't be entered until a plan has it again. The alternative is to have Passed and Failed on every row under Tests.
+1. **Should the board be able to record a test that isn't proposed?** Today it can't, and the page plans again after each result. If the first six reruns are run overnight and T-03's failure is entered first, T-01 leaves the plan, and its result can't be entered until a plan has it again. The alternative is to have Passed and Failed on every row under Tests.
 
 ## Using it
 
@@ -28,9 +25,10 @@ The first should be settled before a board relies on the page.
 
 The owner has accepted these answers.
 
-- **Which status wins?** Failed, then untested, then stale. A requirement with no tests is untested. A failure stands until the test passes, even if a fix has landed.
+- **Which status wins?** Failed, then untested, then stale. A requirement with no tests is untested.
+- **How long does a failure stand?** On its build and later ones, until a pass answers it, even if a fix has landed. The pass must be on the failure's build or a later one, and must either have been made after the failure, or have seen a change that the test depends on and that the failure didn't see. The board's results were made after Kestrel's own, in the order entered. Where several failures stand, the page goes by the one on the highest build. A test's history still shows an overruled pass on its build, on a line of the failed color.
 - **What does a test depend on?** The modules that it exercises, and all that those use, however deep.
-- **What is "after"?** Time goes by builds. A run on a build has seen that build's changes, and says nothing about earlier builds. Of two runs on one build, the later counts.
+- **What is "after"?** A run on a build has seen that build's changes, and says nothing about earlier builds. Of two runs on one build, the later counts.
 - **What is confidence?** The share of points that proven requirements hold, rounded down. A critical one has 5 points, a major one 3 and a minor one 1. So several lesser requirements can outweigh a critical one, and half of a requirement's tests earn nothing.
 - **Which tests can be proposed?** Stale ones, those never run, and failed ones whose code has changed since. One that has already failed on this same code is not. The forecast supposes that every rerun passes.
 - **How is time counted?** There's one rig, booked in whole hours up to 999. A recorded run spends its hours whether it passes or fails, and counts for the chosen build. Taking it back returns them, as far as 999.
@@ -48,10 +46,11 @@ These hold for any records that aren't refused, and not just Kestrel's.
 
 | Proved | Where |
 |-|-|
-| A requirement is proven exactly when it has tests, and all of them last passed after the latest change to anything that they depend on. | evidence.stet |
+| A requirement is proven exactly when it has tests, all of them last passed after the latest change to anything that they depend on, and no failure of theirs stands. | evidence.stet |
+| A requirement is failed exactly when a failure of one of its tests stands. A test's evidence has the one on the highest build. | evidence.stet |
 | A test depends on just the modules that a chain of uses leads to, however deep or circular. The chain that explains a stale test is a real one. | modules.stet |
-| The changes that a test missed are exactly those in the build that reach it and came after its last run. | evidence.stet |
-| A requirement is never proven while one of its tests depends on a change that none of its passes has seen. An earlier pass never hides a newer failure on the same build. | harms.stet |
+| The changes that a test missed are exactly those in the build that reach it and came after the highest build that it has run on. | evidence.stet |
+| A requirement is never proven while one of its tests depends on a change that none of its passes has seen. An earlier pass never hides a newer failure of the same code, on the failure's build or any later one. | harms.stet |
 | Every requirement has exactly one status, and is counted once, under that status. | board.stet |
 | Confidence is the share of points that proven requirements hold, rounded down. | board.stet |
 | A filter keeps exactly the requirements of its subsystem that have a test which depends on its module, or on one that its change touches. It never alters a status, or hides a requirement that the change outdated. | focus.stet, harms.stet |

@@ -46,6 +46,18 @@ test "a late run on an old build doesn't outrank a run on a newer one" {
   expect by_build(mission, [fix]) == "untested proven failed failed"
 }
 
+test "an older pass on a later build answers a failure only if it saw a change beneath the test" {
+  runs: List<Run> = [pass(fix, 3), failure(fix, 2)]
+  for (change, statuses) in [
+    (change_to("clock", 3), "untested failed proven proven"),
+    (change_to("clock", 2), "untested failed failed failed"),  // Both runs saw it.
+    (change_to("clock", 4), "untested failed failed failed"),  // Neither did.
+    (change_to("pilot", 3), "untested failed failed failed"),
+  ] {
+    expect by_build(mission_with(runs, changes: [change]), [fix]) == statuses
+  }
+}
+
 test "a requirement is as bad as its worst test" {
   runs: List<Run> = [pass(flight, 1), pass(call, 3), failure(fix, 4)]
   mission = mission_with(runs, changes: [change_to("pilot", 2)])
@@ -82,7 +94,6 @@ test "statuses agree with a replay of the history" (events: List<Event>) {
     expected.push(now)
   }
 
-  mission.runs.reverse()
   for build, then in expected { expect status(mission, needing([fix]), build) == then }
 }
 
@@ -107,7 +118,7 @@ fn failures_standing(runs: [Run], changed_on: [Build], build: Build) -> List<Bui
   standing
 }
 
-test "a test is failed just where a failure stands, in whatever order its builds were run" (
+test "statuses agree with the failures that stand, in whatever order the builds were run" (
   results: List<(FewBuilds, Outcome)>,
   changes: List<(FewBuilds, Part)>,
 ) {
@@ -116,6 +127,18 @@ test "a test is failed just where a failure stands, in whatever order its builds
   changed_on = changes.filter(it => it.1 is :nav | :clock).map(it => Build(it.0))
   for build in 1..=5 {
     standing = failures_standing(runs, changed_on, build)
-    expect (status(mission, needing([fix]), build) == :failed) == not standing.is_empty()
+    passed_on =
+      runs.filter(run => run.outcome == :passed and run.build <= build).map(it => it.build)
+    expect status(mission, needing([fix]), build) == match passed_on.max() {
+      _ if not standing.is_empty() => Status.failed
+      none => :untested
+      some(last) => if changed_on.any(changed => last < changed <= build) {
+        :stale
+      } else {
+        :proven
+      }
+    }
+
+    expect of_test(mission, fix, build).failure?.build == standing.max()
   }
 }

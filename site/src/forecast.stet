@@ -29,7 +29,7 @@ pub spec fn Question.allows_all(self, tests: [Test]) -> Bool {
 
 pub spec fn Question.is_proven_after(self, requirement: Requirement, passes: [Test]) -> Bool {
   not requirement.tests.is_empty() and every test in requirement.tests {
-    test.is_among(passes) or evidence.passed_since_changes(@mission, test, @build)
+    test.is_among(passes) or evidence.is_proven(@mission, test, @build)
   }
 }
 
@@ -90,7 +90,7 @@ pub fn Forecaster.forecast(self, hours: Size) -> Forecast {
   claim result.proposal.hours == search.hours_of(tests) and result.proposal.hours <= hours
   claim tests.all_distinct(test => test.number) and @question.allows_all(tests)
   claim every test in tests {
-    not evidence.passed_since_changes(@question.mission, test, @question.build)
+    not evidence.is_proven(@question.mission, test, @question.build)
       and any requirement in @question.in_view() { requirement.tests.has(test) }
   }
 

@@ -84,7 +84,7 @@ pub proof fn passing_reruns_keep_their_promise(
 
   claim evidence.status(after, requirement, build) == :proven
 
-  prove every test in requirement.tests { evidence.passed_since_changes(after, test, build) }
+  prove every test in requirement.tests { evidence.is_proven(after, test, build) }
 }
 
 pub spec fn adds_passes(before: Mission, after: Mission, passes: [Run], build: Build) -> Bool {

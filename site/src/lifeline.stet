@@ -2,7 +2,7 @@
 import ./evidence
 import ./kestrel
 import ./logbook
-import ./marks { Swatch }
+import ./marks { RunSwatch, Swatch }
 import ./mission { Build, Test }
 import ./review
 import ./wording
@@ -28,7 +28,7 @@ view Cell(test: Test, build: Build) {
     data-status={@found.status().name}
     data-tip="Build {build}: {wording.history_of(@found)}"
   >
-    if @found.last_run?.build == build { <Swatch status={@found.status()}/> }
+    if @found.last_run is some(run) and run.build == build { <RunSwatch run={run}/> }
   </span>
 }
 

@@ -2,6 +2,7 @@
 import icons { Icon }
 import ./board { Tally }
 import ./evidence { Status }
+import ./mission { Run }
 import ./review
 
 // Each status has a shape as well as a color.
@@ -18,6 +19,10 @@ pub view Swatch(status: Status) {
   <span class="swatch fill" data-status={status.name} role="img" aria-label={status.label}>
     <StatusIcon status={status}/>
   </span>
+}
+
+pub view RunSwatch(run: Run) {
+  <Swatch status={if run.outcome == :passed { :proven } else { :failed }}/>
 }
 
 pub view StatusBadge(status: Status) {

@@ -48,7 +48,7 @@ pub data Mission {
   tests: List<Test>,
   requirements: List<Requirement>,
   changes: List<Change>,
-  // These may be in any order of builds. Of two runs on one build, the later is listed later.
+  // These are in the order that they were made, which may be any order of builds.
   runs: List<Run>,
 } where agree_on_tests(tests, requirements)
 

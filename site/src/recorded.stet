@@ -2,7 +2,7 @@
 import icons { Icon }
 import widgets/dialog
 import ./logbook
-import ./marks { Swatch }
+import ./marks { RunSwatch }
 import ./mission
 import ./rig { Result }
 
@@ -27,7 +27,7 @@ view Entry(result: Result, at: Int) {
   words = "{mission.test_id(run.test)} {run.outcome.name} on build {run.build}"
 
   <li>
-    <Swatch status={if run.outcome == :passed { :proven } else { :failed }}/>
+    <RunSwatch run={run}/>
     <span class="entry">{words}</span>
     <button
       class="small ghost icon"

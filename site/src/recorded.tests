@@ -70,6 +70,11 @@ test "a result on an old build goes stale at the next change" {
   expect tab.is_visible("GNC-01, stale")
 }
 
+fn totals_on(tab: BrowserTab, build: Int) -> Text {
+  tab.click("Build {build}")
+  totals(tab)
+}
+
 // Build 12 changed nothing that T-03 depends on.
 test "a failure on an old build overrules an earlier pass of the same code on a later build" {
   tab = open_tab("/")
@@ -77,8 +82,54 @@ test "a failure on an old build overrules an earlier pass of the same code on a 
   tab.click("Build 11")
   tab.click("T-03 failed")
   expect tab.is_visible("GNC-04, failed")
-  tab.click("Build 12")
-  expect tab.is_visible("GNC-04, failed")
+  if each(false, true) { tab.reload() }
+  expect totals_on(tab, 10) == "34 10 1 3" and totals_on(tab, 12) == "20 19 6 3"
+  for id in ["GNC-01", "GNC-04", "GNC-09"] { expect tab.is_visible("{id}, failed") }
+  expect tab.attribute("Build 12", "data-tip")
+    == "Build 12, Jan 4: 20 proven, 19 stale, 6 failed, 3 untested"
+  expect tab.value("Hours left on the rig") == "18"
+  expect not tab.is_visible(role(:button, "T-03 passed"))
+    and tab.is_visible("T-03 failed, and has no fix yet")
+
+  tab.click("GNC-04, failed")
+  expect tab.texts(css(".history")) == ["Failed on build 11, with no change since"]
+  for (build, run) in [(11, "Failed"), (12, "Proven")] {
+    moment = "dialog .lifeline > :nth-child({build})[data-status=failed]"
+    expect tab.name_of(css("{moment} .swatch")) == run
+  }
+
+  tab.click("Close")
+  tab.click("Take back T-03 failed on build 11")
+  expect totals(tab) == "22 20 3 3" and tab.value("Hours left on the rig") == "21"
+}
+
+test "a pass on an earlier build answers nothing" {
+  tab = open_tab("/")
+  tab.click("T-03 failed")
+  tab.click("Build 11")
+  tab.click("T-03 passed")
+  expect totals(tab) == "28 14 3 3" and totals_on(tab, 12) == "20 19 6 3"
+}
+
+test "results that an earlier release saved are judged in the order that they were entered" {
+  results = [(12, "passed"), (11, "failed"), (10, "failed")].map(((build, outcome)) => {
+    json.fill(`{"run":{"test":3,"build":?,"outcome":?},"hours":3}`, build, outcome)
+  })
+
+  tab = open_tab("/")
+  tab.store(
+    :local,
+    "rig",
+    "\{\"hours_left\":15,\"set_aside\":[],\"results\":[{results.join(",")}]}",
+  )
+  tab.reload()
+  expect totals(tab) == "20 19 6 3" and tab.count(css(".damage")) == 0
+
+  // Both failures stand on build 11, and the page goes by the higher, though it was made first.
+  tab.click("Build 11")
+  tab.click("GNC-04, failed")
+  expect tab.texts(css(".history")) == ["Failed on build 11, with no change since"]
+  expect tab.is_visible("T-03 failed, and has no fix yet")
 }
 
 test "two tabs spend the same hours, and a reload keeps the results" {

@@ -86,9 +86,8 @@ proof fn passes_do_as_supposed(before: Question, after: Question, tests: [Test],
   )
   prove every requirement in before.mission.requirements {
     every test in requirement.tests {
-      evidence.passed_since_changes(after.mission, test, before.build)
-        == (test.is_among(tests)
-          or evidence.passed_since_changes(before.mission, test, before.build))
+      evidence.is_proven(after.mission, test, before.build)
+        == (test.is_among(tests) or evidence.is_proven(before.mission, test, before.build))
     }
   } by {
     a_pass_proves_just_its_test(before.mission, after.mission, passes, test, before.build)
@@ -103,7 +102,6 @@ proof fn a_pass_proves_just_its_test(
   build: Build,
 ) {
   require harms.adds_passes(before, after, passes, build)
-  claim evidence.passed_since_changes(after, test, build)
-    == (passes.any(run => run.test == test.number)
-      or evidence.passed_since_changes(before, test, build))
+  claim evidence.is_proven(after, test, build)
+    == (passes.any(run => run.test == test.number) or evidence.is_proven(before, test, build))
 }

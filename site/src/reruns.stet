@@ -25,7 +25,7 @@ pub fn outlook(
   claim if result is :restorable(needs) {
     not needs.is_empty() and every test: Test {
       needs.has(test)
-        == (requirement.tests.has(test) and not evidence.passed_since_changes(mission, test, build))
+        == (requirement.tests.has(test) and not evidence.is_proven(mission, test, build))
     }
   }
 
@@ -44,7 +44,7 @@ pub fn outlook(
   claim if result is :set_aside(test) {
     requirement.tests.has(test)
       and set_aside.has(test.number)
-      and not evidence.passed_since_changes(mission, test, build)
+      and not evidence.is_proven(mission, test, build)
   }
 
   if requirement.tests.is_empty() { return :has_no_tests }
@@ -59,7 +59,7 @@ pub fn outlook(
   :restorable(needs)
 }
 
-// Whether the test last failed, and nothing that it depends on has changed since.
+// Whether a failure of the test stands, and nothing that it depends on has changed since.
 pub fn is_awaiting_fix(mission: Mission, test: Test, build: Build) -> Bool {
   claim result == evidence.failed_since_changes(mission, test, build)
 

@@ -60,7 +60,7 @@ pub fn Rig.take_back(edit self, taken: Result, shown_at: Int) {
     any at, it in before { it == taken and @results == before.without(at) }
   }
 
-  // The order decides which run is the last, so an equal result elsewhere won't do in its place.
+  // The order decides which failures stand, so an equal result elsewhere won't do in its place.
   claim if before.get(shown_at) == taken { @results == before.without(shown_at) }
   claim if before.has(taken) {
     @hours_left == min(old @hours_left + taken.hours, most_hours)

@@ -9,7 +9,7 @@ import ./review
 table meaning(status: Status) -> Str {
   :proven   => "Passed on this code"
   :stale    => "Passed on older code"
-  :failed   => "A test's last run failed"
+  :failed   => "A test's failure stands"
   :untested => "Lacks a test, or a run"
 }
 

@@ -2,7 +2,7 @@
 import ./evidence { Evidence }
 
 pub fn history_of(found: Evidence) -> Text {
-  run = found.last_run else return "Hasn't been run"
+  run = found.failure else found.last_run else return "Hasn't been run"
   result = if run.outcome == :passed { "Passed" } else { "Failed" }
   if found.missed.is_empty() { return "{result} on build {run.build}, with no change since" }
   "{result} on build {run.build}, before {found.missed.map(change => change.id).join(", ")}"

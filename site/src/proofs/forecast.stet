@@ -20,7 +20,7 @@ spec fn is_sound(question: Question, prospect: Prospect) -> Bool {
 }
 
 spec fn is_due(question: Question, test: Test) -> Bool {
-  not evidence.passed_since_changes(question.mission, test, question.build)
+  not evidence.is_proven(question.mission, test, question.build)
 }
 
 spec fn is_barred(question: Question, test: Test) -> Bool {

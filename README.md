@@ -9,16 +9,13 @@ It's a web page with no server, written in Stet. Stet's pages are experimental, 
     stet prove
     stet release        # writes the site to site/dist
 
-## Open questions for the owner
-
-1. **Should the board be able to record a test that isn't proposed?** Today it can't, and the page plans again after each result. If the first six reruns are run overnight and T-03's failure is entered first, T-01 leaves the plan, and its result can't be entered until a plan has it again. The alternative is to have Passed and Failed on every row under Tests.
-
 ## Using it
 
 - **Choose a build** in the top bar, or by its column. Everything is judged as of that build.
 - **Click a change or a subsystem** to filter the charts, the tables and the plan. Try the one-line fix for clock rollover.
 - **Click a tile** to trace a requirement through its tests and modules to the changes that they missed.
 - **Set the hours left** under Reruns. Mark a rerun as passed or failed, or plan without it, and the page plans again. The browser keeps all of this, and each result can be taken back.
+- **Record any test** under Tests, whatever its status. The result is listed with the others under Reruns.
 - **Click a module** under Modules to see what changing it now would cost.
 
 ## Where the brief is silent
@@ -31,7 +28,8 @@ The owner has accepted these answers.
 - **What is "after"?** A run on a build has seen that build's changes, and says nothing about earlier builds. Of two runs on one build, the later counts.
 - **What is confidence?** The share of points that proven requirements hold, rounded down. A critical one has 5 points, a major one 3 and a minor one 1. So several lesser requirements can outweigh a critical one, and half of a requirement's tests earn nothing.
 - **Which tests can be proposed?** Stale ones, those never run, and failed ones whose code has changed since. One that has already failed on this same code is not. The forecast supposes that every rerun passes.
-- **How is time counted?** There's one rig, booked in whole hours up to 999. A recorded run spends its hours whether it passes or fails, and counts for the chosen build. Taking it back returns them, as far as 999.
+- **How is time counted?** There's one rig, booked in whole hours up to 999. A recorded run spends its hours whether it passes or fails, and counts for the chosen build. Taking it back returns them, as far as 999. If they don't fit, nothing is recorded. A test that's set aside can be recorded, and stays set aside.
+- **What if a button is pressed twice?** A double click records one result, and so do two taps or keys within half a second.
 - **When are two tests the same?** When they have the same number, whatever their titles. Records are refused if they give one number two lengths or two lists of modules, name a test that isn't listed, or name it twice for one requirement.
 - **Do results outlast a crash?** They're in the browser's local storage, so a browser that's killed can lose the last minute of saves.
 - **What if the saved text is damaged?** Every result and set-aside test that can still be read is kept, and so are the hours. A notice shows the rest in full until it's dismissed, which erases it. Hours that are missing or can't be read go back to 24, and text that isn't JSON at all costs everything. There's no notice for damage that turns one number into another, even a test or a build that Kestrel doesn't have, or for a missing list of earlier notices, which the first release didn't save.
@@ -82,6 +80,7 @@ That the records agree about each test is a `where` on `Mission`. Kestrel's are 
 - **The state that feeds the rules.** planning.tests plays random sessions, keeps its own account of the build, filters, set-aside tests, results and hours, and after each step compares the page with what the proved rules give for that account. It also passes whatever is proposed next, as the page plans again, and ends at the first forecast.
 - **All that the page draws and says.** The other page tests compare it with figures that were worked out separately.
 - **Storage:** two tabs, reloads, storage that is full, which parts of damaged text are kept, and that the rest are named and shown in the notice.
+- **Recording:** that the keyboard reaches Passed and Failed for every test, that they fit a phone, and that a double press records once.
 - **The keyboard's focus,** which never passes from one of the plan's commands to another when a row goes.
 - **Smaller figures:** the hours that sharing saves, the quickest gain, a module's price, and that an explaining chain is the shortest.
 

@@ -13,6 +13,10 @@
 .moment.chosen { background-color: var(--selected) }
 .moment.later { opacity: 0.25 }
 
+/* A square can hide most of its line, so the line goes round a pass that has been overruled. */
+.moment { --line: var(--status) }
+.moment[data-status="failed"] :global([data-status="proven"]) { box-shadow: 0 0 0 2px var(--line) }
+
 .changed::before {
   content: "";
   position: absolute;

@@ -25,7 +25,7 @@ pub fn bring_back(test: Test) {
   @store.change(it => it.set_aside.retain(number => number != test.number))
 }
 
-// Returns false if the hours have gone, which another tab may have spent.
+// Returns false if the hours don't fit.
 pub fn record(test: Test, build: Build, outcome: Outcome) -> Bool {
   @store.change(it => it.record(test, build, outcome))
 }

@@ -2,12 +2,12 @@
 import fields
 import icons { Icon }
 import extra/data_table { column }
-import widgets/toasts
 import ./evidence { Status }
 import ./logbook
 import ./marks { RequirementLinks, Swatch }
-import ./mission { Outcome, Test }
+import ./mission { Test }
 import ./planning
+import ./result_buttons { ResultButtons }
 import ./review
 import ./wording
 
@@ -52,15 +52,7 @@ view Rerun(row: Row) {
 
 view Actions(test: Test) {
   <div class="actions">
-    for outcome in Outcome.all {
-      <button
-        class="small"
-        aria-label="{test.id()} {outcome.name}"
-        on.click={record(test, outcome)}
-      >
-        if outcome == :passed { "Passed" } else { "Failed" }
-      </button>
-    }
+    <ResultButtons test={test}/>
     <button
       class="small ghost icon"
       aria-label="Plan without {test.id()}"
@@ -70,17 +62,4 @@ view Actions(test: Test) {
       <Icon name={icons.ban}/>
     </button>
   </div>
-}
-
-fn record(test: Test, outcome: Outcome) {
-  if not logbook.record(test, review.build, outcome) {
-    toasts.show("The rig no longer has {test.hours} h for {test.id()}.", kind: :error)
-    return
-  }
-
-  proven = "{review.tally.proven} of {review.tally.total()}"
-  toasts.show(
-    "{test.id()} {outcome.name}. Build {review.build} has proof for {proven}.",
-    duration: 3s,
-  )
 }

@@ -1,4 +1,4 @@
-// The tests behind the requirements in view, each with its history.
+// The tests behind the requirements in view, each with its history and a way to record a result.
 import fields
 import extra/data_table { column }
 import ./evidence { Status }
@@ -6,6 +6,7 @@ import ./lifeline { BuildScale, Lifeline, LifelineKey }
 import ./logbook
 import ./marks { StatusBadge }
 import ./mission { Test }
+import ./result_buttons { ResultButtons }
 import ./review
 
 data Row { name: Text, test: Test, status: Status }
@@ -26,16 +27,20 @@ pub view TestTable() {
     column("status", "Status", width: 116),
     column("test.hours", "Hours", width: 80),
     column("history", "History", has_data: false),
+    column("result", "Record a result", width: 156, numeric: true, has_data: false),
   ]
   live table =
     data_table.table(@rows, row => row.name, @columns, default_sort: "name", is_paged: false)
 
+  <p class="note">
+    "A result is for build {review.build}, and can be taken back under Reruns. "
+    "The rig has {logbook.hours_left} h left."
+  </p>
   <LifelineKey/>
   <data_table.Table
     table={@table}
     label="Tests"
-    cards={false}
-    class="tests"
+    class="tests pin-first"
     empty="No test matches these filters."
   >
     view header(index, column) {
@@ -50,7 +55,12 @@ pub view TestTable() {
         "name" => <span class="test-name">{row.name}</span>
         "test.hours" => "{row.test.hours}"
         "status" => <StatusBadge status={row.status}/>
-        else => <Lifeline test={row.test}/>
+        "history" => {
+          // A phone has cards, with no header to number the builds.
+          <div class="narrow-only"><BuildScale/></div>
+          <Lifeline test={row.test}/>
+        }
+        else => <div class="results"><ResultButtons test={row.test}/></div>
       }
     }
   </data_table.Table>

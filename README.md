@@ -5,7 +5,7 @@ A release dashboard for Kestrel, a made-up lunar lander. On paper, 42 of its 48 
 It's a web page with no server, written in Stet. Stet's pages are experimental, and this one has been tried only in Chromium.
 
     stet run --watch    # serves it at http://127.0.0.1:8080, and needs Node 22.15 or later
-    stet test           # some of the tests need Chromium
+    stet test --scripts # some of the tests need Chromium, and the script needs Python 3 too
     stet prove
     stet release        # writes the site to site/dist
 
@@ -81,7 +81,7 @@ That the records agree about each test is a `where` on `Mission`. Kestrel's are 
 - **All that the page draws and says.** The other page tests compare it with figures that were worked out separately.
 - **Storage:** two tabs, reloads, storage that is full, which parts of damaged text are kept, and that the rest are named and shown in the notice.
 - **Recording:** that the keyboard reaches Passed and Failed for every test, that they fit a phone, and that a double press records once.
-- **The keyboard's focus,** which never passes from one of the plan's commands to another when a row goes.
+- **The keyboard's focus,** which never passes from one of the plan's commands to another when a row goes. site/test/focus_ring.py checks in pictures that its ring is clear on each kind of button under the top bar, faded or not.
 - **Smaller figures:** the hours that sharing saves, the quickest gain, a module's price, and that an explaining chain is the shortest.
 
 The search is exact, so its time can grow steeply if many tests are shared between requirements that are far apart in the list. On Kestrel's hardest build, it and the redraw take about a tenth of a second. With the same requirements shuffled and no test yet run, it hadn't finished after 15 seconds, so keep requirements that share tests together.

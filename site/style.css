@@ -87,6 +87,9 @@ body { min-height: 100dvh; background: var(--sidebar); font-variant-numeric: tab
 .details tbody .link { text-align: start; text-decoration-color: transparent; white-space: normal }
 .details tbody .link:hover { text-decoration-color: currentColor }
 
+/* The look fades a button that's off, focus ring and all. */
+[aria-disabled="true"]:focus-visible { opacity: 1; color: var(--input) }
+
 /* The buttons that raise a toast are at the right, so it keeps to the left. */
 .toasts { --toasts-inset: auto auto 1rem 1rem }
 

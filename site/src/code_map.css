@@ -1,5 +1,5 @@
 .map-caption { margin: 0 0 0.5rem; font-weight: 600 }
-.scroller { overflow-x: auto; padding: 2px }
+.scroller { overflow-x: auto; padding: 4px }
 .map { position: relative; min-width: 50rem; height: 30rem }
 svg { width: 100%; height: 100% }
 path { fill: none; stroke: var(--input); stroke-opacity: 0.55; vector-effect: non-scaling-stroke }

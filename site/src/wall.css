@@ -7,22 +7,23 @@
 .score { text-align: end; color: var(--muted-foreground); font-size: 0.8125rem; white-space: nowrap }
 .score b { color: var(--foreground) }
 
-.tile {
-  position: relative;
+.tile { position: relative; height: 2rem; min-height: 0; padding: 0; border-radius: 5px; transition: scale 0.1s }
+
+/* It's the face that fades, since fading the button would fade its focus ring too. */
+.face {
+  position: absolute;
+  inset: 0;
   display: grid;
   place-items: center;
-  height: 2rem;
-  min-height: 0;
-  padding: 0;
-  border-radius: 5px;
-  transition: background-color 0.25s, opacity 0.25s, scale 0.1s;
+  border-radius: inherit;
+  transition: background-color 0.25s, opacity 0.25s;
 }
 
 .tile :global(svg) { width: 0.875rem; height: 0.875rem; stroke-width: 2.5 }
-.tile.faded { opacity: 0.14 }
+.faded .face { opacity: 0.14 }
 .tile:hover { scale: 1.1 }
 
-.critical::after {
+.critical .face::after {
   content: "";
   position: absolute;
   inset: 3px 3px auto auto;

@@ -41,7 +41,7 @@ view Tile(verdict: Verdict) {
   requirement = verdict.requirement
 
   <button
-    class="tile fill plain"
+    class="tile plain"
     class.critical={requirement.priority == :critical}
     class.faded={not review.in_view.has(verdict)}
     data-status={verdict.status.name}
@@ -49,6 +49,6 @@ view Tile(verdict: Verdict) {
     data-tip="{requirement.id} {requirement.title}: {verdict.status.name}"
     on.click={review.open_requirement(requirement)}
   >
-    <StatusIcon status={verdict.status}/>
+    <span class="face fill"><StatusIcon status={verdict.status}/></span>
   </button>
 }

@@ -1,0 +1,83 @@
+import json
+import test_tabs { BrowserTab, css, open_tab }
+import ./mission { Run }
+
+with test_tabs
+
+fn saved_text(tab: BrowserTab) -> Text { tab.stored(:local, "rig") else panic("the rig was saved") }
+
+test "bringing a test back keeps the notice, and dismissing that keeps everything else" {
+  tab = open_tab("/")
+  for label in ["T-01 passed", "T-03 failed", "Plan without T-11", "Plan without T-15"] {
+    tab.click(label)
+    test_tabs.wait(1s)
+  }
+
+  tab.store(:local, "rig", saved_text(tab).replace("failed", "faild"))
+  tab.reload()
+  tab.click("Bring back T-11")
+  expect tab.count(css(".damage")) == 1
+  tab.reload()
+  expect tab.count(css(".damage")) == 1
+
+  tab.click("Dismiss this notice")
+  expect tab.count(css(".damage")) == 0
+  expect tab.texts(css(".set-aside button")) == ["T-15 Load shedding ladder"]
+  expect tab.texts(css(".entry")) == ["T-01 passed on build 12"]
+  expect tab.value("Hours left on the rig") == "13"
+}
+
+fn result_of(test: Int, outcome: Outcome, hours: mission.RigHours) -> Result {
+  Result { run: Run { test, build: 12, outcome }, hours }
+}
+
+// No part has its first value, so any that's dropped is missed.
+const full = Rig {
+  hours_left: 90,
+  set_aside: [11, 15],
+  results: [result_of(1, :passed, 8), result_of(3, :failed, 3)],
+  unread: [Unread { part: :results, text: "7" }],
+}
+
+test "each command saves a change to just what it's about" {
+  (command, expected) = each(
+    ("Slide the hours left", Rig { ..full, hours_left: 5 }),
+    ("Hours left on the rig", Rig { ..full, hours_left: 5 }),
+    ("Plan without T-14", Rig { ..full, set_aside: [11, 15, 14] }),
+    ("Bring back T-11", Rig { ..full, set_aside: [15] }),
+    (
+      "T-14 failed",
+      Rig { ..full, hours_left: 85, results: full.results + [result_of(14, :failed, 5)] },
+    ),
+    (
+      "Take back T-01 passed on build 12",
+      Rig { ..full, hours_left: 98, results: [full.results[1]] },
+    ),
+    ("Dismiss this notice", Rig { ..full, unread: [] }),
+    ("Start over", full),  // It has only asked.
+  )
+  tab = open_tab("/")
+  tab.store(:local, "rig", json.encode(full))
+  if command.contains("left") {
+    tab.type(command, "5")
+    tab.press("enter")
+  } else {
+    tab.click(command)
+  }
+
+  expect json.decode<Rig>(saved_text(tab)) == expected
+}
+
+test "dismissing keeps a notice that another tab has added, and this one hasn't shown" {
+  unseen = Unread { part: :hours, text: "-5" }
+  tab = open_tab("/")
+  tab.store(:local, "rig", json.encode(full))
+  tab.store(
+    :local,
+    "rig",
+    json.encode(Rig { ..full, unread: full.unread + [unseen] }),
+    is_heard: false,
+  )
+  tab.click("Dismiss this notice")
+  expect json.decode<Rig>(saved_text(tab)) == Rig { ..full, unread: [unseen] }
+}

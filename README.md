@@ -4,10 +4,10 @@ A release dashboard for Kestrel, a made-up lunar lander. On paper, 42 of its 48 
 
 It's a web page with no server, written in Stet. Stet's pages are experimental, and this one has been tried only in Chromium.
 
-    stet run --watch    # serves it at http://127.0.0.1:8080, and needs Node 22.15 or later
-    stet test --scripts # some of the tests need Chromium, and the script needs Python 3 too
+    stet run --watch     # serves it at http://127.0.0.1:8080, and needs Node 22.15 or later
+    stet test --scripts  # some of the tests need Chromium, and the script needs Python 3 too
     stet prove
-    stet release        # writes the site to site/dist
+    stet release         # writes the site to site/dist
 
 ## Using it
 
@@ -62,14 +62,15 @@ These hold for any records that aren't refused, and not just Kestrel's.
 | If the tests that a requirement is said to need all pass, it becomes proven. | harms.stet |
 | A result is recorded exactly when its hours fit, and spends just those. Taking it back removes just that result, and returns just its hours, as far as 999. | rig.stet |
 | What the page saves is read back unchanged, and text that can't be read as a whole always leaves a notice to show. That a missing field does is only tested. | salvage.stet |
-| The function that starts over is called only after a yes to a question. | app.stet |
+| Each command changes only the saved parts that it's about, and erases only the result, the set-aside test or the notices that it names. | rig.stet |
+| The page saves only through the function that applies a command, and the one that starts over, which is called only after a yes to a question. | app.stet |
 
 ### Where the proofs stop
 
 - Finding dependencies, judging a status and filtering are proved to end without a panic, and planning is proved to end. The search's sums of hours and points, and the percentage, are checked for overflow at run time. No proof covers running out of memory, or says how long a call takes.
 - The proofs start from the values that the rules are given. That the page gives them the board's current choices, and draws their answers, is only tested.
 - The proofs take names as they're written. A change to a misspelled module would reach no test, and an id that two requirements share would have two statuses. kestrel.tests checks that Kestrel has neither.
-- The claim about starting over assumes Stet's experimental model of a page. It doesn't stop new code in logbook.stet from erasing results in another way.
+- The claims about saving assume Stet's experimental model of a page. That each control sends the right command, and that the one-line `save` in logbook.stet does nothing but apply it, is only tested, in logbook.tests.
 
 ### Checked when records are made
 

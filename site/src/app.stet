@@ -16,6 +16,9 @@ import ./wall { Wall }
 // The board's results can't be brought back once they're cleared.
 claim before logbook.clear() { dialog.confirm returned true }
 
+// Any other save is of a command, which is proved to leave alone all that it isn't about.
+claim never uses Storage.set except [logbook.save, logbook.clear]
+
 view Page() {
   <div class="app">
     <TopBar/>

@@ -2,7 +2,7 @@
 import storage
 import ./kestrel
 import ./mission { Build, Outcome, Test }
-import ./rig { Hours, Result, Rig, Unread }
+import ./rig { Command, Hours, Result, Rig, Unread }
 import ./salvage
 
 live store = storage.slot("rig", Rig {}, from_text: from_saved)
@@ -17,25 +17,22 @@ pub live unread = @store.value.unread
 // Kestrel's records, with the board's own results added.
 pub live records = rig.with_results(kestrel.records, @results)
 
-pub fn set_hours(hours: Hours) { @store.change(it => it.hours_left = hours) }
+// Every save but starting over goes through here, as app.stet claims.
+fn save(command: Command) -> Bool { @store.change(it => it.apply(command)) }
 
-pub fn put_aside(test: Test) { @store.change(it => it.set_aside.push_unique(test.number)) }
+pub fn set_hours(hours: Hours) { _ = save(:set_hours(hours)) }
 
-pub fn bring_back(test: Test) {
-  @store.change(it => it.set_aside.retain(number => number != test.number))
-}
+pub fn put_aside(test: Test) { _ = save(:put_aside(test)) }
+
+pub fn bring_back(test: Test) { _ = save(:bring_back(test)) }
 
 // Returns false if the hours don't fit.
 pub fn record(test: Test, build: Build, outcome: Outcome) -> Bool {
-  @store.change(it => it.record(test, build, outcome))
+  save(:record(test, build, outcome))
 }
 
-pub fn take_back(result: Result, shown_at: Int) {
-  @store.change(it => it.take_back(result, shown_at))
-}
+pub fn take_back(result: Result, shown_at: Int) { _ = save(:take_back(result, shown_at)) }
 
-pub fn dismiss(seen: List<Unread>) {
-  @store.change(it => it.unread.retain(unread => not seen.has(unread)))
-}
+pub fn dismiss(seen: List<Unread>) { _ = save(:dismiss(seen)) }
 
 pub fn clear() { @store.set(Rig {}) }

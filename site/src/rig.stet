@@ -77,3 +77,62 @@ pub fn Rig.take_back(edit self, taken: Result, shown_at: Int) {
   @results.remove(at)
   @hours_left = min(@hours_left + taken.hours, most_hours)
 }
+
+// All that the board can do to the rig, short of starting over.
+pub type Command =
+  | set_hours(Hours)
+  | put_aside(Test)
+  | bring_back(Test)
+  | record(test: Test, build: Build, outcome: Outcome)
+  | take_back(taken: Result, shown_at: Int)
+  | dismiss(seen: List<Unread>)
+
+// Returns false if it's a result whose hours don't fit.
+pub fn Rig.apply(edit self, command: Command) -> Bool {
+  spec before = old self
+
+  // A command changes only the parts that it's about, and erases only what it names. A new one has
+  // to say here what those are.
+  claim match command {
+    :set_hours(hours) => identical(self, Rig { ..before, hours_left: hours })
+    :put_aside(test) => identical(self, Rig { ..before, set_aside: @set_aside })
+      and every number: Int {
+        @set_aside.has(number) == (before.set_aside.has(number) or number == test.number)
+      }
+    :bring_back(test) => identical(self, Rig { ..before, set_aside: @set_aside })
+      and every number: Int {
+        @set_aside.has(number) == (before.set_aside.has(number) and number != test.number)
+      }
+    :record(test, build, outcome) => if result {
+      identical(self, Rig { ..before, hours_left: @hours_left, results: @results })
+        and @hours_left == before.hours_left - test.hours
+        and @results
+          == before.results
+            + [Result { run: Run { test: test.number, build, outcome }, hours: test.hours }]
+    } else {
+      identical(self, before)
+    }
+    :take_back(taken, _) => if before.results.has(taken) {
+      identical(self, Rig { ..before, hours_left: @hours_left, results: @results })
+        and @hours_left == min(before.hours_left + taken.hours, most_hours)
+        and any at, it in before.results { it == taken and @results == before.results.without(at) }
+    } else {
+      identical(self, before)
+    }
+    :dismiss(seen) => identical(self, Rig { ..before, unread: @unread })
+      and @unread == before.unread.filter(it => not seen.has(it))
+  }
+
+  claim result == not (command is :record(test, _, _) and test.hours > before.hours_left)
+
+  match command {
+    :set_hours(hours) => @hours_left = hours
+    :put_aside(test) => @set_aside.push_unique(test.number)
+    :bring_back(test) => @set_aside.retain(number => number != test.number)
+    :record(test, build, outcome) => return @record(test, build, outcome)
+    :take_back(taken, shown_at) => @take_back(taken, shown_at)
+    :dismiss(seen) => @unread.retain(unread => not seen.has(unread))
+  }
+
+  true
+}

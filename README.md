@@ -15,7 +15,7 @@ It's a web page with no server, written in Stet. Stet's pages are experimental, 
 - **Click a change or a subsystem** to filter the charts, the tables and the plan. Try the one-line fix for clock rollover.
 - **Click a tile** to trace a requirement through its tests and modules to the changes that they missed.
 - **Set the hours left** under Reruns. Mark a rerun as passed or failed, or plan without it, and the page plans again. The browser keeps all of this, and each result can be taken back.
-- **Record any test** under Tests, whatever its status. The result is listed with the others under Reruns.
+- **Record any test** under Tests, whatever its status. The result is listed with the others under Reruns. A double click records one result, and so do two taps or keys on one button within half a second.
 - **Click a module** under Modules to see what changing it now would cost.
 
 ## Where the brief is silent
@@ -29,7 +29,6 @@ The owner has accepted these answers.
 - **What is confidence?** The share of points that proven requirements hold, rounded down. A critical one has 5 points, a major one 3 and a minor one 1. So several lesser requirements can outweigh a critical one, and half of a requirement's tests earn nothing.
 - **Which tests can be proposed?** Stale ones, those never run, and failed ones whose code has changed since. One that has already failed on this same code is not. The forecast supposes that every rerun passes.
 - **How is time counted?** There's one rig, booked in whole hours up to 999. A recorded run spends its hours whether it passes or fails, and counts for the chosen build. Taking it back returns them, as far as 999. If they don't fit, nothing is recorded. A test that's set aside can be recorded, and stays set aside.
-- **What if a button is pressed twice?** A double click records one result, and so do two taps or keys within half a second.
 - **When are two tests the same?** When they have the same number, whatever their titles. Records are refused if they give one number two lengths or two lists of modules, name a test that isn't listed, or name it twice for one requirement.
 - **Do results outlast a crash?** They're in the browser's local storage, so a browser that's killed can lose the last minute of saves.
 - **What if the saved text is damaged?** Every result and set-aside test that can still be read is kept, and so are the hours. A notice shows the rest in full until it's dismissed, which erases it. Hours that are missing or can't be read go back to 24, and text that isn't JSON at all costs everything. There's no notice for damage that turns one number into another, even a test or a build that Kestrel doesn't have, or for a missing list of earlier notices, which the first release didn't save.
@@ -63,7 +62,7 @@ These hold for any records that aren't refused, and not just Kestrel's.
 | A result is recorded exactly when its hours fit, and spends just those. Taking it back removes just that result, and returns just its hours, as far as 999. | rig.stet |
 | What the page saves is read back unchanged, and text that can't be read as a whole always leaves a notice to show. That a missing field does is only tested. | salvage.stet |
 | Each command changes only the saved parts that it's about, and erases only the result, the set-aside test or the notices that it names. | rig.stet |
-| The page saves only through the function that applies a command, and the one that starts over, which is called only after a yes to a question. | app.stet |
+| The page's code saves only through the function that applies a command, and the one that starts over, which is called only after a yes to a question. | app.stet |
 
 ### Where the proofs stop
 

@@ -17,6 +17,22 @@ It's a web page with no server, written in Stet. Stet's pages are experimental, 
 - **Set the hours left** under Reruns. Mark a rerun as passed or failed, or plan without it, and the page plans again. The browser keeps all of this, and each result can be taken back.
 - **Record any test** under Tests, whatever its status. The result is listed with the others under Reruns. A double click records one result, and so do two taps or keys on one button within half a second.
 - **Click a module** under Modules to see what changing it now would cost.
+- **Add a build** under Changes, and see first what it would cost. The latest one can be withdrawn there too.
+- **Start over** under Reruns, which is offered whenever the browser keeps anything. It forgets added builds too.
+
+## Added builds
+
+- **Adding.** A build has one to ten changes. Each has a title of 1 to 80 characters, after trimming, and touches one or more of the map's modules. The build takes the next number, up to 40, and today's local date, and its changes take the next numbers from CHG-121. It spends no hours, and can't be edited. The page then chooses it, and always opens on the latest build.
+- **The cost.** The form names the proven requirements that would turn stale, the hours of reruns to prove those again, and the failed tests that would no longer await a fix. That's judged on the latest build and all the requirements, whatever is chosen or set aside, and it's exactly what adding the build then does.
+- **Withdrawing.** The latest build, if the board added it, can be withdrawn after a yes, unless a result is recorded on it. Its numbers are then free again. A tab that had chosen it moves to the latest build, and a filter on one of its changes is removed.
+- **What never happens.** Adding or withdrawing a build never changes a status or a plan on an earlier one, and adding never proves a requirement or clears a failure. A yes or a result that was meant for a withdrawn build does nothing to a new one with its number.
+- **Damage.** A saved build that can't be read, or that breaks these rules, is left out with every later one. So is any result for a build that then doesn't exist. The notice shows them all, and the hours stay as saved.
+
+The ticket left these open, and the owner hasn't seen the answers yet.
+
+- **What is a character?** A Unicode code point. So é or a plain emoji counts once, and a flag twice.
+- **What if the cost changes unseen,** as in a tab that was asleep while another saved? The build isn't added. The form shows the new cost, and can be sent again.
+- **Does a tab follow a build that another tab adds?** It lists the build, but stays on the one that it had chosen, so that a result doesn't land on the wrong one.
 
 ## Where the brief is silent
 
@@ -31,7 +47,7 @@ The owner has accepted these answers.
 - **How is time counted?** There's one rig, booked in whole hours up to 999. A recorded run spends its hours whether it passes or fails, and counts for the chosen build. Taking it back returns them, as far as 999. If they don't fit, nothing is recorded. A test that's set aside can be recorded, and stays set aside.
 - **When are two tests the same?** When they have the same number, whatever their titles. Records are refused if they give one number two lengths or two lists of modules, name a test that isn't listed, or name it twice for one requirement.
 - **Do results outlast a crash?** They're in the browser's local storage, so a browser that's killed can lose the last minute of saves.
-- **What if the saved text is damaged?** Every result and set-aside test that can still be read is kept, and so are the hours. A notice shows the rest in full until it's dismissed, which erases it. Hours that are missing or can't be read go back to 24, and text that isn't JSON at all costs everything. There's no notice for damage that turns one number into another, even a test or a build that Kestrel doesn't have, or for a missing list of earlier notices, which the first release didn't save.
+- **What if the saved text is damaged?** Every result and set-aside test that can still be read is kept, and so are the hours. A notice shows the rest in full until it's dismissed, which erases it. Hours that are missing or can't be read go back to 24, and text that isn't JSON at all costs everything. There's no notice for damage that turns one number into another, even a test that Kestrel doesn't have, or for a missing list of earlier notices, which the first release didn't save.
 
 ## The rules, and how they're checked
 

@@ -3,6 +3,7 @@ import ./mission {
   Build, Change, Mission, Outcome, Priority, Requirement, RigHours, Run, Subsystem, Test,
 }
 
+pub const first_change = 101
 pub const latest_build = 12
 pub const builds: List<Build> = List.filled_by(latest_build, at => at + 1)
 

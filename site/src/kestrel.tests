@@ -15,6 +15,11 @@ test "no id is used twice" {
   expect Set.of(records.requirements.map(requirement => requirement.id)).size == 48
 }
 
+// The board's changes are numbered on from these by counting them.
+test "the changes are numbered with no gap" {
+  for at, it in changes { expect it.id == "CHG-{first_change + at}" }
+}
+
 test "every run is of a known test, and every test serves a requirement" {
   for run in runs {
     expect tests.any(test => test.number == run.test) and 1 <= run.build <= latest_build

@@ -1,4 +1,6 @@
 // A mission small enough to work out by hand, for the tests of the rules.
+import time
+import ./builds { AddedBuild, NewChange }
 import ./mission { Build, Change, Mission, Priority, Requirement, Run, Test }
 
 // The pilot uses nav, which uses the clock. The radio stands alone.
@@ -24,3 +26,11 @@ pub fn failure(test: Test, build: Build) -> Run { Run { ..pass(test, build), out
 pub fn change_to(module: Str, build: Build) -> Change {
   Change { id: "{module} {build}", title: "", build, touches: [module] }
 }
+
+// The board's own builds always follow Kestrel's, and touch its modules.
+pub fn added(number: Build, changes: List<NewChange>, stamp: Str = "first") -> AddedBuild {
+  day = time.Date.of(2027, 1, 9) else panic("it's a real day")
+  AddedBuild { number, stamp, day, changes }
+}
+
+pub fn touching(touches: List<Text>) -> NewChange { NewChange { title: "Fix", touches } }

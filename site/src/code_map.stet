@@ -1,5 +1,5 @@
 // A map of the modules, which shows how far a change spreads.
-import ./focus
+import ./cost
 import ./kestrel
 import ./layers { Spot }
 import ./logbook
@@ -98,10 +98,10 @@ fn caption() -> Text {
 }
 
 fn price_of(module: Str) -> Text {
-  cost = focus.cost_of_changing(logbook.records, module, review.in_subsystem)
+  loss = cost.of_changing(logbook.records, [module], review.in_subsystem)
   kind = if review.filter.subsystem is some(it) { "proven {it.label}" } else { "proven" }
   opening = "Changing {module} now would turn"
-  if cost.requirements == 0 { return "{opening} no {kind} requirement stale." }
-  lost = cost.requirements.with_noun("{kind} requirement", "{kind} requirements")
-  "{opening} {lost} stale, and take {cost.hours} h of reruns to make good."
+  if loss.requirements.is_empty() { return "{opening} no {kind} requirement stale." }
+  lost = loss.requirements.size.with_noun("{kind} requirement", "{kind} requirements")
+  "{opening} {lost} stale, and take {loss.hours} h of reruns to make good."
 }

@@ -78,16 +78,3 @@ fn was_missed(mission: Mission, change: Change, requirement: Requirement, build:
 
   requirement.tests.any(test => evidence.of_test(mission, test, build).missed.has(change))
 }
-
-// The proven requirements that a new change would turn stale, and the hours to prove them again.
-pub data Cost { requirements: Int, hours: Int }
-
-pub fn cost_of_changing(mission: Mission, module: Str, verdicts: [Verdict]) -> Cost {
-  lost =
-    Focus { source: :module(module) }.narrow(mission, verdicts).filter(it => it.status == :proven)
-  reruns = mission.tests.filter(test => {
-    mission.dependencies(test).has(module) and lost.any(it => test.is_among(it.requirement.tests))
-  })
-
-  Cost { requirements: lost.size, hours: reruns.sum(test => test.hours) }
-}

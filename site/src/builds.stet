@@ -30,12 +30,29 @@ pub fn NewChange.has_good_modules(self) -> Bool {
   not @touches.is_empty() and @touches.all(name => kestrel.records.uses.has(name))
 }
 
-// Whether the build keeps the rules, as the one that comes after `latest`.
-pub fn AddedBuild.can_follow(self, latest: Build) -> Bool {
-  latest < last_number
-    and @number == latest + 1
+// Whether the build keeps the rules, as the one that comes after `previous`.
+pub fn AddedBuild.can_follow(self, previous: Build) -> Bool {
+  previous < last_number
+    and @number == previous + 1
     and 1 <= @changes.size <= most_changes
     and @changes.all(change => change.has_good_title() and change.has_good_modules())
+}
+
+pub fn are_in_order(added: [AddedBuild]) -> Bool {
+  claim result == every at, build in added { build.can_follow(kestrel.latest_build + at) }
+
+  for at, build in added {
+    if not build.can_follow(kestrel.latest_build + at) { return false }
+  }
+
+  true
+}
+
+pub fn latest(added: [AddedBuild]) -> Build { kestrel.latest_build + added.size }
+
+pub fn exists(added: [AddedBuild], build: BuildId) -> Bool {
+  if build.stamp is none { return 1 <= build.number <= kestrel.latest_build }
+  added.any(it => it.id() == build)
 }
 
 pub fn with_builds(records: Mission, added: [AddedBuild]) -> Mission {

@@ -26,9 +26,9 @@ test "a build has one to ten changes" {
 }
 
 test "a build has the next number, up to 40" {
-  (number, latest) = (each(13, 14, 40, 41), each(12, 39, 40))
-  expect added(number, [titled("Fix")]).can_follow(latest)
-    == [(13, 12), (40, 39)].has((number, latest))
+  (number, previous) = (each(13, 14, 40, 41), each(12, 39, 40))
+  expect added(number, [titled("Fix")]).can_follow(previous)
+    == [(13, 12), (40, 39)].has((number, previous))
 }
 
 test "changes are numbered on from Kestrel's, in the order that they were entered" {

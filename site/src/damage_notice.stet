@@ -1,13 +1,32 @@
 // Tells the board what couldn't be read from the browser's storage, until they dismiss it.
+import json { Json }
 import ./logbook
-import ./rig { Part }
+import ./mission { Build }
+import ./rig { Part, Result, Unread }
+import ./wording
 
 table explain(part: Part) -> Str {
   :results    => "A result is left out. If it was a failure, the statuses may look too good."
   :hours      => "The hours left have been reset, so enter them again."
   :set_aside  => "A test that was set aside may be proposed again."
   :notices    => "An earlier notice of damage is lost."
-  :everything => "Your results, your hours and the tests that you set aside are all left out."
+  :builds     => "An added build is left out, and so is every later one."
+  :everything => "Your builds, results, hours and the tests that you set aside are all left out."
+}
+
+data Numbered is Json { number: Build }
+
+// Names the build or the result, if that much of it can be read.
+fn describe(unread: Unread) -> Text {
+  if unread.part == :builds and json.try_decode<Numbered>(unread.text) is some(build) {
+    return "Build {build.number} is left out, since it or an earlier one is damaged."
+  }
+
+  if unread.part == :results and json.try_decode<Result>(unread.text) is some(result) {
+    return "“{wording.of_run(result.run)}” is left out, since the build that it was for is gone."
+  }
+
+  explain(unread.part)
 }
 
 pub view DamageNotice() {
@@ -18,7 +37,7 @@ pub view DamageNotice() {
         <ul>
           for at, unread in logbook.unread key at {
             <li>
-              <span>{explain(unread.part)}</span>
+              <span>{describe(unread)}</span>
               <code tabindex="0">{unread.text}</code>
             </li>
           }

@@ -2,6 +2,7 @@ import json
 import test_tabs { BrowserTab, css, open_tab }
 import ./mission { Run }
 import ./rig { Result, Rig }
+import ./samples
 
 with test_tabs
 
@@ -49,7 +50,7 @@ test "the board is told when the hours, or everything, can't be read" {
       `{"hours_left":-5,"set_aside":[],"results":[]}`,
       "The hours left have been reset, so enter them again.",
     ),
-    ("\{", "Your results, your hours and the tests that you set aside are all left out."),
+    ("\{", "Your builds, results, hours and the tests that you set aside are all left out."),
   )
   tab = open_tab("/")
   tab.store(:local, "rig", text)
@@ -101,4 +102,21 @@ test "however many results there are, each is still listed or can be read in the
     expect listed.has("{mission.test_id(result.run.test)} failed on build {result.run.build}")
       or notice.contains(json.encode(result))
   }
+}
+
+test "a build that's left out is named, and so is a result that goes with it" {
+  added = [13, 14, 15].map(number => samples.added(number, [samples.touching(["radio"])]))
+  result = Result { run: Run { test: 24, build: 15, outcome: :passed }, hours: 2, stamp: "first" }
+  tab = open_tab("/")
+  tab.store(
+    :local,
+    "rig",
+    json.encode(Rig { builds: added, results: [result] }).replace(":14", ":[]"),
+  )
+  expect tab.texts(css(".damage li span")) == [
+    "An added build is left out, and so is every later one.",
+    "Build 15 is left out, since it or an earlier one is damaged.",
+    "“T-24 passed on build 15” is left out, since the build that it was for is gone.",
+  ]
+  expect tab.texts(css(".damage code"))[1..] == [json.encode(added[2]), json.encode(result)]
 }

@@ -1,7 +1,8 @@
 // The rig's state, which is kept in the browser.
 import storage
+import ./builds { BuildId }
 import ./kestrel
-import ./mission { Build, Outcome, Test }
+import ./mission { Outcome, Test }
 import ./rig { Command, Hours, Result, Rig, Unread }
 import ./salvage
 
@@ -26,8 +27,8 @@ pub fn put_aside(test: Test) { _ = save(:put_aside(test)) }
 
 pub fn bring_back(test: Test) { _ = save(:bring_back(test)) }
 
-// Returns false if the hours don't fit.
-pub fn record(test: Test, build: Build, outcome: Outcome) -> Bool {
+// Returns false if the hours don't fit, or the build has gone.
+pub fn record(test: Test, build: BuildId, outcome: Outcome) -> Bool {
   save(:record(test, build, outcome))
 }
 

@@ -3,8 +3,8 @@ import icons { Icon }
 import widgets/dialog
 import ./logbook
 import ./marks { RunSwatch }
-import ./mission
 import ./rig { Result }
+import ./wording
 
 pub view Recorded() {
   if not logbook.results.is_empty() {
@@ -24,7 +24,7 @@ pub view Recorded() {
 
 view Entry(result: Result, at: Int) {
   run = result.run
-  words = "{mission.test_id(run.test)} {run.outcome.name} on build {run.build}"
+  words = wording.of_run(run)
 
   <li>
     <RunSwatch run={run}/>

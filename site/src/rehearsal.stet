@@ -1,6 +1,7 @@
 // Acts out a board that follows the plan, through the calls that the page makes. The page doesn't
 // run this. It's here to prove that the forecast comes true.
 import ./board { Confidence }
+import ./builds { BuildId }
 import ./evidence
 import ./focus { Focus }
 import ./forecast { Forecaster, Question }
@@ -11,18 +12,21 @@ import ./search
 
 pub data Rehearsal { promised: Confidence, reached: Confidence, refused: Int }
 
-pub fn follow_the_plan(records: Mission, logbook: Rig, build: Build, focus: Focus) -> Rehearsal {
+pub fn follow_the_plan(records: Mission, logbook: Rig, chosen: BuildId, focus: Focus) -> Rehearsal {
+  require logbook.has_build(chosen)
+
   // The rig has time for every proposed rerun.
   claim result.refused == 0
 
   // Once they have all passed, the confidence is just what was forecast.
   claim result.reached == result.promised
 
+  build = chosen.number
   before = ask(records, logbook, build, focus)
   forecast = Forecaster(copy before).forecast(logbook.hours_left)
   tests = forecast.proposal.tests
   var spent = copy logbook
-  refused = pass_all(edit spent, tests, build)
+  refused = pass_all(edit spent, tests, chosen)
   after = ask(records, spent, build, focus)
   prove after.mission.runs == before.mission.runs + passes_of(tests, build)
   proof passes_do_as_supposed(before, after, tests, passes_of(tests, build))
@@ -47,11 +51,11 @@ spec fn passes_of(tests: [Test], build: Build) -> List<Run> {
 }
 
 // Returns how many of the tests the rig had no time for.
-fn pass_all(edit logbook: Rig, tests: [Test], build: Build) -> Int {
-  proved require search.hours_of(tests) <= logbook.hours_left
+fn pass_all(edit logbook: Rig, tests: [Test], build: BuildId) -> Int {
+  proved require search.hours_of(tests) <= logbook.hours_left and logbook.has_build(build)
   claim result == 0
   claim logbook.results.map(it => it.run)
-    == (old logbook.results).map(it => it.run) + passes_of(tests, build)
+    == (old logbook.results).map(it => it.run) + passes_of(tests, build.number)
 
   var refused = 0
   for at, test in tests {

@@ -1,5 +1,6 @@
 // The buttons that record a test's result, for the chosen build.
 import widgets/toasts
+import ./builds { BuildId }
 import ./logbook
 import ./mission { Outcome, Run, Test }
 import ./review
@@ -34,7 +35,7 @@ pub view ResultButtons(test: Test) {
 
 // Returns false if the hours don't fit.
 fn record(test: Test, outcome: Outcome) -> Bool {
-  if not logbook.record(test, review.build, outcome) {
+  if not logbook.record(test, BuildId { number: review.build }, outcome) {
     toasts.show(
       "{test.id()} needs {test.hours} h, but the rig has {logbook.hours_left} h left.",
       kind: :error,

@@ -1,5 +1,10 @@
-// The hours left on the test rig, and the results that the board has recorded from it.
+// The hours left on the test rig, the results that the board has recorded from it, and the builds
+// that the board has added.
 import json { Json }
+import time
+import ./builds { AddedBuild, BuildId, NewChange }
+import ./cost { Cost }
+import ./kestrel
 import ./mission { Build, Mission, Outcome, RigHours, Run, Test }
 
 pub const first_hours = 24
@@ -7,10 +12,13 @@ pub const most_hours = 999
 
 pub type Hours = Int where 0 <= it <= most_hours
 
-pub data Result { run: Run, hours: RigHours }
+// `stamp` is that of the run's build, if the board added it.
+pub data Result { run: Run, hours: RigHours, stamp: Text? = none }
 pub Result is Json
 
-pub type Part = hours | set_aside | results | notices | everything
+pub fn Result.build(self) -> BuildId { BuildId { number: @run.build, stamp: @stamp } }
+
+pub type Part = hours | set_aside | results | notices | everything | builds
 
 // A piece of saved text that couldn't be read, and the part of the rig that it stood for.
 pub data Unread { part: Part, text: Text }
@@ -23,6 +31,7 @@ pub data Rig {
   results: List<Result> = [],
   // This is saved too, so that the notice stays until the board dismisses it.
   unread: List<Unread> = [],
+  builds: List<AddedBuild> = [],
 }
 
 pub Rig is Json
@@ -32,23 +41,46 @@ pub fn with_results(records: Mission, results: [Result]) -> Mission {
   Mission { ..records, runs: records.runs + results.map(it => it.run) }
 }
 
-// A run uses up its hours whether it passes or fails. Returns false if it doesn't fit.
-pub fn Rig.record(edit self, test: Test, build: Build, outcome: Outcome) -> Bool {
-  claim result == (test.hours <= old @hours_left)
+pub fn all_records(added: [AddedBuild], results: [Result]) -> Mission {
+  with_results(builds.with_builds(kestrel.records, added), results)
+}
+
+pub fn Rig.latest(self) -> Build { builds.latest(@builds) }
+
+pub fn Rig.has_build(self, build: BuildId) -> Bool { builds.exists(@builds, build) }
+
+pub fn Rig.results_on(self, build: BuildId) -> Int { @results.count(it => it.build() == build) }
+
+// Each added build follows the one before it, and each result is for a build that's still there.
+pub fn Rig.is_sound(self) -> Bool {
+  builds.are_in_order(@builds) and @results.all(it => @has_build(it.build()))
+}
+
+// A run uses up its hours whether it passes or fails. Returns false if it doesn't fit, or if its
+// build has gone.
+pub fn Rig.record(edit self, test: Test, build: BuildId, outcome: Outcome) -> Bool {
+  claim result == (test.hours <= old @hours_left and old @has_build(build))
   claim if not result { identical(self, old self) }
   claim if result { @hours_left == old @hours_left - test.hours }
   claim if result {
-    @results
-      == old @results
-        + [Result { run: Run { test: test.number, build, outcome }, hours: test.hours }]
+    @results == old @results + [result_for(test, build, outcome)]
   }
 
   claim identical(self, Rig { ..old self, hours_left: @hours_left, results: @results })
 
-  if test.hours > @hours_left { return false }
+  if test.hours > @hours_left or not @has_build(build) { return false }
   @hours_left -= test.hours
-  @results.push(Result { run: Run { test: test.number, build, outcome }, hours: test.hours })
+  run = Run { test: test.number, build: build.number, outcome }
+  @results.push(Result { run, hours: test.hours, stamp: build.stamp })
   true
+}
+
+spec fn result_for(test: Test, build: BuildId, outcome: Outcome) -> Result {
+  Result {
+    run: Run { test: test.number, build: build.number, outcome },
+    hours: test.hours,
+    stamp: build.stamp,
+  }
 }
 
 // Removes the result that was shown at this position, and returns its hours to the rig. Another tab
@@ -78,16 +110,43 @@ pub fn Rig.take_back(edit self, taken: Result, shown_at: Int) {
   @hours_left = min(@hours_left + taken.hours, most_hours)
 }
 
+pub fn cost_of(added: [AddedBuild], results: [Result], changes: [NewChange]) -> Cost {
+  touched = changes.flat_map(change => change.touches)
+  cost.of_build(all_records(added, results), builds.latest(added), touched)
+}
+
+// A build that the board asks for, with the cost that it was shown. It has no number yet, since
+// another tab may take the next one first.
+pub data Order { stamp: Text, day: time.Date, changes: List<NewChange>, shown: Cost }
+
+pub fn Order.numbered(self, number: Build) -> AddedBuild {
+  AddedBuild { number, stamp: @stamp, day: @day, changes: @changes }
+}
+
+// Another tab may have changed the cost without this one hearing of it. The stamp is there already
+// if the same order is sent twice.
+pub fn Rig.can_add(self, order: Order) -> Bool {
+  order.numbered(@latest() + 1).can_follow(@latest())
+    and not @builds.any(it => it.stamp == order.stamp)
+    and cost_of(@builds, @results, order.changes) == order.shown
+}
+
+pub fn Rig.can_withdraw(self, build: BuildId) -> Bool {
+  @builds.last()?.id() == build and @results_on(build) == 0
+}
+
 // All that the board can do to the rig, short of starting over.
 pub type Command =
   | set_hours(Hours)
   | put_aside(Test)
   | bring_back(Test)
-  | record(test: Test, build: Build, outcome: Outcome)
+  | record(test: Test, build: BuildId, outcome: Outcome)
   | take_back(taken: Result, shown_at: Int)
   | dismiss(seen: List<Unread>)
+  | add_build(Order)
+  | withdraw(BuildId)
 
-// Returns false if it's a result whose hours don't fit.
+// Returns false if the command is refused.
 pub fn Rig.apply(edit self, command: Command) -> Bool {
   spec before = old self
 
@@ -106,9 +165,7 @@ pub fn Rig.apply(edit self, command: Command) -> Bool {
     :record(test, build, outcome) => if result {
       identical(self, Rig { ..before, hours_left: @hours_left, results: @results })
         and @hours_left == before.hours_left - test.hours
-        and @results
-          == before.results
-            + [Result { run: Run { test: test.number, build, outcome }, hours: test.hours }]
+        and @results == before.results + [result_for(test, build, outcome)]
     } else {
       identical(self, before)
     }
@@ -121,9 +178,28 @@ pub fn Rig.apply(edit self, command: Command) -> Bool {
     }
     :dismiss(seen) => identical(self, Rig { ..before, unread: @unread })
       and @unread == before.unread.filter(it => not seen.has(it))
+    :add_build(order) => if result {
+      identical(self, Rig { ..before, builds: @builds })
+        and @builds == before.builds + [order.numbered(before.latest() + 1)]
+    } else {
+      identical(self, before)
+    }
+    :withdraw(build) => if result {
+      identical(self, Rig { ..before, builds: @builds })
+        and any it in before.builds { it.id() == build and before.builds == @builds + [it] }
+    } else {
+      identical(self, before)
+    }
   }
 
-  claim result == not (command is :record(test, _, _) and test.hours > before.hours_left)
+  claim result == match command {
+    :record(test, build, _) => test.hours <= before.hours_left and before.has_build(build)
+    :add_build(order) => before.can_add(order)
+    :withdraw(build) => before.can_withdraw(build)
+    else => true
+  }
+
+  claim if before.is_sound() { @is_sound() }
 
   match command {
     :set_hours(hours) => @hours_left = hours
@@ -132,6 +208,14 @@ pub fn Rig.apply(edit self, command: Command) -> Bool {
     :record(test, build, outcome) => return @record(test, build, outcome)
     :take_back(taken, shown_at) => @take_back(taken, shown_at)
     :dismiss(seen) => @unread.retain(unread => not seen.has(unread))
+    :add_build(order) => {
+      if not @can_add(order) { return false }
+      @builds.push(order.numbered(@latest() + 1))
+    }
+    :withdraw(build) => {
+      if not @can_withdraw(build) { return false }
+      _ = @builds.pop()
+    }
   }
 
   true

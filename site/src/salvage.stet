@@ -1,38 +1,60 @@
 // Reads the rig from saved text. If that's damaged, it keeps every part that can still be read, and
 // lists the rest for the board to see.
 import json { Json, RawJson }
+import ./builds { AddedBuild }
 import ./rig { Hours, Part, Result, Rig, Unread }
 
 pub fn read_rig(text: Str) -> Rig {
   // Text that isn't a Rig always gets a notice.
   claim if result.unread.is_empty() { json.try_decode<Rig>(text) == result }
 
+  // Whatever the text, the builds keep the rules, and no result is left without its build.
+  claim result.is_sound()
+
   // Text can be a Rig and still have lost a field, since each has a default.
-  whole = json.try_decode<Rig>(text)
+  whole = read_sound(text)
   if whole is some(saved) and json.encode(saved) == text { return saved }
   if read_damaged(text) is some(remains) { return remains }
   whole else Rig { unread: [Unread { part: :everything, text }] }
 }
 
-// Whatever the page saved is read back unchanged.
-pub proof fn reads_back(saved: Rig) { claim read_rig(json.encode(saved)) == saved }
+// Whatever the page saved is read back unchanged. Every command keeps a rig sound.
+pub proof fn reads_back(saved: Rig) {
+  require saved.is_sound()
+  claim read_rig(json.encode(saved)) == saved
+}
+
+fn read_sound(text: Str) -> Rig? {
+  saved = try json.try_decode<Rig>(text)
+  if saved.is_sound() { saved } else { none }
+}
 
 // Returns none unless the text has fields, and some of them are damaged or missing.
 fn read_damaged(text: Str) -> Rig? {
+  claim if result is some(remains) { remains.is_sound() }
+
   fields = try json.try_decode<Fields>(text)
   var unread = List<Unread>()
   hours_left = read_hours(fields.hours_left, edit unread)
-  set_aside = read_list<Int>(fields.set_aside, :set_aside, edit unread)
-  results = read_list<Result>(fields.results, :results, edit unread)
-  earlier = read_list<Unread>(fields.unread, :notices, edit unread)
+  set_aside = read_list<Int>(fields.set_aside, :set_aside, edit unread, _ => true)
+  added = read_builds(fields.builds, edit unread)
+  results =
+    read_list<Result>(fields.results, :results, edit unread, it => builds.exists(added, it.build()))
+  earlier = read_list<Unread>(fields.unread, :notices, edit unread, _ => true)
 
   // Every release has saved these three. One that's missing may be there under a damaged name, so
   // its notice has the whole text.
   if fields.hours_left is none { unread.push(Unread { part: :hours, text }) }
   if fields.set_aside is none { unread.push(Unread { part: :set_aside, text }) }
   if fields.results is none { unread.push(Unread { part: :results, text }) }
+
+  // Earlier releases saved no builds, so their list is missed only if a change is there without it.
+  if fields.builds is none and text.contains(`"touches":`) {
+    unread.push(Unread { part: :builds, text })
+  }
+
   if unread.is_empty() { return none }
-  Rig { hours_left, set_aside, results, unread: earlier + unread }
+  Rig { hours_left, set_aside, results, unread: earlier + unread, builds: added }
 }
 
 // A Rig's fields, whatever they hold.
@@ -41,6 +63,7 @@ data Fields is Json {
   set_aside: RawJson? = none,
   results: RawJson? = none,
   unread: RawJson? = none,
+  builds: RawJson? = none,
 }
 
 fn read_hours(field: RawJson?, edit unread: List<Unread>) -> Hours {
@@ -50,20 +73,42 @@ fn read_hours(field: RawJson?, edit unread: List<Unread>) -> Hours {
   rig.first_hours
 }
 
-fn read_list<T: Json + Owned>(field: RawJson?, part: Part, edit unread: List<Unread>) -> List<T> {
-  raw = field else return []
-  items = json.try_decode<List<RawJson>>(raw.text()) else {
-    unread.push(Unread { part, text: raw.text() })
-    return []
-  }
-
-  var kept = List<T>()
-  for item in items {
-    match json.try_decode<T>(item.text()) {
-      some(value) => kept.push(value)
-      none => unread.push(Unread { part, text: item.text() })
+// Each build has the changes of those before it, so none is kept after one that's left out.
+fn read_builds(field: RawJson?, edit unread: List<Unread>) -> List<AddedBuild> {
+  var kept = List<AddedBuild>()
+  for at, item in read_items(field, :builds, edit unread) {
+    if kept.size == at
+        and json.try_decode<AddedBuild>(item.text()) is some(build)
+        and build.can_follow(builds.latest(kept)) {
+      kept.push(build)
+    } else {
+      unread.push(Unread { part: :builds, text: item.text() })
     }
   }
 
   kept
+}
+
+fn read_list<T: Json + Owned>(
+  field: RawJson?,
+  part: Part,
+  edit unread: List<Unread>,
+  keeps: fn(T) -> Bool,
+) -> List<T> {
+  var kept = List<T>()
+  for item in read_items(field, part, edit unread) {
+    match json.try_decode<T>(item.text()) {
+      some(value) if keeps(value) => kept.push(value)
+      else => unread.push(Unread { part, text: item.text() })
+    }
+  }
+
+  kept
+}
+
+fn read_items(field: RawJson?, part: Part, edit unread: List<Unread>) -> List<RawJson> {
+  raw = field else return []
+  if json.try_decode<List<RawJson>>(raw.text()) is some(items) { return items }
+  unread.push(Unread { part, text: raw.text() })
+  []
 }

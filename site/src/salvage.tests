@@ -1,3 +1,6 @@
+import ./mission { Outcome, RigHours, Run }
+import ./samples { added, touching }
+
 const sound = `{"run":{"test":1,"build":12,"outcome":"failed"},"hours":8}`
 
 fn losses(found: Rig) -> List<Text> { found.unread.map(it => "{it.part.name} {it.text}") }
@@ -13,7 +16,15 @@ table damaged(damage: Damage) -> Str {
   :list       => "[]"
 }
 
-type Entry = good(Result) | bad(Damage)
+// A result for one of Kestrel's own builds, which are always there.
+type OwnBuild = Int where 1 <= it <= 12
+data OwnResult { test: Int, build: OwnBuild, outcome: Outcome, hours: RigHours }
+
+fn OwnResult.saved(self) -> Result {
+  Result { run: Run { test: @test, build: @build, outcome: @outcome }, hours: @hours }
+}
+
+type Entry = good(OwnResult) | any_build(Result) | bad(Damage)
 
 test "a damaged result costs only itself" (
   hours_left: Hours,
@@ -24,8 +35,16 @@ test "a damaged result costs only itself" (
   for entry in entries {
     match entry {
       :good(result) => {
+        items.push(json.encode(result.saved()))
+        expected.results.push(result.saved())
+      }
+      :any_build(result) => {
         items.push(json.encode(result))
-        expected.results.push(result)
+        if result.stamp is none and 1 <= result.run.build <= 12 {
+          expected.results.push(result)
+        } else {
+          expected.unread.push(Unread { part: :results, text: json.encode(result) })
+        }
       }
       :bad(damage) => {
         items.push(damaged(damage))
@@ -76,9 +95,9 @@ fn expect_kept_or_told(saved: Rig, text: Str) {
 test "whichever character is damaged, nothing is lost without a notice" (
   hours_left: Hours,
   aside: u8,
-  results: [Result; 2],
+  results: [OwnResult; 2],
 ) {
-  saved = Rig { hours_left, set_aside: [Int(aside)], results: results.list() }
+  saved = Rig { hours_left, set_aside: [Int(aside)], results: results.map(it => it.saved()) }
   text = json.encode(saved)
   for at in 0..text.size { expect_kept_or_told(saved, "{text[..at]}x{text[at + 1..]}") }
 }
@@ -96,9 +115,12 @@ fn member(name: Str, value: Str, fate: Fate) -> Text? {
 
 // The first release saved these three fields, and no list of notices.
 test "just the fields that are gone get a notice, and the others are kept" (
-  saved: Rig,
+  hours_left: Hours,
+  set_aside: List<Int>,
+  results: List<OwnResult>,
   fates: [Fate; 3],
 ) {
+  saved = Rig { hours_left, set_aside, results: results.map(it => it.saved()) }
   members = [
     member("hours_left", json.encode(saved.hours_left), fates[0]),
     member("set_aside", json.encode(saved.set_aside), fates[1]),
@@ -109,4 +131,78 @@ test "just the fields that are gone get a notice, and the others are kept" (
   gone = parts.filter(part => fates[Int(part)] != :intact)
   expect read_rig(text).unread.map(it => it.part).sorted_by(part => Int(part)) == gone
   expect_kept_or_told(saved, text)
+}
+
+test "what the last release saved loads as it is" {
+  found = read_rig("\{\"hours_left\":5,\"set_aside\":[3],\"results\":[{sound}],\"unread\":[]}")
+  expect found == Rig { hours_left: 5, set_aside: [3], results: [json.decode<Result>(sound)] }
+}
+
+fn pass_on(build: AddedBuild) -> Result {
+  run = Run { test: 24, build: build.number, outcome: :passed }
+  Result { run, hours: 2, stamp: build.stamp }
+}
+
+fn with_three_builds() -> Rig {
+  three = [(13, "math"), (14, "radio"), (15, "gyros")].map(((number, module)) => {
+    added(
+      number,
+      [builds.NewChange { title: "Mend {number}", touches: [module] }],
+      stamp: "s{number}",
+    )
+  })
+
+  Rig { hours_left: 18, builds: three, results: three.reversed().map(pass_on) }
+}
+
+test "a build that can't be read or breaks a rule goes, with the later ones and their results" {
+  change = `{"title":"Mend 14","touches":["radio"]}`
+  (good, bad) = each(
+    ("radio", "radi0"),
+    (`["radio"]`, "[]"),
+    ("Mend 14", " "),
+    ("Mend 14", "x".repeat(81)),
+    (change, ""),
+    (change, List.filled(11, Text(change)).join(",")),
+    (`"number":14`, `"number":15`),
+    (`"s14","day":"2027-01-09"`, `"s14","day":"2027-02-30"`),
+  )
+  saved = with_three_builds()
+  left_out = saved.builds[1..].map(it => Unread {
+    part: :builds,
+    text: json.encode(it).replace(good, bad),
+  }) + saved.results[..2].map(it => Unread { part: :results, text: json.encode(it) })
+
+  expect read_rig(json.encode(saved).replace(good, bad)) == Rig {
+    hours_left: 18,
+    builds: [saved.builds[0]],
+    results: [saved.results[2]],
+    unread: left_out,
+  }
+}
+
+test "a forty-first build is left out" {
+  found = read_rig(json.encode(Rig {
+    builds: List.filled_by(29, at => added(13 + at, [touching(["math"])])),
+  }))
+
+  expect found.latest() == 40 and found.unread.map(it => it.part) == [:builds]
+}
+
+test "a result isn't kept for another build with its number" {
+  saved = with_three_builds()
+  stray = Result { ..saved.results[0], stamp: each(none, some("withdrawn"), some("s14")) }
+  found = read_rig(json.encode(Rig { ..saved, results: saved.results + [stray] }))
+  expect found == Rig { ..saved, unread: [Unread { part: :results, text: json.encode(stray) }] }
+}
+
+test "whichever character is damaged, no build or result goes without a notice" {
+  saved = Rig { ..with_three_builds(), results: with_three_builds().results[..each(0, 3)] }
+  text = json.encode(saved)
+  for at in 0..text.size {
+    damaged_text = "{text[..at]}x{text[at + 1..]}"
+    expect_kept_or_told(saved, damaged_text)
+    found = read_rig(damaged_text)
+    expect found.latest() == 15 or found.unread.any(it => it.part is :builds | :everything)
+  }
 }

@@ -55,6 +55,18 @@ pub fn exists(added: [AddedBuild], build: BuildId) -> Bool {
   added.any(it => it.id() == build)
 }
 
+pub fn id_of(added: [AddedBuild], number: Build) -> BuildId {
+  added.first_where(it => it.number == number)?.id() else BuildId { number }
+}
+
+const months: List<Text> =
+  ["Jan", "Feb", "Mar", "Apr", "May", "Jun", "Jul", "Aug", "Sep", "Oct", "Nov", "Dec"]
+
+pub fn day_of(added: [AddedBuild], number: Build) -> Text {
+  build = added.first_where(it => it.number == number) else return kestrel.day_of(number)
+  "{months[build.day.month - 1]} {build.day.day}"
+}
+
 pub fn with_builds(records: Mission, added: [AddedBuild]) -> Mission {
   var changes = records.changes
   for build in added {

@@ -34,7 +34,7 @@ h3 small { font: inherit; font-weight: 400 }
 .change:hover { background: var(--secondary) }
 .change[aria-pressed="true"] { background: var(--selected); box-shadow: inset 0 0 0 1.5px var(--ring) }
 .change > b, .reach { grid-column: 1 / -1 }
-.change > b { font-weight: 550 }
+.change > b { font-weight: 550; white-space: pre-wrap; overflow-wrap: anywhere }
 .change small { color: var(--muted-foreground); font-size: 0.75rem }
 .impact { text-align: end; white-space: nowrap }
 .impact em { color: var(--warning); font-style: normal; font-weight: 600 }

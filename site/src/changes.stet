@@ -1,13 +1,13 @@
 // The changes in the chosen build, newest first, each with what it did to the evidence.
 import ./focus
-import ./kestrel
 import ./logbook
 import ./marks { share }
 import ./mission { Build, Change }
 import ./review
+import ./wording
 
 pub view Changes() {
-  live later = kestrel.records.changes.count(change => change.build > review.build)
+  live later = logbook.records.changes.count(change => change.build > review.build)
 
   <aside class="changes" aria-label="Changes">
     <header>
@@ -26,10 +26,10 @@ pub view Changes() {
 }
 
 view BuildChanges(build: Build) {
-  changes = kestrel.records.changes.filter(change => change.build == build)
+  changes = logbook.records.changes.filter(change => change.build == build)
 
   <section>
-    <h3>"Build {build} " <small>{kestrel.day_of(build)}</small></h3>
+    <h3>"Build {build} " <small>{logbook.day_of(build)}</small></h3>
     if changes.is_empty() { <p class="later">"The baseline, with no changes."</p> }
     for change in changes { <ChangeButton change={change}/> }
   </section>
@@ -43,7 +43,7 @@ view ChangeButton(change: Change) {
     class="change plain"
     aria-label="{change.id} {change.title}"
     aria-pressed={review.filter.source == some(:change(change))}
-    data-tip="Touches {change.touches.join(" and ")}"
+    data-tip="Touches {wording.listed(change.touches)}"
     on.click={review.toggle_source(:change(change))}
   >
     <b>{change.title}</b>

@@ -5,6 +5,7 @@ import ./layers { Spot }
 import ./logbook
 import ./modules
 import ./review
+import ./wording
 
 const columns = layers.columns(kestrel.records.uses)
 const row_count = columns.map(names => names.size).max() else 1
@@ -43,7 +44,7 @@ pub view CodeMap() {
 }
 
 view Module(name: Str, spot: Spot) {
-  live last_changed = kestrel.records.changes
+  live last_changed = logbook.records.changes
     .filter(change => change.build <= review.build and change.touches.has(name))
     .map(change => change.build)
     .max()
@@ -90,8 +91,8 @@ fn caption() -> Text {
     none =>
       "Choose a change to see how far it spreads, or a module to see what changing it would cost."
     some(:change(change)) => {
-      others = (@affected.size - @touched.size).with_noun("other module", "other modules")
-      "{change.id} touches {change.touches.join(" and ")}, and spreads to {others}."
+      others = @affected.count(name => not @touched.has(name)).with_noun("other module", "other modules")
+      "{change.id} touches {wording.listed(change.touches)}, and spreads to {others}."
     }
     some(:module(name)) => price_of(name)
   }

@@ -18,7 +18,7 @@ small, .history, .chain, hgroup p { color: var(--muted-foreground); font-size: 0
 .test-card { display: grid; gap: 0.5rem; padding-top: 1rem; border-top: 1px solid var(--border) }
 .history { margin-top: -0.375rem }
 .missed { padding-inline-start: 0.75rem; border-inline-start: 2px solid var(--border) }
-.missed b { font-weight: 550 }
+.missed b { font-weight: 550; white-space: pre-wrap; overflow-wrap: anywhere }
 .chain { line-height: 1.7 }
 code { color: var(--foreground) }
 code.touched { background: var(--warning-soft); color: var(--warning); font-weight: 700 }

@@ -5,9 +5,9 @@ with test_tabs
 
 // Returns the builds on which any of the open requirement's lifelines has a cell that matches.
 fn builds_with(tab: BrowserTab, selector: Str) -> List<Int> {
-  kestrel.builds.filter(
-    build => tab.count(css("dialog .lifeline > :nth-child({build}){selector}")) > 0
-  )
+  List
+    .filled_by(kestrel.latest_build, at => at + 1)
+    .filter(build => tab.count(css("dialog .lifeline > :nth-child({build}){selector}")) > 0)
 }
 
 test "a stale requirement is traced to the change that its test missed" {

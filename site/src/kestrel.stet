@@ -5,7 +5,6 @@ import ./mission {
 
 pub const first_change = 101
 pub const latest_build = 12
-pub const builds: List<Build> = List.filled_by(latest_build, at => at + 1)
 
 pub const records = Mission {
   uses: Map.of(modules, ((name, used)) => (name, used)),

@@ -1,6 +1,5 @@
 // A test's history as a strip, with a cell for each build.
 import ./evidence
-import ./kestrel
 import ./logbook
 import ./marks { RunSwatch, Swatch }
 import ./mission { Build, Test }
@@ -9,15 +8,15 @@ import ./wording
 
 pub view Lifeline(test: Test) {
   <span class="lifeline">
-    for build in kestrel.builds { <Cell test={test} build={build}/> }
+    for build in 1..=logbook.latest { <Cell test={test} build={build}/> }
   </span>
 }
 
 // The line has the test's status on this build. A square is a run, and a notch is a change.
 view Cell(test: Test, build: Build) {
   live found = evidence.of_test(logbook.records, test, build)
-  live has_change = kestrel.records.changes.any(change => {
-    change.build == build and change.touches_any(kestrel.records.dependencies(test))
+  live has_change = logbook.records.changes.any(change => {
+    change.build == build and change.touches_any(logbook.records.dependencies(test))
   })
 
   <span
@@ -35,7 +34,7 @@ view Cell(test: Test, build: Build) {
 // The builds' numbers, to stand above some lifelines.
 pub view BuildScale() {
   <span class="lifeline scale" aria-hidden="true">
-    for build in kestrel.builds {
+    for build in 1..=logbook.latest {
       <span class.chosen={build == review.build}>"{build}"</span>
     }
   </span>

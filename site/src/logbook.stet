@@ -1,8 +1,7 @@
 // The rig's state, which is kept in the browser.
 import storage
 import ./builds { BuildId }
-import ./kestrel
-import ./mission { Outcome, Test }
+import ./mission { Build, Outcome, Test }
 import ./rig { Command, Hours, Result, Rig, Unread }
 import ./salvage
 
@@ -14,9 +13,18 @@ pub live hours_left = @store.value.hours_left
 pub live set_aside = @store.value.set_aside
 pub live results = @store.value.results
 pub live unread = @store.value.unread
+pub live added = @store.value.builds
 
-// Kestrel's records, with the board's own results added.
-pub live records = rig.with_results(kestrel.records, @results)
+// Kestrel's records, with the board's own builds and results added.
+pub live records = rig.all_records(@added, @results)
+
+pub live latest = builds.latest(@added)
+
+pub fn has_build(build: BuildId) -> Bool { builds.exists(@added, build) }
+
+pub fn id_of(build: Build) -> BuildId { builds.id_of(@added, build) }
+
+pub fn day_of(build: Build) -> Text { builds.day_of(@added, build) }
 
 // Every save but starting over goes through here, as app.stet claims.
 fn save(command: Command) -> Bool { @store.change(it => it.apply(command)) }

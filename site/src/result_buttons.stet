@@ -1,6 +1,5 @@
 // The buttons that record a test's result, for the chosen build.
 import widgets/toasts
-import ./builds { BuildId }
 import ./logbook
 import ./mission { Outcome, Run, Test }
 import ./review
@@ -33,13 +32,17 @@ pub view ResultButtons(test: Test) {
   }
 }
 
-// Returns false if the hours don't fit.
+// Returns false if the hours don't fit, or if another tab has withdrawn the build.
 fn record(test: Test, outcome: Outcome) -> Bool {
-  if not logbook.record(test, BuildId { number: review.build }, outcome) {
-    toasts.show(
-      "{test.id()} needs {test.hours} h, but the rig has {logbook.hours_left} h left.",
-      kind: :error,
-    )
+  build = copy review.build_id
+  if not logbook.record(test, build, outcome) {
+    reason = if logbook.has_build(build) {
+      "{test.id()} needs {test.hours} h, but the rig has {logbook.hours_left} h left."
+    } else {
+      "{test.id()} wasn't recorded, since the build {build.number} that it was for has gone."
+    }
+
+    toasts.show(reason, kind: :error)
     return false
   }
 

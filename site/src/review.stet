@@ -1,16 +1,37 @@
 // What the board is looking at.
 import ./board
+import ./builds { BuildId }
 import ./focus { Focus, Source }
-import ./kestrel
 import ./logbook
 import ./mission { Build, Requirement, Subsystem }
 
-pub var build: Build = kestrel.latest_build
-pub var filter = Focus {}
+var chosen = logbook.id_of(logbook.latest)
+var chosen_filter = Focus {}
+
+// The build that brought the filter's change, if it has one.
+var filter_build: BuildId? = none
+
 var opened_id: Text? = none
 
+// A build can be withdrawn at any time, by another tab too, and its changes go with it.
+pub live build_id = if logbook.has_build(@chosen) { @chosen } else { logbook.id_of(logbook.latest) }
+pub live build = @build_id.number
+
+pub live filter = if @filter_build is some(it) and not logbook.has_build(it) {
+  Focus { ..@chosen_filter, source: none }
+} else {
+  @chosen_filter
+}
+
+// A tab that has fallen back on the latest build stays there when another is added.
+task keep_build {
+  restart on @build_id
+
+  @chosen = @build_id
+}
+
 // Every requirement's verdict, for each build from the first.
-live history = kestrel.builds.map(build => board.judge(logbook.records, build))
+live history = List.filled_by(logbook.latest, at => board.judge(logbook.records, at + 1))
 
 pub live verdicts = @history[@build - 1]
 pub live opened = @verdicts.first_where(verdict => verdict.requirement.id == @opened_id)
@@ -22,19 +43,20 @@ pub live trend = @history.map(verdicts => board.tally(@filter.narrow(logbook.rec
 pub live in_subsystem = Focus { subsystem: @filter.subsystem }.narrow(logbook.records, @verdicts)
 pub live in_reach = Focus { ..@filter, subsystem: none }.narrow(logbook.records, @verdicts)
 
-pub fn choose_build(chosen: Build) {
-  if kestrel.builds.has(chosen) { @build = chosen }
+pub fn choose_build(number: Build) {
+  if 1 <= number <= logbook.latest { @chosen = logbook.id_of(number) }
 }
 
 pub fn toggle_subsystem(subsystem: Subsystem) {
-  @filter.subsystem = if @filter.subsystem == subsystem { none } else { subsystem }
+  @chosen_filter.subsystem = if @filter.subsystem == subsystem { none } else { subsystem }
 }
 
 pub fn toggle_source(source: Source) {
-  @filter.source = if @filter.source == source { none } else { source }
+  @chosen_filter.source = if @filter.source == source { none } else { source }
+  @filter_build = if source is :change(change) { logbook.id_of(change.build) } else { none }
 }
 
-pub fn clear_filter() { @filter = Focus {} }
+pub fn clear_filter() { @chosen_filter = Focus {} }
 
 pub fn open_requirement(requirement: Requirement) { @opened_id = requirement.id }
 

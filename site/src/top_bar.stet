@@ -1,6 +1,6 @@
 // The bar that stays in view, and says what the page is showing.
 import icons { Icon }
-import ./kestrel
+import ./logbook
 import ./review
 
 pub view TopBar() {
@@ -38,14 +38,14 @@ view BuildPicker() {
       <Icon name={icons.chevron_left}/>
     </button>
     <select aria-label="Build" value={review.build} on.change={review.choose_build(value)}>
-      for build in kestrel.builds {
-        <option value="{build}">"Build {build} · {kestrel.day_of(build)}"</option>
+      for build in 1..=logbook.latest {
+        <option value="{build}">"Build {build} · {logbook.day_of(build)}"</option>
       }
     </select>
     <button
       class="icon ghost"
       aria-label="Later build"
-      disabled={review.build == kestrel.latest_build}
+      disabled={review.build == logbook.latest}
       on.click={review.choose_build(review.build + 1)}
     >
       <Icon name={icons.chevron_right}/>

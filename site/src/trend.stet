@@ -1,7 +1,7 @@
 // A column for each build, which shows how the evidence was won and lost.
 import ./board { Tally }
 import ./evidence { Status }
-import ./kestrel
+import ./logbook
 import ./marks { share }
 import ./mission { Build }
 import ./review
@@ -23,7 +23,7 @@ view Column(build: Build, tally: Tally) {
     class="column plain"
     aria-label="Build {build}"
     aria-pressed={build == review.build}
-    data-tip="Build {build}, {kestrel.day_of(build)}: {tally.summary()}"
+    data-tip="Build {build}, {logbook.day_of(build)}: {tally.summary()}"
     on.click={review.choose_build(build)}
   >
     <span class="proven-count">"{tally.proven}"</span>

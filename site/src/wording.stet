@@ -12,3 +12,10 @@ pub fn history_of(found: Evidence) -> Text {
 pub fn of_run(run: Run) -> Text {
   "{mission.test_id(run.test)} {run.outcome.name} on build {run.build}"
 }
+
+pub fn listed(names: [Text]) -> Text {
+  if names.size <= 2 { return names.join(" and ") }
+  "{names[..names.size - 1].join(", ")} and {names[names.size - 1]}"
+}
+
+expect listed(["math", "clock", "radio"]) == "math, clock and radio"

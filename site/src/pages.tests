@@ -1,0 +1,40 @@
+// Steps that the page tests of added builds share.
+import json
+import test_tabs { BrowserTab, css, open_blank_tab, wait }
+import ./rig { Rig }
+import ./samples
+
+// A rig with a build for each list of modules, which its one change touches.
+pub fn rig_with(touched: [List<Text>], stamp: Str = "first") -> Rig {
+  builds = List.filled_by(touched.size, at => {
+    samples.added(13 + at, [samples.touching(touched[at])], stamp: "{stamp} {at}")
+  })
+
+  Rig { builds }
+}
+
+pub fn open_with(saved: Rig) -> BrowserTab {
+  tab = open_blank_tab()
+  tab.store(:local, "rig", json.encode(saved))
+  tab.visit("/")
+  tab
+}
+
+pub fn saved_in(tab: BrowserTab) -> Rig {
+  json.decode<Rig>(tab.stored(:local, "rig") else return Rig {})
+}
+
+// The wait keeps the next click from being taken for half of a double click.
+pub fn press(tab: BrowserTab, label: Str) {
+  tab.click(label)
+  wait(1s)
+}
+
+// The chosen build, and how many are proven, stale, failed and untested.
+pub fn standing(tab: BrowserTab) -> Text {
+  "{tab.value("Build")}: {tab.texts(css(".total")).join(" ")}"
+}
+
+pub fn hours(tab: BrowserTab) -> Text { tab.value("Hours left on the rig") }
+
+pub fn build_count(tab: BrowserTab) -> Int { tab.count(css(".build-picker option")) }

@@ -30,6 +30,8 @@ pub fn NewChange.has_good_modules(self) -> Bool {
   not @touches.is_empty() and @touches.all(name => kestrel.records.uses.has(name))
 }
 
+pub fn touched_by(changes: [NewChange]) -> List<Text> { changes.flat_map(change => change.touches) }
+
 // Whether the build keeps the rules, as the one that comes after `previous`.
 pub fn AddedBuild.can_follow(self, previous: Build) -> Bool {
   previous < last_number
@@ -59,8 +61,9 @@ pub fn id_of(added: [AddedBuild], number: Build) -> BuildId {
   added.first_where(it => it.number == number)?.id() else BuildId { number }
 }
 
-const months: List<Text> =
-  ["Jan", "Feb", "Mar", "Apr", "May", "Jun", "Jul", "Aug", "Sep", "Oct", "Nov", "Dec"]
+const months: List<Text> = [
+  "Jan", "Feb", "Mar", "Apr", "May", "Jun", "Jul", "Aug", "Sep", "Oct", "Nov", "Dec",
+]
 
 pub fn day_of(added: [AddedBuild], number: Build) -> Text {
   build = added.first_where(it => it.number == number) else return kestrel.day_of(number)

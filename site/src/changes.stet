@@ -1,4 +1,5 @@
 // The changes in the chosen build, newest first, each with what it did to the evidence.
+import ./build_actions { BuildActions }
 import ./focus
 import ./logbook
 import ./marks { share }
@@ -14,6 +15,7 @@ pub view Changes() {
       <h2>"Changes"</h2>
       <p>"Choose one to see only the requirements that it reaches."</p>
     </header>
+    <BuildActions/>
     <div class="builds">
       if @later > 0 {
         <p class="later">

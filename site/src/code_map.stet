@@ -91,7 +91,8 @@ fn caption() -> Text {
     none =>
       "Choose a change to see how far it spreads, or a module to see what changing it would cost."
     some(:change(change)) => {
-      others = @affected.count(name => not @touched.has(name)).with_noun("other module", "other modules")
+      others =
+        @affected.count(name => not @touched.has(name)).with_noun("other module", "other modules")
       "{change.id} touches {wording.listed(change.touches)}, and spreads to {others}."
     }
     some(:module(name)) => price_of(name)

@@ -2,7 +2,7 @@
 import storage
 import ./builds { BuildId }
 import ./mission { Build, Outcome, Test }
-import ./rig { Command, Hours, Result, Rig, Unread }
+import ./rig { Command, Hours, Order, Result, Rig, Unread }
 import ./salvage
 
 live store = storage.slot("rig", Rig {}, from_text: from_saved)
@@ -43,5 +43,8 @@ pub fn record(test: Test, build: BuildId, outcome: Outcome) -> Bool {
 pub fn take_back(result: Result, shown_at: Int) { _ = save(:take_back(result, shown_at)) }
 
 pub fn dismiss(seen: List<Unread>) { _ = save(:dismiss(seen)) }
+
+// Returns false if there's no room, or if the cost is no longer the one that was shown.
+pub fn add_build(order: Order) -> Bool { save(:add_build(order)) }
 
 pub fn clear() { @store.set(Rig {}) }

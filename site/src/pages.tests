@@ -38,3 +38,18 @@ pub fn standing(tab: BrowserTab) -> Text {
 pub fn hours(tab: BrowserTab) -> Text { tab.value("Hours left on the rig") }
 
 pub fn build_count(tab: BrowserTab) -> Int { tab.count(css(".build-picker option")) }
+
+// Fills in the form's change at this place, which has to be there.
+pub fn enter_change(tab: BrowserTab, place: Int, title: Str, modules: [Str]) {
+  tab.type("Title of change {place}", title)
+  for module in modules {
+    tab.type("Modules of change {place}", module)
+    tab.press("enter")
+  }
+}
+
+pub fn add_build(tab: BrowserTab, modules: [Str]) {
+  press(tab, "Add a build")
+  enter_change(tab, 1, "Fix", modules)
+  press(tab, "Add the build")
+}

@@ -110,8 +110,7 @@ pub fn Rig.take_back(edit self, taken: Result, shown_at: Int) {
   @hours_left = min(@hours_left + taken.hours, most_hours)
 }
 
-pub fn cost_of(added: [AddedBuild], results: [Result], changes: [NewChange]) -> Cost {
-  touched = changes.flat_map(change => change.touches)
+pub fn cost_of(added: [AddedBuild], results: [Result], touched: [Text]) -> Cost {
   cost.of_build(all_records(added, results), builds.latest(added), touched)
 }
 
@@ -128,7 +127,7 @@ pub fn Order.numbered(self, number: Build) -> AddedBuild {
 pub fn Rig.can_add(self, order: Order) -> Bool {
   order.numbered(@latest() + 1).can_follow(@latest())
     and not @builds.any(it => it.stamp == order.stamp)
-    and cost_of(@builds, @results, order.changes) == order.shown
+    and cost_of(@builds, @results, builds.touched_by(order.changes)) == order.shown
 }
 
 pub fn Rig.can_withdraw(self, build: BuildId) -> Bool {

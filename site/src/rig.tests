@@ -44,7 +44,7 @@ test "a result that another tab has moved is still found, and its hours come bac
 
 fn Rig.order(self, module: Str, stamp: Str) -> Order {
   AddedBuild { day, changes, .. } = added(0, [touching([module])])
-  Order { stamp, day, changes, shown: cost_of(@builds, @results, changes) }
+  Order { stamp, day, changes, shown: cost_of(@builds, @results, [module]) }
 }
 
 fn Rig.add(edit self, module: Str, stamp: Str) -> BuildId {

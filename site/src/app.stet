@@ -13,8 +13,9 @@ import ./top_bar { TopBar }
 import ./trend { Trend }
 import ./wall { Wall }
 
-// The board's results can't be brought back once they're cleared.
+// The board's results and builds can't be brought back once they're gone.
 claim before logbook.clear() { dialog.confirm returned true }
+claim before logbook.withdraw(_) { dialog.confirm returned true }
 
 // Any other save is of a command, which is proved to leave alone all that it isn't about.
 claim never uses Storage.set except [logbook.save, logbook.clear]

@@ -22,6 +22,8 @@ pub live latest = builds.latest(@added)
 
 pub fn has_build(build: BuildId) -> Bool { builds.exists(@added, build) }
 
+pub fn results_on(build: BuildId) -> Int { @store.value.results_on(build) }
+
 pub fn id_of(build: Build) -> BuildId { builds.id_of(@added, build) }
 
 pub fn day_of(build: Build) -> Text { builds.day_of(@added, build) }
@@ -46,5 +48,8 @@ pub fn dismiss(seen: List<Unread>) { _ = save(:dismiss(seen)) }
 
 // Returns false if there's no room, or if the cost is no longer the one that was shown.
 pub fn add_build(order: Order) -> Bool { save(:add_build(order)) }
+
+// Returns false unless the build is still the latest, and has no results.
+pub fn withdraw(build: BuildId) -> Bool { save(:withdraw(build)) }
 
 pub fn clear() { @store.set(Rig {}) }

@@ -1,6 +1,8 @@
 import json
 import test_tabs { BrowserTab, css, open_tab }
 import ./mission { Run }
+import ./pages
+import ./samples { added, touching }
 
 with test_tabs
 
@@ -37,6 +39,7 @@ const full = Rig {
   set_aside: [11, 15],
   results: [result_of(1, :passed, 8), result_of(3, :failed, 3)],
   unread: [Unread { part: :results, text: "7" }],
+  builds: [added(13, [touching(["hazards"])])],
 }
 
 test "each command saves a change to just what it's about" {
@@ -54,10 +57,12 @@ test "each command saves a change to just what it's about" {
       Rig { ..full, hours_left: 98, results: [full.results[1]] },
     ),
     ("Dismiss this notice", Rig { ..full, unread: [] }),
-    ("Start over", full),  // It has only asked.
+    ("Withdraw build 13", full),  // It has only asked.
+    ("Start over", full),         // It has only asked.
   )
   tab = open_tab("/")
   tab.store(:local, "rig", json.encode(full))
+  expect tab.value("Build") == "12"
   if command.contains("left") {
     tab.type(command, "5")
     tab.press("enter")
@@ -66,6 +71,15 @@ test "each command saves a change to just what it's about" {
   }
 
   expect json.decode<Rig>(saved_text(tab)) == expected
+}
+
+test "adding a build and withdrawing one each save a change to just the builds" {
+  tab = pages.open_with(full)
+  pages.add_build(tab, ["radio"])
+  saved = pages.saved_in(tab)
+  expect saved == Rig { ..full, builds: full.builds + [saved.builds[1]] }
+  for label in ["Withdraw build 14", "Withdraw it"] { pages.press(tab, label) }
+  expect pages.saved_in(tab) == full
 }
 
 test "dismissing keeps a notice that another tab has added, and this one hasn't shown" {

@@ -1,6 +1,7 @@
 import json
 import test_tabs { BrowserTab, css, open_tab }
 import ./mission { Run }
+import ./pages { add_build, hours, press, standing }
 import ./rig { Result, Rig }
 import ./samples
 
@@ -119,4 +120,29 @@ test "a build that's left out is named, and so is a result that goes with it" {
     "“T-24 passed on build 15” is left out, since the build that it was for is gone.",
   ]
   expect tab.texts(css(".damage code"))[1..] == [json.encode(added[2]), json.encode(result)]
+}
+
+test "a result that went with a damaged build doesn't come back on a new one with its number" {
+  tab = open_tab("/")
+  add_build(tab, ["solar_array"])
+  for label in ["CHG-121 Fix", "T-16 passed"] { press(tab, label) }
+  for module in ["radio", "gyros"] { add_build(tab, [module]) }
+  for label in ["CHG-122 Fix", "T-24 passed"] { press(tab, label) }
+  saved = tab.stored(:local, "rig") else panic("the builds were saved")
+  tab.store(:local, "rig", saved.replace("radio", "radi0"))
+  tab.reload()
+  notice: List<Text> = [
+    "Build 14 is left out, since it or an earlier one is damaged.",
+    "Build 15 is left out, since it or an earlier one is damaged.",
+    "“T-24 passed on build 15” is left out, since the build that it was for is gone.",
+  ]
+  expect standing(tab) == "13: 21 23 1 3" and hours(tab) == "20" and pages.build_count(tab) == 13
+  expect tab.texts(css(".damage li span")) == notice
+
+  for _ in 0..2 { add_build(tab, ["radio"]) }
+  for _ in 0..2 {
+    expect standing(tab) == "15: 17 27 1 3" and tab.is_visible("COM-01, stale")
+    expect tab.texts(css(".damage li span")) == notice
+    tab.reload()
+  }
 }

@@ -14,6 +14,7 @@ pub live set_aside = @store.value.set_aside
 pub live results = @store.value.results
 pub live unread = @store.value.unread
 pub live added = @store.value.builds
+pub live is_fresh = @store.value == Rig {}
 
 // Kestrel's records, with the board's own builds and results added.
 pub live records = rig.all_records(@added, @results)

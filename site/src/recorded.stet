@@ -1,4 +1,5 @@
-// The results that the board has recorded, each of which can be taken back.
+// The results that the board has recorded, each of which can be taken back, and the way to start
+// over.
 import icons { Icon }
 import widgets/dialog
 import ./logbook
@@ -7,17 +8,21 @@ import ./rig { Result }
 import ./wording
 
 pub view Recorded() {
-  if not logbook.results.is_empty() {
+  if not logbook.is_fresh {
     <div class="recorded" tabindex="-1">
       <div class="row">
-        <h3>"Your results, from {logbook.results.sum(it => it.hours)} h on the rig"</h3>
+        if not logbook.results.is_empty() {
+          <h3>"Your results, from {logbook.results.sum(it => it.hours)} h on the rig"</h3>
+        }
         <button class="small ghost end" on.click={await start_over()}>"Start over"</button>
       </div>
       // Results have no ids, and two can be equal. So the rows start afresh when the list changes,
       // or a button that has the focus would become another result's.
-      <ul key={logbook.results}>
-        for at, result in logbook.results key at { <Entry result={result} at={at}/> }
-      </ul>
+      if not logbook.results.is_empty() {
+        <ul key={logbook.results}>
+          for at, result in logbook.results key at { <Entry result={result} at={at}/> }
+        </ul>
+      }
     </div>
   }
 }
@@ -41,7 +46,8 @@ view Entry(result: Result, at: Int) {
 }
 
 fn start_over() {
-  detail = "This forgets your results, your hours and the tests that you set aside."
+  detail = "This forgets the builds that you added, your results, your hours, the tests that you "
+    + "set aside and any notice of damage."
   if await dialog.confirm(
     "Start over?",
     detail: detail,

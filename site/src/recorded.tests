@@ -1,5 +1,7 @@
 import json
 import test_tabs { BrowserTab, css, open_tab, role }
+import ./pages { build_count, press, standing }
+import ./rig { Rig, Unread }
 
 with test_tabs
 
@@ -151,6 +153,39 @@ test "starting over asks first" {
   tab.click("Start over")
   tab.click("Forget them")
   expect totals(tab) == "20 22 3 3" and tab.value("Hours left on the rig") == "24"
+}
+
+test "starting over is offered whenever there's anything to forget, and only then" {
+  saved = each(
+    Rig { hours_left: 23 },
+    Rig { set_aside: [1] },
+    Rig { unread: [Unread { part: :hours, text: "-5" }] },
+    pages.rig_with([["radio"]]),
+  )
+  tab = pages.open_with(saved)
+  press(tab, "Start over")
+  expect tab.has_text(css("dialog"), "This forgets the builds that you added")
+  press(tab, "Forget them")
+  expect pages.saved_in(tab) == Rig {} and not tab.is_visible("Start over")
+}
+
+test "builds can be added up to 40, and starting over forgets them all" {
+  set_time_limit(2m)
+  deep: List<Str> = ["math", "data_bus", "clock", "radio", "flash"]
+  tab = open_tab("/")
+  press(tab, "Add a build")
+  pages.enter_change(tab, 1, "Fix", deep)
+  expect tab.count(css(".cost li")) == 20 and tab.has_text(css(".cost"), "take 40 h of reruns")
+  press(tab, "Add the build")
+  expect standing(tab) == "13: 0 42 3 3" and tab.texts(css(".confidence b")) == ["0%", "37%"]
+
+  for _ in 0..27 { pages.add_build(tab, deep) }
+  expect standing(tab) == "40: 0 42 3 3" and tab.texts(css(".confidence b")) == ["0%", "37%"]
+  expect tab.is_visible("No more builds can be added, since 40 is the last.")
+  expect not tab.is_visible("Add a build")
+
+  for label in ["CHG-148 Fix", "Start over", "Forget them"] { press(tab, label) }
+  expect standing(tab) == "12: 20 22 3 3" and build_count(tab) == 12
 }
 
 test "saved text that is damaged or strange doesn't break the page" {

@@ -38,7 +38,6 @@ pub view BuildForm(on.close) {
 
   fn add_row() {
     @rows.push(Row { id: @rows_made })
-    Window.focus("title-{@rows_made}")
     @rows_made += 1
   }
 
@@ -117,6 +116,7 @@ view ChangeFields(edit row: Row, place: Int, shows_faults: Bool, can_remove: Boo
       aria-invalid={@title_fault is not none}
       aria-describedby="title-fault-{@row.id}"
       autocomplete="off"
+      autofocus
       value={edit @row.change.title}
     />
     if @title_fault is some(words) {

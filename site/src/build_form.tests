@@ -165,6 +165,7 @@ test "a build takes the local date, and keeps it" {
 test "the keyboard alone can add a build" {
   tab = open_tab("/")
   tab.press_in("Add a build", "enter")
+  expect tab.is_focused("Title of change 1")
   for key in ["a", "tab", "r", "a", "d", "down", "enter", "tab", "enter"] { tab.press(key) }
   expect tab.is_focused("Title of change 2")
   for key in ["b", "tab", "down", "enter", "tab", "tab", "tab", "tab"] { tab.press(key) }

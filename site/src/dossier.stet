@@ -2,6 +2,7 @@
 import icons { Icon }
 import widgets/dialog
 import ./board { Verdict }
+import ./build_scroller { BuildScroller }
 import ./evidence
 import ./lifeline { BuildScale, Lifeline, LifelineKey }
 import ./logbook
@@ -50,7 +51,7 @@ view TestCard(test: Test) {
       <span class="end"><StatusBadge status={@found.status()}/></span>
     </div>
     <p class="history">{wording.history_of(@found)}</p>
-    <div><BuildScale/><Lifeline test={test}/></div>
+    <BuildScroller><BuildScale/><Lifeline test={test}/></BuildScroller>
     for change in @found.missed { <MissedChange test={test} change={change}/> }
   </section>
 }

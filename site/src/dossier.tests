@@ -1,5 +1,6 @@
 import test_tabs { BrowserTab, css, open_tab }
 import ./kestrel
+import ./pages
 
 with test_tabs
 
@@ -70,4 +71,13 @@ test "a recorded pass shows in the evidence, beside a test that is still stale" 
   tab.click("GNC-01, stale")
   expect tab.texts(css(".test-card .status-badge")) == ["Stale", "Proven"]
   expect builds_with(tab, " .swatch").last() == 12
+}
+
+test "a history names 40 missed changes and counts the rest, which are all traced below it" {
+  var saved = pages.rig_with(List.filled_by(5, _ => ["star_tracker"]))
+  for edit build in saved.builds { build.changes = List.filled(9, copy build.changes[0]) }
+  tab = pages.open_with(saved)
+  tab.click("GNC-06, stale")
+  expect tab.texts(css(".history"))[0].ends_with(", CHG-159, CHG-160 and 5 more")
+  expect tab.count(css(".missed")) == 45
 }

@@ -1,4 +1,4 @@
-.lifeline { display: grid; grid-auto-flow: column; grid-auto-columns: 1fr; min-width: 16rem; width: 100% }
+.lifeline { display: grid; grid-auto-flow: column; grid-auto-columns: minmax(var(--build-width, 0px), 1fr); width: 100% }
 .scale { color: var(--muted-foreground); font-size: 0.6875rem; font-weight: 400; text-align: center }
 .scale .chosen { color: var(--primary-text); font-weight: 700 }
 

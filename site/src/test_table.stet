@@ -1,7 +1,9 @@
 // The tests behind the requirements in view, each with its history and a way to record a result.
 import fields
 import extra/data_table { column }
+import ./build_scroller { BuildScroller }
 import ./evidence { Status }
+import ./kestrel
 import ./lifeline { BuildScale, Lifeline, LifelineKey }
 import ./logbook
 import ./marks { StatusBadge }
@@ -29,6 +31,9 @@ pub view TestTable() {
     column("history", "History", has_data: false),
     column("result", "Record a result", width: 156, numeric: true, has_data: false),
   ]
+
+  // With added builds each history may scroll by itself, so one header can't number them all.
+  live header_has_scale = logbook.latest == kestrel.latest_build
   live table =
     data_table.table(@rows, row => row.name, @columns, default_sort: "name", is_paged: false)
 
@@ -44,7 +49,7 @@ pub view TestTable() {
     empty="No test matches these filters."
   >
     view header(index, column) {
-      if column.field == "history" {
+      if column.field == "history" and @header_has_scale {
         <th scope="col" aria-label="History, by build"><BuildScale/></th>
       } else {
         <data_table.Header table={@table} index={index} column={column}/>
@@ -55,11 +60,11 @@ pub view TestTable() {
         "name" => <span class="test-name">{row.name}</span>
         "test.hours" => "{row.test.hours}"
         "status" => <StatusBadge status={row.status}/>
-        "history" => {
+        "history" => <BuildScroller>
           // A phone has cards, with no header to number the builds.
-          <div class="narrow-only"><BuildScale/></div>
+          <div class.narrow-only={@header_has_scale}><BuildScale/></div>
           <Lifeline test={row.test}/>
-        }
+        </BuildScroller>
         else => <div class="results"><ResultButtons test={row.test}/></div>
       }
     }

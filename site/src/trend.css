@@ -1,4 +1,4 @@
-.trend { display: grid; grid-auto-flow: column; grid-auto-columns: minmax(0, 1fr); flex: 1; min-height: 13rem }
+.trend { display: grid; grid-auto-flow: column; grid-auto-columns: minmax(var(--build-width), 1fr); min-height: 13rem }
 
 .column {
   display: grid;

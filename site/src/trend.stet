@@ -1,5 +1,6 @@
 // A column for each build, which shows how the evidence was won and lost.
 import ./board { Tally }
+import ./build_scroller { BuildScroller }
 import ./evidence { Status }
 import ./logbook
 import ./marks { share }
@@ -12,9 +13,11 @@ pub view Trend() {
       <h2>"Build by build"</h2>
       <p>"Choose a build. The green figure counts the proven."</p>
     </header>
-    <div class="trend">
-      for at, tally in review.trend key at { <Column build={at + 1} tally={tally}/> }
-    </div>
+    <BuildScroller>
+      <div class="trend">
+        for at, tally in review.trend key at { <Column build={at + 1} tally={tally}/> }
+      </div>
+    </BuildScroller>
   </section>
 }
 

@@ -2,11 +2,22 @@
 import ./evidence { Evidence }
 import ./mission { Run }
 
+// A test can miss hundreds of changes, which no tooltip could hold. Its evidence sheet has them
+// all.
+const most_named = 40
+
 pub fn history_of(found: Evidence) -> Text {
   run = found.failure else found.last_run else return "Hasn't been run"
   result = if run.outcome == :passed { "Passed" } else { "Failed" }
   if found.missed.is_empty() { return "{result} on build {run.build}, with no change since" }
-  "{result} on build {run.build}, before {found.missed.map(change => change.id).join(", ")}"
+  named = found.missed[..min(found.missed.size, most_named)].map(change => change.id)
+  more = if found.missed.size > most_named {
+    " and {found.missed.size - most_named} more"
+  } else {
+    ""
+  }
+
+  "{result} on build {run.build}, before {named.join(", ")}{more}"
 }
 
 pub fn of_run(run: Run) -> Text {

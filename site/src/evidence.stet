@@ -138,6 +138,14 @@ pub fn of_test(mission: Mission, test: Test, build: Build) -> Evidence {
   Evidence { last_run: run, failure: if is_answered { none } else { failure }, missed }
 }
 
+// Asks about one change, without the cost of listing all that the test missed.
+pub fn misses(mission: Mission, test: Test, change: Change, build: Build) -> Bool {
+  claim result == has_missed(mission, test, change, build)
+
+  last = find_last_run(mission.runs, test.number, build) else return false
+  mission.runs[last].build < change.build <= build and change.touches_any(mission.dependencies(test))
+}
+
 pub fn Evidence.status(self) -> Status {
   if @failure is not none { return :failed }
   if @last_run is none { :untested } else if @missed.is_empty() { :proven } else { :stale }

@@ -56,25 +56,16 @@ pub data Impact { reached: Int, left_stale: Int }
 pub fn impact(mission: Mission, change: Change, verdicts: [Verdict], build: Build) -> Impact {
   claim result.reached
     == verdicts.count(it => any test in it.requirement.tests { mission.reaches(change, test) })
-  claim if mission.changes.has(change) {
-    result.left_stale == verdicts.count(it => {
-      it.status == :stale
-        and any test in it.requirement.tests { evidence.has_missed(mission, test, change, build) }
-    })
-  }
+  claim result.left_stale == verdicts.count(it => {
+    it.status == :stale
+      and any test in it.requirement.tests { evidence.has_missed(mission, test, change, build) }
+  })
 
   reached = Focus { source: :change(change) }.narrow(mission, verdicts)
   left_stale = reached.count(verdict => {
-    verdict.status == :stale and was_missed(mission, change, verdict.requirement, build)
+    verdict.status == :stale
+      and verdict.requirement.tests.any(test => evidence.misses(mission, test, change, build))
   })
 
   Impact { reached: reached.size, left_stale }
-}
-
-fn was_missed(mission: Mission, change: Change, requirement: Requirement, build: Build) -> Bool {
-  claim if mission.changes.has(change) {
-    result == any test in requirement.tests { evidence.has_missed(mission, test, change, build) }
-  }
-
-  requirement.tests.any(test => evidence.of_test(mission, test, build).missed.has(change))
 }

@@ -5,7 +5,9 @@ import test_tabs { BrowserTab, css, open_tab, wait }
 import ./evidence { Status }
 import ./focus { Focus }
 import ./kestrel
-import ./mission { Build, Mission, Outcome, Run, Subsystem, Test }
+import ./mission { Build, Change, Mission, Outcome, Run, Subsystem, Test }
+import ./pages
+import ./reruns
 
 with test_tabs
 
@@ -21,6 +23,8 @@ type Step =
   | bring_back(Pick)
   | record(Pick, Outcome)
   | take_back(Pick)
+  | add_build(modules: List<Pick>)  // It has a change for each.
+  | withdraw
   | reload
 
 data Account {
@@ -29,11 +33,13 @@ data Account {
   hours: Size = 24,
   set_aside: List<Int> = [],
   results: List<(Test, Run)> = [],
+  latest: Build = 12,
+  changes: List<Change> = kestrel.records.changes,
 }
 
 fn Account.question(self) -> Question {
   runs = kestrel.records.runs + @results.map(((_, run)) => run)
-  mission = Mission { ..kestrel.records, runs }
+  mission = Mission { ..kestrel.records, changes: @changes, runs }
   Question { mission, build: @build, focus: @focus, set_aside: @set_aside }
 }
 
@@ -46,6 +52,7 @@ fn pick<T: Copy>(items: [T], at: Pick) -> T? {
 fn Account.take_step(edit self, tab: BrowserTab, step: Step) {
   match step {
     :choose_build(build) => {
+      if build > @latest { return }
       tab.click("Build {build}")
       @build = build
     }
@@ -54,7 +61,7 @@ fn Account.take_step(edit self, tab: BrowserTab, step: Step) {
       @focus.subsystem = if @focus.subsystem == subsystem { none } else { subsystem }
     }
     :toggle_change(at) => {
-      change = pick(kestrel.records.changes.filter(it => it.build <= @build), at) else return
+      change = pick(@changes.filter(it => it.build <= @build), at) else return
       tab.click("{change.id} {change.title}")
       @focus.source = if @focus.source == some(:change(change)) { none } else { :change(change) }
     }
@@ -84,15 +91,64 @@ fn Account.take_step(edit self, tab: BrowserTab, step: Step) {
       tab.click("Take back {test.id()} {run.outcome.name} on build {run.build}")
       @hours += test.hours
     }
+    :add_build(modules) => @add_build(tab, modules)
+    :withdraw => @withdraw(tab)
     :reload => {
       tab.reload()
-      @build = 12
+      @build = @latest
       @focus = Focus {}
     }
   }
 }
 
+// The form's cost has to be the difference between the two builds, as they're judged afterward.
+fn Account.add_build(edit self, tab: BrowserTab, modules: [Pick]) {
+  pages.press(tab, "Add a build")
+  for at, picked in modules {
+    module = pick(kestrel.records.uses.keys(), picked) else panic("Kestrel has modules")
+    if at > 0 { pages.press(tab, "Add another change") }
+    pages.enter_change(tab, at + 1, "Fix", [module])
+    id = "CHG-{101 + @changes.size}"
+    @changes.push(Change { id, title: "Fix", build: @latest + 1, touches: [module] })
+  }
+
+  (named, words) = (tab.texts(css(".cost li")), tab.texts(css(".cost p")))
+  tab.click("Add the build")
+  (before, records) = (@latest, @question().mission)
+  @latest += 1
+  @build = @latest
+
+  lost = records.requirements.filter(it => {
+    evidence.status(records, it, before) != evidence.status(records, it, before + 1)
+  })
+
+  due = records.tests.filter(test => {
+    lost.any(it => it.tests.has(test))
+      and evidence.of_test(records, test, before + 1).status() != :proven
+  })
+
+  expect named == lost.map(it => it.id)
+  expect lost.is_empty() or words[0].contains(" take {due.sum(test => test.hours)} h ")
+  for test in records.tests {
+    expect words[1].contains(test.id())
+      == (reruns.is_awaiting_fix(records, test, before)
+        and not reruns.is_awaiting_fix(records, test, before + 1))
+  }
+}
+
+fn Account.withdraw(edit self, tab: BrowserTab) {
+  if @latest == 12 { return }
+  pages.press(tab, "Withdraw build {@latest}")
+  if @results.any(((_, run)) => run.build == @latest) { return }
+  tab.click("Withdraw it")
+  if @focus.source is some(:change(change)) and change.build == @latest { @focus.source = none }
+  @latest -= 1
+  @build = min(@build, @latest)
+  @changes = @changes.filter(change => change.build <= @latest)
+}
+
 fn Account.expect_on(self, tab: BrowserTab) {
+  expect tab.value("Build") == "{@build}" and pages.build_count(tab) == @latest
   records = @question().mission
   statuses = records.requirements
     .filter(requirement => @focus.admits(records, requirement))
@@ -144,6 +200,25 @@ test "the page agrees with the account, whatever the board does" {
       7 | 8 => :record(at, :passed)
       9 => :record(at, :failed)
       10 => :take_back(at)
+      else => :reload
+    }
+  }))
+}
+
+test "the page agrees with the account as builds come and go" {
+  set_time_limit(3m)
+  var dice = random.new(each(1..=4))
+  play(List.filled_by(20, _ => {
+    at = dice.below(26)
+    match dice.below(12) {
+      0 | 1 | 2 => Step.add_build(List.filled_by(1 + at % 2, _ => Size(dice.below(26))))
+      3 | 4 => :withdraw
+      5 => :choose_build(11 + at % 3)
+      6 => :toggle_change(20 + at % 3)
+      7 => :record(at, :passed)
+      8 => :record(at, :failed)
+      9 => :take_back(at)
+      10 => :set_aside(at)
       else => :reload
     }
   }))

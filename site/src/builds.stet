@@ -71,13 +71,56 @@ pub fn day_of(added: [AddedBuild], number: Build) -> Text {
 }
 
 pub fn with_builds(records: Mission, added: [AddedBuild]) -> Mission {
+  claim identical(result, Mission { ..records, changes: result.changes })
+  claim are_numbered_on(result.changes, records.changes, entries_of(added))
+
   var changes = records.changes
-  for build in added {
-    for NewChange { title, touches } in build.changes {
-      id = "CHG-{kestrel.first_change + changes.size}"
-      changes.push(Change { id, title, build: build.number, touches })
-    }
+  for (build, NewChange { title, touches }) in entries_of(added) {
+    changes.push(Change { id: "CHG-{kestrel.first_change + changes.size}", title, build, touches })
   }
 
   Mission { ..records, changes }
+}
+
+// Each added change with its build, in the order that they were entered.
+pub fn entries_of(added: [AddedBuild]) -> List<(Build, NewChange)> {
+  added.flat_map(build => build.changes.map(change => (build.number, change)))
+}
+
+// `all` has the records' own changes, and then one for each entry, with the next number.
+pub spec fn are_numbered_on(all: [Change], own: [Change], entries: [(Build, NewChange)]) -> Bool {
+  all.size == own.size + entries.size
+    and all[..own.size] == own
+    and every at in own.size..all.size {
+      (build, entered) = entries[at - own.size]
+      all[at].id == "CHG-{kestrel.first_change + at}"
+        and all[at].build == build
+        and all[at].title == entered.title
+        and all[at].touches == entered.touches
+    }
+}
+
+// One more build leaves the earlier changes as they were, and adds just its own.
+pub proof fn one_more(
+  own: [Change],
+  earlier: [(Build, NewChange)],
+  last: AddedBuild,
+  before: [Change],
+  after: [Change],
+  previous: Build,
+) {
+  require are_numbered_on(before, own, earlier)
+  require are_numbered_on(after, own, earlier + last.changes.map(change => (last.number, change)))
+  require (every it in own { it.build <= previous }) and every it in earlier { it.0 <= previous }
+  claim before.size <= after.size and after == before + after[before.size..]
+  claim every it in before { it.build <= previous }
+  claim every it in after[before.size..] { it.build == last.number }
+  claim every module: Text {
+    touched_by(last.changes).has(module)
+      == any it in after[before.size..] { it.touches.has(module) }
+  }
+
+  prove after.size == before.size + last.changes.size
+  prove every at in 0..before.size { after[at] == before[at] }
+  prove every at, it in last.changes { after[before.size..][at].touches == it.touches }
 }

@@ -100,7 +100,8 @@ fn caption() -> Text {
 }
 
 fn price_of(module: Str) -> Text {
-  loss = cost.of_changing(logbook.records, [module], review.in_subsystem)
+  proven = review.in_subsystem.filter(it => it.status == :proven).map(it => it.requirement)
+  loss = cost.of_changing(logbook.records, [module], proven)
   kind = if review.filter.subsystem is some(it) { "proven {it.label}" } else { "proven" }
   opening = "Changing {module} now would turn"
   if loss.requirements.is_empty() { return "{opening} no {kind} requirement stale." }

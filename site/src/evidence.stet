@@ -143,7 +143,8 @@ pub fn misses(mission: Mission, test: Test, change: Change, build: Build) -> Boo
   claim result == has_missed(mission, test, change, build)
 
   last = find_last_run(mission.runs, test.number, build) else return false
-  mission.runs[last].build < change.build <= build and change.touches_any(mission.dependencies(test))
+  mission.runs[last].build < change.build <= build
+    and change.touches_any(mission.dependencies(test))
 }
 
 pub fn Evidence.status(self) -> Status {
@@ -196,6 +197,14 @@ pub spec fn never_ran(mission: Mission, test: Test, build: Build) -> Bool {
   every run in mission.runs { run.test != test.number or run.build > build }
 }
 
+// The status in the words of the rules, for claims that compare builds.
+pub spec fn true_status(mission: Mission, requirement: Requirement, build: Build) -> Status {
+  tests = requirement.tests
+  if any test in tests { has_failed(mission, test, build) } { return :failed }
+  if tests.is_empty() or any test in tests { never_ran(mission, test, build) } { return :untested }
+  if every test in tests { is_proven(mission, test, build) } { :proven } else { :stale }
+}
+
 // A requirement is as bad as the worst of its tests. Having no tests proves nothing.
 pub fn status(mission: Mission, requirement: Requirement, build: Build) -> Status {
   claim terminates
@@ -208,6 +217,7 @@ pub fn status(mission: Mission, requirement: Requirement, build: Build) -> Statu
     == (not tests.is_empty() and every test in tests { is_proven(mission, test, build) })
   claim (result == :failed) == has_failure
   claim (result == :untested) == (has_gap and not has_failure)
+  claim result == true_status(mission, requirement, build)
 
   statuses = requirement.tests.map(test => of_test(mission, test, build).status())
   if statuses.has(:failed) { return :failed }

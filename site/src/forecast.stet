@@ -56,6 +56,12 @@ pub type Forecaster { pub readonly question: Question, planner: Planner, now: Co
 pub fn Forecaster.new(take question: Question) -> Forecaster {
   claim terminates
   claim identical(result.question, question)
+  claim every it in result.planner.prospects {
+    it.outlook
+      == reruns.true_outlook(question.mission, it.requirement, question.build, question.set_aside)
+  }
+
+  claim identical(result.planner, Planner(result.planner.prospects))
 
   Question { mission, build, focus, .. } = question
   judged = board.judge(mission, build)
@@ -75,6 +81,8 @@ pub fn Forecaster.new(take question: Question) -> Forecaster {
 
 fn prospect_of(question: Question, requirement: Requirement) -> Prospect {
   claim result.requirement == requirement and is_sound(question, result)
+  claim result.outlook
+    == reruns.true_outlook(question.mission, requirement, question.build, question.set_aside)
 
   outlook = reruns.outlook(question.mission, requirement, question.build, question.set_aside)
   Prospect { requirement, outlook }
@@ -179,4 +187,19 @@ pub fn Forecaster.next_step(self, hours: Size, most: Size) -> Forecast? {
   }
 
   @forecast(most)
+}
+
+// A plan depends on the records only through the requirements in view and their outlooks.
+pub proof fn same_outlooks_give_same_plan(one: Question, other: Question, hours: Size) {
+  require one.in_view() == other.in_view()
+  require every it in one.in_view() {
+    reruns.true_outlook(one.mission, it, one.build, one.set_aside)
+      == reruns.true_outlook(other.mission, it, other.build, other.set_aside)
+  }
+
+  require one.points_after([]) == other.points_after([])
+  claim Forecaster(one).forecast(hours) == Forecaster(other).forecast(hours)
+
+  prove Forecaster(one).planner.prospects == Forecaster(other).planner.prospects
+  prove identical(Forecaster(one).planner, Forecaster(other).planner)
 }

@@ -4,6 +4,7 @@ import ./focus { Focus }
 import ./mission { Build, Change, Mission, Requirement, Run, Test }
 import ./modules
 import ./reruns
+import ./rig { Result, Rig }
 
 // The board never signs for code that no passing run has seen, however deep the changed module is.
 pub proof fn unseen_code_is_never_proven(
@@ -66,6 +67,16 @@ pub proof fn filter_hides_no_victim(
   claim Focus { source: :change(change) }.admits(mission, requirement)
 }
 
+// No result waits for a build that's yet to come, or vouches for one that it wasn't recorded on.
+// Every command keeps a rig sound, and so does reading one from any text.
+pub proof fn results_stay_with_their_builds(logbook: Rig, recorded: Result) {
+  require logbook.is_sound() and logbook.results.has(recorded)
+  claim 1 <= recorded.run.build <= logbook.latest()
+  claim every build in logbook.builds {
+    if build.number == recorded.run.build { recorded.stamp == build.stamp }
+  }
+}
+
 // Rig time is never spent on a false promise: if the tests that a requirement is said to need all
 // pass, then it's proven.
 pub proof fn passing_reruns_keep_their_promise(
@@ -84,7 +95,9 @@ pub proof fn passing_reruns_keep_their_promise(
 
   claim evidence.status(after, requirement, build) == :proven
 
-  prove every test in requirement.tests { evidence.is_proven(after, test, build) }
+  prove every test in requirement.tests { evidence.is_proven(after, test, build) } by {
+    a_pass_proves_just_its_test(before, after, passes, test, build)
+  }
 }
 
 pub spec fn adds_passes(before: Mission, after: Mission, passes: [Run], build: Build) -> Bool {
@@ -92,4 +105,16 @@ pub spec fn adds_passes(before: Mission, after: Mission, passes: [Run], build: B
     and after.changes == before.changes
     and after.runs == before.runs + passes
     and every run in passes { run.outcome == :passed and run.build == build }
+}
+
+pub proof fn a_pass_proves_just_its_test(
+  before: Mission,
+  after: Mission,
+  passes: [Run],
+  test: Test,
+  build: Build,
+) {
+  require adds_passes(before, after, passes, build)
+  claim evidence.is_proven(after, test, build)
+    == (passes.any(run => run.test == test.number) or evidence.is_proven(before, test, build))
 }

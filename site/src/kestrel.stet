@@ -6,7 +6,12 @@ import ./mission {
 pub const first_change = 101
 pub const latest_build = 12
 
-pub const records = Mission {
+// The board's builds come after all that these records have. That's checked as the page is built.
+pub type OwnRecords = Mission
+  where it.runs.all(run => run.build <= latest_build)
+    and it.changes.all(entry => entry.build <= latest_build)
+
+pub const records: OwnRecords = Mission {
   uses: Map.of(modules, ((name, used)) => (name, used)),
   tests,
   requirements: guidance + propulsion + power + thermal + comms + payload,

@@ -1,13 +1,15 @@
-// Acts out a board that follows the plan, through the calls that the page makes. The page doesn't
-// run this. It's here to prove that the forecast comes true.
+// Acts out a board that follows the plan, adds a build or withdraws one, through the calls that the
+// page makes. The page doesn't run this. It's here to prove that what the page promises comes true.
 import ./board { Confidence }
 import ./builds { BuildId }
 import ./evidence
 import ./focus { Focus }
 import ./forecast { Forecaster, Question }
 import ./harms
+import ./kestrel
 import ./mission { Build, Mission, Run, Test }
-import ./rig { Rig }
+import ./next_build
+import ./rig { Order, Rig }
 import ./search
 
 pub data Rehearsal { promised: Confidence, reached: Confidence, refused: Int }
@@ -35,6 +37,91 @@ pub fn follow_the_plan(records: Mission, logbook: Rig, chosen: BuildId, focus: F
     reached: Forecaster(after).forecast(spent.hours_left).now,
     refused,
   }
+}
+
+// The records without a build, and with it.
+pub data Step { shorter: Mission, longer: Mission }
+
+// The two differ only by the changes of a build after `latest`. So next_build.earlier_builds_stay
+// holds of them.
+pub spec fn Step.is_from(self, latest: Build) -> Bool {
+  @shorter.changes.size <= @longer.changes.size
+    and next_build.follows(@shorter, @longer, latest, @longer.changes[@shorter.changes.size..])
+}
+
+// Returns none if the order is refused.
+pub fn add_a_build(logbook: Rig, order: Order) -> Step? {
+  require logbook.is_sound()
+  claim if result is some(step) {
+    step.is_from(logbook.latest())
+      and next_build.is_true_cost(order.shown, step.shorter, step.longer, logbook.latest())
+      and next_build.only_goes_stale(step.shorter, step.longer, logbook.latest())
+  }
+
+  var after = copy logbook
+  if not after.apply(:add_build(order)) { return none }
+  step = step_between(logbook, after)
+  touched = builds.touched_by(order.changes)
+  shown = rig.cost_of(logbook.builds, logbook.results, touched)
+  prove shown == order.shown
+  proof next_build.cost_comes_true(
+    step.shorter,
+    step.longer,
+    logbook.latest(),
+    step.longer.changes[step.shorter.changes.size..],
+    touched,
+    order.shown,
+  )
+  step
+}
+
+// Returns none if it's refused.
+pub fn withdraw_a_build(logbook: Rig, build: BuildId) -> Step? {
+  require logbook.is_sound()
+  claim if result is some(step) { step.is_from(build.number - 1) }
+
+  var after = copy logbook
+  if not after.apply(:withdraw(build)) { return none }
+  step_between(after, logbook)
+}
+
+fn step_between(shorter: Rig, longer: Rig) -> Step {
+  proved require shorter.is_sound() and longer.is_sound() and longer.results == shorter.results
+  proved require longer.builds.size == shorter.builds.size + 1
+    and longer.builds[..shorter.builds.size] == shorter.builds
+  claim result.is_from(shorter.latest())
+  claim identical(result.shorter, rig.all_records(shorter.builds, shorter.results))
+  claim next_build.touch_just(
+    result.longer.changes[result.shorter.changes.size..],
+    builds.touched_by(longer.builds[shorter.builds.size].changes),
+  )
+
+  step = Step {
+    shorter: rig.all_records(shorter.builds, shorter.results),
+    longer: rig.all_records(longer.builds, longer.results),
+  }
+
+  spec last = longer.builds[shorter.builds.size]
+  spec earlier = builds.entries_of(shorter.builds)
+  prove longer.builds == shorter.builds + [last]
+  prove builds.entries_of(longer.builds)
+    == earlier + last.changes.map(change => (last.number, change))
+  prove every it in shorter.builds { it.number <= shorter.latest() }
+  prove every it in earlier { it.0 <= shorter.latest() }
+  prove every it in kestrel.records.changes { it.build <= kestrel.latest_build }
+  prove every it in kestrel.records.runs { it.build <= kestrel.latest_build }
+  prove every it in shorter.results { it.run.build <= shorter.latest() }
+  prove every it in step.shorter.runs { it.build <= shorter.latest() }
+  prove last.number == shorter.latest() + 1
+  proof builds.one_more(
+    kestrel.records.changes,
+    earlier,
+    last,
+    step.shorter.changes,
+    step.longer.changes,
+    shorter.latest(),
+  )
+  step
 }
 
 fn ask(records: Mission, logbook: Rig, build: Build, focus: Focus) -> Question {
@@ -94,18 +181,6 @@ proof fn passes_do_as_supposed(before: Question, after: Question, tests: [Test],
         == (test.is_among(tests) or evidence.is_proven(before.mission, test, before.build))
     }
   } by {
-    a_pass_proves_just_its_test(before.mission, after.mission, passes, test, before.build)
+    harms.a_pass_proves_just_its_test(before.mission, after.mission, passes, test, before.build)
   }
-}
-
-proof fn a_pass_proves_just_its_test(
-  before: Mission,
-  after: Mission,
-  passes: [Run],
-  test: Test,
-  build: Build,
-) {
-  require harms.adds_passes(before, after, passes, build)
-  claim evidence.is_proven(after, test, build)
-    == (passes.any(run => run.test == test.number) or evidence.is_proven(before, test, build))
 }

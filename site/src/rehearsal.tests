@@ -1,4 +1,4 @@
-import ./kestrel
+import ./pages
 
 test "on Kestrel, a filtered plan with a test set aside reaches what it promised" {
   logbook = Rig { hours_left: 30, set_aside: [1] }
@@ -11,4 +11,13 @@ test "on Kestrel, a filtered plan with a test set aside reaches what it promised
     BuildId { number: 12 },
     Focus { subsystem: :guidance },
   ) == Rehearsal { promised: all_but_two, reached: all_but_two, refused: 0 }
+}
+
+test "on Kestrel, a build can be added and withdrawn, and the records differ by just its change" {
+  with_build = pages.rig_with([["radio"]])
+  builds.AddedBuild { stamp, day, changes, .. } = with_build.builds[0]
+  order = Order { stamp, day, changes, shown: rig.cost_of([], [], ["radio"]) }
+  step = add_a_build(Rig {}, order) else panic("the order is a good one")
+  expect step.shorter == kestrel.records and step.longer.changes.size == 21
+  expect withdraw_a_build(with_build, with_build.builds[0].id()) == step
 }

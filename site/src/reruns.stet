@@ -12,6 +12,24 @@ pub type Outlook =
 
 pub data Prospect { requirement: Requirement, outlook: Outlook }
 
+// The outlook in the words of the rules, for claims that compare two sets of records.
+pub spec fn true_outlook(
+  mission: Mission,
+  requirement: Requirement,
+  build: Build,
+  set_aside: [Int],
+) -> Outlook {
+  if requirement.tests.is_empty() { return :has_no_tests }
+  needs = requirement.tests.filter(test => not evidence.is_proven(mission, test, build))
+  if needs.is_empty() { return :proven }
+  if needs.first_where(test => evidence.failed_since_changes(mission, test, build)) is some(test) {
+    return :needs_fix(test)
+  }
+
+  if needs.first_where(test => set_aside.has(test.number)) is some(test) { return :set_aside(test) }
+  :restorable(needs)
+}
+
 // `set_aside` has the numbers of the tests to plan without.
 pub fn outlook(
   mission: Mission,
@@ -20,6 +38,7 @@ pub fn outlook(
   set_aside: [Int],
 ) -> Outlook {
   claim (result is :proven) == (evidence.status(mission, requirement, build) == :proven)
+  claim result == true_outlook(mission, requirement, build, set_aside)
 
   // It needs just the tests that don't stand, and each of those is worth running.
   claim if result is :restorable(needs) {

@@ -42,6 +42,10 @@ pub fn with_results(records: Mission, results: [Result]) -> Mission {
 }
 
 pub fn all_records(added: [AddedBuild], results: [Result]) -> Mission {
+  claim identical(result, Mission { ..kestrel.records, changes: result.changes, runs: result.runs })
+  claim builds.are_numbered_on(result.changes, kestrel.records.changes, builds.entries_of(added))
+  claim result.runs == kestrel.records.runs + results.map(it => it.run)
+
   with_results(builds.with_builds(kestrel.records, added), results)
 }
 

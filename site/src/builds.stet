@@ -119,8 +119,4 @@ pub proof fn one_more(
     touched_by(last.changes).has(module)
       == any it in after[before.size..] { it.touches.has(module) }
   }
-
-  prove after.size == before.size + last.changes.size
-  prove every at in 0..before.size { after[at] == before[at] }
-  prove every at, it in last.changes { after[before.size..][at].touches == it.touches }
 }

@@ -201,5 +201,4 @@ pub proof fn same_outlooks_give_same_plan(one: Question, other: Question, hours:
   claim Forecaster(one).forecast(hours) == Forecaster(other).forecast(hours)
 
   prove Forecaster(one).planner.prospects == Forecaster(other).planner.prospects
-  prove identical(Forecaster(one).planner, Forecaster(other).planner)
 }

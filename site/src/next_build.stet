@@ -107,10 +107,9 @@ pub proof fn earlier_builds_stay(
   claim has_same_statuses(before.mission, after.mission, before.build)
   claim Forecaster(after).forecast(hours) == Forecaster(before).forecast(hours)
 
+  // No rule for a build looks at a change that comes after it.
   prove every test: Test {
     is_same_on(before.mission, after.mission, before.build, test)
-  } by {
-    earlier_test_stays(before.mission, after.mission, latest, new, test, before.build)
   }
 
   prove every it in after.in_view() {

@@ -103,7 +103,6 @@ fn step_between(shorter: Rig, longer: Rig) -> Step {
 
   spec last = longer.builds[shorter.builds.size]
   spec earlier = builds.entries_of(shorter.builds)
-  prove longer.builds == shorter.builds + [last]
   prove builds.entries_of(longer.builds)
     == earlier + last.changes.map(change => (last.number, change))
   prove every it in shorter.builds { it.number <= shorter.latest() }

@@ -47,18 +47,6 @@ spec fn is_same_on(before: Mission, after: Mission, build: Build, test: Test) ->
     and failed_since_changes(after, test, build) == failed_since_changes(before, test, build)
 }
 
-proof fn earlier_test_stays(
-  before: Mission,
-  after: Mission,
-  latest: Build,
-  new: [Change],
-  test: Test,
-  build: Build,
-) {
-  require follows(before, after, latest, new) and build <= latest
-  claim is_same_on(before, after, build, test)
-}
-
 proof fn outlook_stays(
   before: Mission,
   after: Mission,

@@ -5,7 +5,7 @@ A release dashboard for Kestrel, a made-up lunar lander. On paper, 42 of its 48 
 It's a web page with no server, written in Stet. Stet's pages are experimental, and this one has been tried only in Chromium.
 
     stet run --watch     # serves it at http://127.0.0.1:8080, and needs Node 22.15 or later
-    stet test --scripts  # some of the tests need Chromium, and the script needs Python 3 too
+    stet test --scripts  # some of the tests need Chromium, and the scripts need Python 3 too
     stet prove
     stet release         # writes the site to site/dist
 
@@ -33,6 +33,10 @@ The ticket left these open, and the owner hasn't seen the answers yet.
 - **What is a character?** A Unicode code point. So é or a plain emoji counts once, and a flag twice.
 - **What if the cost changes unseen,** as in a tab that was asleep while another saved? The build isn't added. The form shows the new cost, and can be sent again.
 - **Does a tab follow a build that another tab adds?** It lists the build, but stays on the one that it had chosen, so that a result doesn't land on the wrong one.
+- **What if a module's name is typed, but not picked?** The form asks for it to be picked or deleted, and adds nothing.
+- **How are 40 builds shown?** The chart and each strip scroll sideways, to the chosen build. A line of history names the first 40 changes that a test missed and counts the rest, and the evidence sheet traces them all.
+
+All that's saved is one value in local storage, which has no lock. So if two tabs save within a few milliseconds, one change may be lost. A tab that still runs the last release drops added builds when it saves, so reload open tabs after an upgrade.
 
 ## Where the brief is silent
 
@@ -55,7 +59,7 @@ The files are in site/src.
 
 ### Proved
 
-These hold for any records that aren't refused, and not just Kestrel's.
+These hold for any records that aren't refused, and not just Kestrel's. Those about the rig's builds hold for Kestrel's records with anything that the board adds.
 
 | Proved | Where |
 |-|-|
@@ -75,27 +79,36 @@ These hold for any records that aren't refused, and not just Kestrel's.
 | The rig has time to record every proposed rerun, and once they have all passed, the confidence is exactly what was forecast. | rehearsal.stet |
 | Reruns are ruled out for a requirement only if it has no tests, or needs one that awaits a fix or is set aside. | reruns.stet |
 | If the tests that a requirement is said to need all pass, it becomes proven. | harms.stet |
-| A result is recorded exactly when its hours fit, and spends just those. Taking it back removes just that result, and returns just its hours, as far as 999. | rig.stet |
+| A result is recorded exactly when its hours fit and its build still exists, and spends just those. Taking it back removes just that result, and returns just its hours, as far as 999. | rig.stet |
+| When a build is added, the cost that came with it names exactly the proven requirements that turn stale, the hours of their tests that need a rerun, each counted once, and the tests that no longer await a fix. | cost.stet, next_build.stet, rehearsal.stet |
+| An added build has the statuses of the one before it, except that proven may turn stale. So it proves nothing and clears no failure. | next_build.stet, rehearsal.stet |
+| Adding or withdrawing a build changes no status on an earlier build, and no plan there, for any filter, set-aside tests and hours. | next_build.stet, rehearsal.stet |
+| An added build takes the next number, and its changes the next numbers in order. Only the latest can be withdrawn. | rig.stet, builds.stet |
+| After any command, and whatever text was saved, each result is for a build that exists, and has that build's stamp if the board added it. | rig.stet, salvage.stet, harms.stet |
 | What the page saves is read back unchanged, and text that can't be read as a whole always leaves a notice to show. That a missing field does is only tested. | salvage.stet |
-| Each command changes only the saved parts that it's about, and erases only the result, the set-aside test or the notices that it names. | rig.stet |
-| The page's code saves only through the function that applies a command, and the one that starts over, which is called only after a yes to a question. | app.stet |
+| Each command changes only the saved parts that it's about, and erases only the result, the set-aside test, the notices or the build that it names. | rig.stet |
+| The page's code saves only through the function that applies a command, and the one that starts over, which is called only after a yes to a question. So is the one that withdraws a build. | app.stet |
 
 ### Where the proofs stop
 
 - Finding dependencies, judging a status and filtering are proved to end without a panic, and planning is proved to end. The search's sums of hours and points, and the percentage, are checked for overflow at run time. No proof covers running out of memory, or says how long a call takes.
 - The proofs start from the values that the rules are given. That the page gives them the board's current choices, and draws their answers, is only tested.
 - The proofs take names as they're written. A change to a misspelled module would reach no test, and an id that two requirements share would have two statuses. kestrel.tests checks that Kestrel has neither.
+- A build's stamp is a random UUID, which tells it from a withdrawn one with its number. That no two are the same is assumed.
+- The proofs don't say that a good entry is accepted and a bad one refused, or that a build with no results can be withdrawn. Those are only tested.
 - The claims about saving assume Stet's experimental model of a page. That each control sends the right command, and that the one-line `save` in logbook.stet does nothing but apply it, is only tested, in logbook.tests.
 
 ### Checked when records are made
 
-That the records agree about each test is a `where` on `Mission`. Kestrel's are checked as the page is built, so a contradiction stops the build.
+That the records agree about each test is a `where` on `Mission`. Kestrel's are checked as the page is built, so a contradiction stops the build. So does a run or a change of Kestrel's after build 12.
 
 ### Only tested
 
-- **The state that feeds the rules.** planning.tests plays random sessions, keeps its own account of the build, filters, set-aside tests, results and hours, and after each step compares the page with what the proved rules give for that account. It also passes whatever is proposed next, as the page plans again, and ends at the first forecast.
+- **The state that feeds the rules.** planning.tests plays random sessions, keeps its own account of the added builds, the chosen one, filters, set-aside tests, results and hours, and after each step compares the page with what the proved rules give for that account. It also passes whatever is proposed next, as the page plans again, and ends at the first forecast.
 - **All that the page draws and says.** The other page tests compare it with figures that were worked out separately.
 - **Storage:** two tabs, reloads, storage that is full, which parts of damaged text are kept, and that the rest are named and shown in the notice.
+- **Added builds:** the form's limits and messages, that it sends the cost that it shows, the date, that a yes or a result is sent for the build that was on the screen, and where a tab goes when its build is withdrawn.
+- **Size:** that the form fits a phone and works by keyboard, and that the chosen one of 40 builds is in view. site/test/largest.py times the built page with 280 added changes and nothing proven. Choosing a build or recording a result takes about a fifth of a second, and has to take under one.
 - **Recording:** that the keyboard reaches Passed and Failed for every test, that they fit a phone, and that a double press records once.
 - **The keyboard's focus,** which never passes from one of the plan's commands to another when a row goes. site/test/focus_ring.py checks in pictures that its ring is clear on each kind of button under the top bar, faded or not.
 - **Smaller figures:** the hours that sharing saves, the quickest gain, a module's price, and that an explaining chain is the shortest.
@@ -105,13 +118,13 @@ The search is exact, so its time can grow steeply if many tests are shared betwe
 ## The code
 
 - **The rules** have no vars or views. They're the files above, with mission.stet for the types and layers.stet for the map's layout. kestrel.stet has the made-up records, and proofs/ has the longer proofs.
-- **The state** is in review.stet (the build and the filter), logbook.stet (what's saved) and planning.stet.
+- **The state** is in review.stet (the chosen build and the filter), logbook.stet (what's saved) and planning.stet.
 - **The views** start from app.stet, and most have a style sheet beside them.
 
-The page uses Stet's look, data_table, tabs, dialog, toasts, tooltips and icons. It leaves these parts:
+The page uses Stet's look, data_table, tabs, dialog, combobox, toasts, tooltips and icons. It leaves these parts:
 
 - tree_view, since a module has several users, so the modules aren't a tree.
 - zoomable, since the map fits a laptop whole, and scrolls on a phone.
-- combobox, since twelve builds fit a plain select.
+- combobox for choosing a build, since forty fit a plain select. The form picks modules with its MultiSelect.
 - undo, since results are taken back in any order, and after a reload.
 - sortable, panes and shortcuts, since nothing is put in order or resized, and there are few commands.

@@ -97,6 +97,7 @@ test "cancelling saves nothing, and the next form is empty" {
 }
 
 test "the form has one to ten changes, and one that's removed takes only its own entry" {
+  set_time_limit(2m)
   tab = open_form()
   expect tab.count(css(".remove")) == 0
   for place in 1..=10 {

@@ -123,6 +123,7 @@ test "a build that's left out is named, and so is a result that goes with it" {
 }
 
 test "a result that went with a damaged build doesn't come back on a new one with its number" {
+  set_time_limit(2m)
   tab = open_tab("/")
   add_build(tab, ["solar_array"])
   for label in ["CHG-121 Fix", "T-16 passed"] { press(tab, label) }

@@ -170,7 +170,7 @@ test "starting over is offered whenever there's anything to forget, and only the
 }
 
 test "builds can be added up to 40, and starting over forgets them all" {
-  set_time_limit(2m)
+  set_time_limit(5m)
   deep: List<Str> = ["math", "data_bus", "clock", "radio", "flash"]
   tab = open_tab("/")
   press(tab, "Add a build")

@@ -20,6 +20,13 @@ It's a web page with no server, written in Stet. Stet's pages are experimental, 
 - **Add a build** under Changes, and see first what it would cost. The latest one can be withdrawn there too.
 - **Start over** under Reruns, which is offered whenever the browser keeps anything. It forgets added builds too.
 
+## What's shown
+
+- **The plan's list** has exactly the reruns that the forecast counts, each once, and their hours add up to the forecast's. It has no pages, in any order or on any screen.
+- **A line of history** names the first five changes that a test missed, and counts the rest. The evidence sheet traces them all.
+- **On a phone, the Changes panel** is at most 450 px tall, whatever the builds hold. Touch and the keyboard both reach every change.
+- **A figure that the edge of the chart cuts** is hidden until it's scrolled wholly into view, so that 12 can't be read as 2.
+
 ## Added builds
 
 - **Adding.** A build has one to ten changes. Each has a title of 1 to 80 characters, after trimming, and touches one or more of the map's modules. The build takes the next number, up to 40, and today's local date, and its changes take the next numbers from CHG-121. It spends no hours, and can't be edited. The page then chooses it, and always opens on the latest build.
@@ -27,16 +34,6 @@ It's a web page with no server, written in Stet. Stet's pages are experimental, 
 - **Withdrawing.** The latest build, if the board added it, can be withdrawn after a yes, unless a result is recorded on it. Its numbers are then free again. A tab that had chosen it moves to the latest build, and a filter on one of its changes is removed.
 - **What never happens.** Adding or withdrawing a build never changes a status or a plan on an earlier one, and adding never proves a requirement or clears a failure. A yes or a result that was meant for a withdrawn build does nothing to a new one with its number.
 - **Damage.** A saved build that can't be read, or that breaks these rules, is left out with every later one. So is any result for a build that then doesn't exist. The notice shows them all, and the hours stay as saved.
-
-The ticket left these open, and the owner hasn't seen the answers yet.
-
-- **What is a character?** A Unicode code point. So é or a plain emoji counts once, and a flag twice.
-- **What if the cost changes unseen,** as in a tab that was asleep while another saved? The build isn't added. The form shows the new cost, and can be sent again.
-- **Does a tab follow a build that another tab adds?** It lists the build, but stays on the one that it had chosen, so that a result doesn't land on the wrong one.
-- **What if a module's name is typed, but not picked?** The form asks for it to be picked or deleted, and adds nothing.
-- **How are 40 builds shown?** The chart and each strip scroll sideways, to the chosen build. A line of history names the first 40 changes that a test missed and counts the rest, and the evidence sheet traces them all.
-
-All that's saved is one value in local storage, which has no lock. So if two tabs save within a few milliseconds, one change may be lost. A tab that still runs the last release drops added builds when it saves, so reload open tabs after an upgrade.
 
 ## Where the brief is silent
 
@@ -52,6 +49,13 @@ The owner has accepted these answers.
 - **When are two tests the same?** When they have the same number, whatever their titles. Records are refused if they give one number two lengths or two lists of modules, name a test that isn't listed, or name it twice for one requirement.
 - **Do results outlast a crash?** They're in the browser's local storage, so a browser that's killed can lose the last minute of saves.
 - **What if the saved text is damaged?** Every result and set-aside test that can still be read is kept, and so are the hours. A notice shows the rest in full until it's dismissed, which erases it. Hours that are missing or can't be read go back to 24, and text that isn't JSON at all costs everything. There's no notice for damage that turns one number into another, even a test that Kestrel doesn't have, or for a missing list of earlier notices, which the first release didn't save.
+- **What is a character of a title?** A Unicode code point. So é or a plain emoji counts once, and a flag twice.
+- **What if a build's cost changes unseen,** as in a tab that was asleep while another saved? The build isn't added. The form shows the new cost, and can be sent again.
+- **Does a tab follow a build that another tab adds?** It lists the build, but stays on the one that it had chosen, so that a result doesn't land on the wrong one.
+- **What if a module's name is typed, but not picked?** The form asks for it to be picked or deleted, and adds nothing.
+- **How are 40 builds shown?** The chart and each strip scroll sideways, to the chosen build.
+- **What if two tabs save within a few milliseconds?** One change may be lost. All that's saved is one value in local storage, which has no lock.
+- **What if a tab still runs the release from before builds could be added?** It drops added builds when it saves, so reload open tabs after an upgrade.
 
 ## The rules, and how they're checked
 

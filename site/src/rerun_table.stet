@@ -21,6 +21,8 @@ fn row_for(test: Test) -> Row {
 }
 
 pub view RerunTable() {
+  var sort = ""
+
   live rows = planning.proposal.tests.map(test => row_for(test))
   live columns = [
     column("id", "Rerun", cell_class: "wrap"),
@@ -28,7 +30,17 @@ pub view RerunTable() {
     column("helps", "Helps to prove", cell_class: "wrap", has_data: false),
     column("result", "Record the result", numeric: true, has_data: false),
   ]
-  live table = data_table.table(@rows, row => row.id, @columns, default_sort: "id")
+
+  // One page holds the whole plan. With `is_paged: false`, only the rows in view would be drawn.
+  live query = data_table.Query { sort: @sort, page_size: @rows.size }
+  live table = data_table.table(
+    @rows,
+    row => row.id,
+    @columns,
+    @query,
+    default_sort: "id",
+    on.query: @sort = value.sort,
+  )
 
   <data_table.Table table={@table} label="Proposed reruns" class="reruns">
     view cell(row, field) {

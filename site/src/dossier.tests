@@ -1,6 +1,9 @@
 import test_tabs { BrowserTab, css, open_tab }
+import ./evidence
 import ./kestrel
+import ./mission { Mission }
 import ./pages
+import ./samples
 
 with test_tabs
 
@@ -73,11 +76,43 @@ test "a recorded pass shows in the evidence, beside a test that is still stale" 
   expect builds_with(tab, " .swatch").last() == 12
 }
 
-test "a history names 40 missed changes and counts the rest, which are all traced below it" {
+test "a history names five missed changes and counts the rest, which are all traced below it" {
   var saved = pages.rig_with(List.filled_by(5, _ => ["star_tracker"]))
   for edit build in saved.builds { build.changes = List.filled(9, copy build.changes[0]) }
   tab = pages.open_with(saved)
   tab.click("GNC-06, stale")
-  expect tab.texts(css(".history"))[0].ends_with(", CHG-159, CHG-160 and 5 more")
+  expect tab.texts(css(".history"))[0]
+    == "Passed on build 6, before CHG-121, CHG-122, CHG-123, CHG-124, CHG-125 and 40 more"
   expect tab.count(css(".missed")) == 45
+}
+
+test "a sixth missed change is the first to be counted, in the sheet, its strip and the plan" {
+  var saved = pages.rig_with([["radio"]])
+  saved.builds[0].changes = List.filled(5, samples.touching(["radio"]))
+  tab = pages.open_with(saved)
+  five = "Passed on build 1, before CHG-121, CHG-122, CHG-123, CHG-124, CHG-125"
+  pages.press(tab, "COM-01, stale")
+  expect tab.texts(css(".history")) == [five]
+  pages.press(tab, "Close")
+
+  pages.add_build(tab, ["radio"])
+  six = "{five} and 1 more"
+  tab.type("Slide the hours left", "120")
+  expect tab.texts(css("tr:has([aria-label='T-24 passed']) .rerun small")) == [six]
+  tab.click("COM-01, stale")
+  expect tab.texts(css(".history")) == [six]
+  expect tab.attribute(css("dialog .moment.chosen"), "data-tip") == "Build 14: {six}"
+  expect tab.texts(css(".missed small")).map(it => Text(it[..7]))
+    == List.filled_by(6, at => "CHG-{121 + at}")
+}
+
+// A result on build 1 leaves the most to miss, and any other can only shorten a line.
+test "on Kestrel's own builds, a history names every change that the test missed" {
+  for test in kestrel.records.tests {
+    records = Mission { ..kestrel.records, runs: kestrel.records.runs + [samples.pass(test, 1)] }
+    for build in 1..=kestrel.latest_build {
+      found = evidence.of_test(records, test, build)
+      expect found.missed.all(change => wording.history_of(found).contains(change.id))
+    }
+  }
 }

@@ -2,9 +2,8 @@
 import ./evidence { Evidence }
 import ./mission { Run }
 
-// A test can miss hundreds of changes, which no tooltip could hold. Its evidence sheet has them
-// all.
-const most_named = 40
+// A test can miss hundreds of changes, which would bury the plan. Its evidence sheet has them all.
+const most_named = 5
 
 pub fn history_of(found: Evidence) -> Text {
   run = found.failure else found.last_run else return "Hasn't been run"

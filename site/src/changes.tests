@@ -1,4 +1,6 @@
-import test_tabs { css, open_tab }
+import test_tabs { BrowserTab, css, open_tab, wait }
+import ./pages
+import ./samples
 
 with test_tabs
 
@@ -65,4 +67,29 @@ test "stepping back past the chosen change keeps the filter, and says so" {
   expect tab.texts(css(".total")) == ["16", "0", "0", "0"]
   expect tab.texts(css(".scope")) == ["Requirements that CHG-117 will reach in build 11"]
   expect tab.is_visible("Not in this build: 8 later changes") and not tab.is_visible(clock_fix)
+}
+
+// Whether the whole of a change shows, in the list that scrolls.
+fn is_in_view(tab: BrowserTab, change: Str) -> Bool {
+  (box, list) = (tab.bounding_box(change), tab.bounding_box(css(".builds")))
+  list.x - 1.0 <= box.x
+    and box.x + box.width <= list.x + list.width + 1.0
+    and list.y - 1.0 <= box.y
+    and box.y + box.height <= list.y + list.height + 1.0
+}
+
+test "on a phone, a build of ten changes leaves the panel short, and the keyboard reaches its last" {
+  var saved = pages.rig_with([["radio"]])
+  saved.builds[0].changes = List.filled(10, samples.touching(["radio"]))
+  tab = pages.open_with(saved)
+  tab.resize(390, 800)
+  pages.add_build(tab, ["math"])
+  expect tab.bounding_box(css(".changes")).height <= 450.0
+
+  tab.focus("CHG-131 Fix")
+  for _ in 0..10 { tab.press("tab") }
+  wait(1s)
+  expect tab.is_focused("CHG-130 Fix") and is_in_view(tab, "CHG-130 Fix")
+  tab.press("enter")
+  expect tab.texts(css(".scope")) == ["Requirements that CHG-130 reaches"]
 }

@@ -1,5 +1,9 @@
-import test_tabs { BrowserTab, css, open_tab, wait }
+import json
+import random
+import test_tabs { BrowserTab, css, open_blank_tab, open_tab, wait }
+import ./builds { NewChange }
 import ./pages
+import ./rig { Rig }
 import ./samples
 
 with test_tabs
@@ -91,5 +95,82 @@ test "on a phone, a build of ten changes leaves the panel short, and the keyboar
   wait(1s)
   expect tab.is_focused("CHG-130 Fix") and is_in_view(tab, "CHG-130 Fix")
   tab.press("enter")
+  expect tab.texts(css(".scope")) == ["Requirements that CHG-130 reaches"]
+}
+
+// The builds have drawn titles and numbers of changes. The latest has the most that it can.
+fn drawn_builds(seed: Int, count: Int, choices: [Text]) -> Rig {
+  var dice = random.new(seed)
+  var saved = pages.rig_with(List.filled_by(count, _ => ["radio"]))
+  for edit build in saved.builds {
+    size = if build.number == 12 + count { 10 } else { 1 + dice.below(10) }
+    build.changes = List.filled_by(size, _ => {
+      NewChange { title: choices[dice.below(choices.size)], touches: ["radio"] }
+    })
+  }
+
+  saved
+}
+
+fn open_phone(saved: Rig) -> BrowserTab {
+  tab = open_blank_tab()
+  tab.add_touch_screen()
+  tab.resize(390, 800)
+  tab.store(:local, "rig", json.encode(saved))
+  tab.visit("/")
+  expect pages.build_count(tab) == 12 + saved.builds.size
+  tab
+}
+
+// The last is the tallest that a saved title can be.
+const titles: List<Text> = [
+  "Fix",
+  "Retry dropped frames, and count them for telemetry",
+  "W".repeat(80),
+  "W{"\n".repeat(78)}W",
+]
+
+test "on a phone, the panel is at most 450 px tall, whatever the builds hold" {
+  set_time_limit(2m)
+  (count, kinds) = each((1, 1), (2, 2), (5, 3), (3, 4), (28, 4))
+  tab = open_phone(drawn_builds(count, count, titles[..kinds]))
+  expect tab.bounding_box(css(".changes")).height <= 450.0
+  expect not tab.overflows_horizontally(css("html"))
+}
+
+test "on a phone, the keyboard brings each change wholly into view, in both directions" {
+  set_time_limit(2m)
+  saved = drawn_builds(1, 2, titles[..each(1, 3)])
+  tab = open_phone(saved)
+  changes = rig.all_records(saved.builds, []).changes.sorted_by(change => -change.build)
+  labels = changes.map(change => "{change.id} {change.title}")
+  tab.focus("Withdraw build 14")
+  for (key, due) in [("tab", labels), ("shift+tab", labels.reversed()[1..].list())] {
+    for label in due {
+      tab.press(key)
+      expect tab.is_focused(label) and is_in_view(tab, label)
+    }
+  }
+}
+
+test "on a phone, a finger swipes to the last change of a long build, and chooses it" {
+  set_time_limit(2m)
+  tab = open_phone(drawn_builds(1, 1, [titles[each(0, 2, 3)]]))
+  (list, change) = (css(".builds"), css(".change[aria-label^=CHG-130]"))
+  for _ in 0..60 {
+    (box, frame) = (tab.bounding_box(change), tab.bounding_box(list))
+    (x, y) = (box.x - frame.x + 20.0, box.y - frame.y + 20.0)
+    (is_beyond, is_below) = (x > frame.width - 20.0, y > frame.height - 20.0)
+    if not is_beyond and not is_below { break }
+    tab.finger_down(list, 200.0, 130.0)
+    if is_beyond { tab.finger_move(list, 80.0, 130.0) } else { tab.finger_move(list, 200.0, 10.0) }
+    wait(1s)
+    tab.finger_up()
+    wait(1s)
+  }
+
+  (box, frame) = (tab.bounding_box(change), tab.bounding_box(list))
+  tab.finger_down(list, box.x - frame.x + 20.0, box.y - frame.y + 20.0)
+  tab.finger_up()
   expect tab.texts(css(".scope")) == ["Requirements that CHG-130 reaches"]
 }

@@ -44,7 +44,14 @@ h3 small { font: inherit; font-weight: 400 }
 /* With no room for a column, the changes become a row that scrolls sideways. */
 @media (max-width: 900px) {
   .changes { position: static; height: auto; padding: 1rem 0.625rem 0.5rem; border: 1px solid var(--border); border-radius: 12px }
-  .builds { display: flex; overflow-x: auto; padding-bottom: 0.5rem }
-  .builds > section { flex: 0 0 16.5rem }
+  .builds { display: flex; overflow: auto; padding-bottom: 0.5rem }
+  .builds > section { flex: none }
   .builds > .later { flex: 0 0 6rem }
+
+  /* A build grows sideways, two changes at a time, and its heading stays in view. */
+  .build-changes { display: grid; grid-auto-flow: column; grid-template-rows: auto auto; grid-auto-columns: 16.5rem; align-items: start }
+  h3 { position: sticky; inset-inline-start: 0; width: 16.5rem }
+
+  /* If long titles need more height than this, the row scrolls downward too. */
+  .changes { display: flex; flex-direction: column; max-height: 28rem }
 }

@@ -1,10 +1,12 @@
 // The changes in the chosen build, newest first, each with what it did to the evidence.
+import browser
 import ./build_actions { BuildActions }
 import ./focus
 import ./logbook
 import ./marks { share }
 import ./mission { Build, Change }
 import ./review
+import ./scrolling
 import ./wording
 
 pub view Changes() {
@@ -16,7 +18,7 @@ pub view Changes() {
       <p>"Choose one to see only the requirements that it reaches."</p>
     </header>
     <BuildActions/>
-    <div class="builds">
+    <div class="builds" on.mount={scrolling.follow_keyboard(element)}>
       if @later > 0 {
         <p class="later">
           "Not in this build: {@later.with_noun("later change", "later changes")}"
@@ -33,7 +35,9 @@ view BuildChanges(build: Build) {
   <section>
     <h3>"Build {build} " <small>{logbook.day_of(build)}</small></h3>
     if changes.is_empty() { <p class="later">"The baseline, with no changes."</p> }
-    for change in changes { <ChangeButton change={change}/> }
+    <div class="build-changes">
+      for change in changes { <ChangeButton change={change}/> }
+    </div>
   </section>
 }
 

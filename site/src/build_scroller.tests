@@ -54,3 +54,21 @@ test "Kestrel's own builds fit without scrolling" {
     expect not tab.overflows_horizontally(css("{box} .build-scroller"))
   }
 }
+
+fn figures_of(tab: BrowserTab, build: Int) -> List<Text> {
+  wait(1s)
+  tab.texts(css("[aria-label='Build {build}'] :is(.proven-count, .build-number)"))
+}
+
+test "the chart's edge doesn't turn build 1's 12 into a 2, and choosing the build shows it whole" {
+  tab = open_with(rig_with([["data_bus"], ["radio"]]))
+  tab.resize(1280, 800)
+  expect_in_view(tab, ".charts", ".column[aria-pressed=true]", 1)
+  expect figures_of(tab, 14) == ["4", "14"]
+  expect tab.bounding_box("Build 1").x < tab.bounding_box(css(".charts .build-scroller")).x - 5.0
+  expect figures_of(tab, 1) == []
+
+  tab.type("Build", "Build 1 · Oct 19")
+  expect_in_view(tab, ".charts", ".column[aria-pressed=true]", 1)
+  expect figures_of(tab, 1) == ["12", "1"]
+}

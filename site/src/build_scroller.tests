@@ -1,4 +1,5 @@
-import test_tabs { BrowserTab, css, role, wait }
+import random
+import test_tabs { BoundingBox, BrowserTab, css, role, wait }
 import ./pages { open_with, press, rig_with }
 
 with test_tabs
@@ -71,4 +72,81 @@ test "the chart's edge doesn't turn build 1's 12 into a 2, and choosing the buil
   tab.type("Build", "Build 1 · Oct 19")
   expect_in_view(tab, ".charts", ".column[aria-pressed=true]", 1)
   expect figures_of(tab, 1) == ["12", "1"]
+}
+
+// This goes by width alone, so a strip's number counts as inside the cell below it.
+fn is_inside(part: BoundingBox, box: BoundingBox, slack: F64 = 0.5) -> Bool {
+  box.x - slack <= part.x and part.x + part.width <= box.x + box.width + slack
+}
+
+// No text that shows lies across the box's edge, and each build that's in view has its figures.
+fn expect_whole_figures(tab: BrowserTab, scroller: Str, cells: Str, figures_each: Int) {
+  wait(1s)
+  box = tab.bounding_box(css(scroller))
+  figures = tab.bounding_boxes(css("{scroller} span:not(:empty, :has(*))"))
+  for figure in figures { expect is_inside(figure, box) or not figure.overlaps(box) }
+  for cell in tab.bounding_boxes(css("{scroller} {cells}")) {
+    if is_inside(cell, box, slack: 0.0) {
+      expect figures.count(it => is_inside(it, cell)) == figures_each
+    }
+  }
+}
+
+// It scrolls to each end, and to some places between.
+fn scroll_about(tab: BrowserTab, seed: Int, scroller: Str, cells: Str, figures_each: Int) {
+  var dice = random.new(seed)
+  expect_whole_figures(tab, scroller, cells, figures_each)
+  for step in [-2000] + List.filled_by(3, _ => 5 + dice.below(40)) + [2000] {
+    tab.scroll_by(css(scroller), F64(step), 0.0)
+    expect_whole_figures(tab, scroller, cells, figures_each)
+  }
+
+  last = tab.bounding_box(css("{scroller} {cells}:last-child"))
+  expect is_inside(last, tab.bounding_box(css(scroller)))
+}
+
+test "however the chart or a strip is scrolled, a figure shows whole or not at all" {
+  set_time_limit(3m)
+  (added, width) = each((2, 1280), (9, 390), (28, 1366), (28, 360))
+  tab = open_with(rig_with(List.filled_by(added, _ => ["radio"])))
+  tab.resize(width, 800)
+  scroll_about(tab, added, ".charts .build-scroller", ".column", 2)
+  press(tab, "COM-01, stale")
+  scroll_about(tab, width, "dialog .build-scroller", ".moment", 1)
+  press(tab, "Close")
+  tab.click(role(:tab, "Tests"))
+  scroll_about(tab, width, "tr:has([aria-label='T-01 passed']) .build-scroller", ".moment", 1)
+}
+
+test "the figures keep up as builds come and go, and as the window changes" {
+  set_time_limit(2m)
+  tab = test_tabs.open_tab("/")
+  tab.resize(360, 800)
+  pages.add_build(tab, ["radio"])
+  pages.add_build(tab, ["radio"])
+  for choice in ["Build 1 · Oct 19", "Build 14 · Jan 9"] {
+    tab.type("Build", choice)
+    for width in [1280, 1600, 360] {
+      tab.resize(width, 800)
+      expect_whole_figures(tab, ".charts .build-scroller", ".column", 2)
+    }
+  }
+
+  for build in [14, 13] {
+    press(tab, "Withdraw build {build}")
+    press(tab, "Withdraw it")
+    expect_whole_figures(tab, ".charts .build-scroller", ".column", 2)
+  }
+}
+
+test "the keyboard brings each column of the chart into view, with its figures" {
+  set_time_limit(2m)
+  tab = open_with(rig_with([["data_bus"], ["radio"]]))
+  tab.resize(1280, 800)
+  tab.focus("Build 14")
+  for build in reverse 1..=13 {
+    tab.press("shift+tab")
+    expect tab.is_focused("Build {build}") and figures_of(tab, build).size == 2
+    expect_in_view(tab, ".charts", ".column:focus", 1)
+  }
 }

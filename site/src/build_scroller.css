@@ -5,3 +5,4 @@
 .build-scroller { --build-width: 0px }
 .may-scroll { --build-width: 1.5rem }
 .may-scroll > :global(*) { min-width: min-content }
+.may-scroll :global([data-cut]) { visibility: hidden }

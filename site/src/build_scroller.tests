@@ -124,7 +124,7 @@ test "the figures keep up as builds come and go, and as the window changes" {
   tab.resize(360, 800)
   pages.add_build(tab, ["radio"])
   pages.add_build(tab, ["radio"])
-  for choice in ["Build 1 · Oct 19", "Build 14 · Jan 9"] {
+  for choice in ["1", "14"] {
     tab.type("Build", choice)
     for width in [1280, 1600, 360] {
       tab.resize(width, 800)

@@ -35,7 +35,7 @@ view Cell(test: Test, build: Build) {
 pub view BuildScale() {
   <span class="lifeline scale" aria-hidden="true">
     for build in 1..=logbook.latest {
-      <span class.chosen={build == review.build}>"{build}"</span>
+      <span class="figure" class.chosen={build == review.build}>"{build}"</span>
     }
   </span>
 }

@@ -29,7 +29,7 @@ view Column(build: Build, tally: Tally) {
     data-tip="Build {build}, {logbook.day_of(build)}: {tally.summary()}"
     on.click={review.choose_build(build)}
   >
-    <span class="proven-count">"{tally.proven}"</span>
+    <span class="proven-count figure">"{tally.proven}"</span>
     <span class="stack-of-statuses">
       for status in Status.all {
         <span
@@ -39,6 +39,6 @@ view Column(build: Build, tally: Tally) {
         ></span>
       }
     </span>
-    <span class="build-number">"{build}"</span>
+    <span class="build-number figure">"{build}"</span>
   </button>
 }

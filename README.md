@@ -24,8 +24,8 @@ It's a web page with no server, written in Stet. Stet's pages are experimental, 
 
 - **The plan's list** has exactly the reruns that the forecast counts, each once, and their hours add up to the forecast's. It has no pages, in any order or on any screen.
 - **A line of history** names the first five changes that a test missed, and counts the rest. The evidence sheet traces them all.
-- **On a phone, the Changes panel** is at most 450 px tall, whatever the builds hold. Touch and the keyboard both reach every change.
-- **A figure that the edge of the chart cuts** is hidden until it's scrolled wholly into view, so that 12 can't be read as 2.
+- **On a phone, the Changes panel** is at most 450 px tall, whatever the builds hold. It scrolls sideways, with a build's changes two to a column, and downward too if long titles need it. Touch and the keyboard both reach every change.
+- **A figure that the edge cuts,** in the chart or above a strip, is hidden until it's scrolled wholly into view, so that 12 can't be read as 2.
 
 ## Added builds
 
@@ -109,10 +109,11 @@ That the records agree about each test is a `where` on `Mission`. Kestrel's are 
 ### Only tested
 
 - **The state that feeds the rules.** planning.tests plays random sessions, keeps its own account of the added builds, the chosen one, filters, set-aside tests, results and hours, and after each step compares the page with what the proved rules give for that account. It also passes whatever is proposed next, as the page plans again, and ends at the first forecast.
+- **The plan's list.** That the forecast counts each rerun once and adds up their hours is proved, but that the list shows them all is only tested. rerun_table.tests compares it with drawn plans of up to all 36 tests, in every order, on a laptop and a phone.
 - **All that the page draws and says.** The other page tests compare it with figures that were worked out separately.
 - **Storage:** two tabs, reloads, storage that is full, which parts of damaged text are kept, and that the rest are named and shown in the notice.
 - **Added builds:** the form's limits and messages, that it sends the cost that it shows, the date, that a yes or a result is sent for the build that was on the screen, and where a tab goes when its build is withdrawn.
-- **Size:** that the form fits a phone and works by keyboard, and that the chosen one of 40 builds is in view. site/test/largest.py times the built page with 280 added changes and nothing proven. Choosing a build or recording a result takes about a fifth of a second, and has to take under one.
+- **Size:** that the form fits a phone and works by keyboard, that the chosen one of 40 builds is in view, that no figure in the chart or a strip shows cut, and that a phone's Changes panel keeps to its height and can be swiped and tabbed through. site/test/largest.py times the built page with 280 added changes and nothing proven. Choosing a build or recording a result takes about a fifth of a second, and has to take under one.
 - **Recording:** that the keyboard reaches Passed and Failed for every test, that they fit a phone, and that a double press records once.
 - **The keyboard's focus,** which never passes from one of the plan's commands to another when a row goes. site/test/focus_ring.py checks in pictures that its ring is clear on each kind of button under the top bar, faded or not.
 - **Smaller figures:** the hours that sharing saves, the quickest gain, a module's price, and that an explaining chain is the shortest.

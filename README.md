@@ -15,10 +15,11 @@ It's a web page with no server, written in Stet. Stet's pages are experimental, 
 - **Click a change or a subsystem** to filter the charts, the tables and the plan. Try the one-line fix for clock rollover.
 - **Click a tile** to trace a requirement through its tests and modules to the changes that they missed.
 - **Set the hours left** under Reruns. Mark a rerun as passed or failed, or plan without it, and the page plans again. The browser keeps all of this, and each result can be taken back.
+- **Mark a requirement as "Must prove"** on its evidence sheet, and the plan takes its reruns first. The marks are listed under Reruns, and can be removed there.
 - **Record any test** under Tests, whatever its status. The result is listed with the others under Reruns. A double click records one result, and so do two taps or keys on one button within half a second.
 - **Click a module** under Modules to see what changing it now would cost.
 - **Add a build** under Changes, and see first what it would cost. The latest one can be withdrawn there too.
-- **Start over** under Reruns, which is offered whenever the browser keeps anything. It forgets added builds too.
+- **Start over** under Reruns, which is offered whenever the browser keeps anything. It forgets added builds and marks too.
 
 ## What's shown
 
@@ -26,6 +27,20 @@ It's a web page with no server, written in Stet. Stet's pages are experimental, 
 - **A line of history** names the first five changes that a test missed, and counts the rest. The evidence sheet traces them all.
 - **On a phone, the Changes panel** is at most 450 px tall, whatever the builds hold. It scrolls sideways, with a build's changes two to a column, and downward too if long titles need it. Touch and the keyboard both reach every change.
 - **A figure that the edge cuts,** in the chart or above a strip, is hidden until it's scrolled wholly into view, so that 12 can't be read as 2.
+
+## Must prove
+
+- **The plan** takes the reruns that the marked requirements need first, and spends the rest of the hours by points. The forecast, the curve and the offer of more hours all follow that plan. Any number of requirements can be marked.
+- **A mark holds for every build.** On a proven requirement it asks for no reruns, and stays in case that one goes stale.
+- **A mark has no effect** on a requirement that the filter leaves out, that has no tests, or that needs a test which awaits a fix or is set aside. One that reruns can't prove is listed as still unproven, with its usual reason.
+- **Marks are kept** as set-aside tests are: after a reload, between tabs, and as far as they can be read from damaged text. Text that was saved before there were marks opens with none, and with no notice.
+- **What never happens.** A mark never changes a status, the confidence now, a requirement's points or the cost of a new build. With nothing marked, the plan goes by points alone. No other plan that fits and proves the same marked requirements restores more points, or as many in less time.
+
+The ticket leaves these open, and the owner hasn't yet seen the answers.
+
+- **What if the marked requirements don't all fit?** The plan still fits the hours, as the brief demands. It proves those marked ones that hold the most points between them, whatever order they were marked in, and spends what's left as usual. It books no test for the sake of one that it can't finish. A warning names those that are left out, and the hours that all of them need.
+- **Can more hours lower the forecast?** Yes. The curve can step down where a marked requirement first fits, and displaces others. The hours that are offered are still the fewest whose plan ends higher than the present one.
+- **What if a saved mark names no requirement of Kestrel's?** It's damage, so it's left out and shown in the notice.
 
 ## Added builds
 

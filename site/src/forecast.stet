@@ -9,8 +9,15 @@ import ./search
 
 part proofs/forecast
 
-// All that a plan depends on, but for the hours. `set_aside` has the numbers of tests.
-pub data Question { mission: Mission, build: Build, focus: Focus, set_aside: List<Int> }
+// All that a plan depends on, but for the hours. `set_aside` has the numbers of tests, and
+// `marked` has the ids of the requirements that the board must prove.
+pub data Question {
+  mission: Mission,
+  build: Build,
+  focus: Focus,
+  set_aside: List<Int>,
+  marked: List<Text> = [],
+}
 
 pub spec fn Question.in_view(self) -> List<Requirement> {
   @mission.requirements.filter(requirement => @focus.covers(@mission, requirement))
@@ -36,6 +43,22 @@ pub spec fn Question.is_proven_after(self, requirement: Requirement, passes: [Te
 // The points that the requirements in view would hold if these tests were run, and passed.
 pub spec fn Question.points_after(self, passes: [Test]) -> Int {
   @in_view().sum(it => if @is_proven_after(it, passes) { it.priority.points } else { 0 })
+}
+
+// The points that the marked requirements in view would gain by these passes.
+pub spec fn Question.marked_gain(self, passes: [Test]) -> Int {
+  @in_view().sum(it => {
+    if @marked.has(it.id) and @is_proven_after(it, passes) and not @is_proven_after(it, []) {
+      it.priority.points
+    } else {
+      0
+    }
+  })
+}
+
+// The marks come first, so other points only decide between plans that do equally well by those.
+pub spec fn Question.rank(self, passes: [Test]) -> (Int, Int) {
+  (@marked_gain(passes), @points_after(passes))
 }
 
 // `left_over` has the requirements that would still be unproven if every proposed rerun passed.
@@ -85,7 +108,8 @@ fn prospect_of(question: Question, requirement: Requirement) -> Prospect {
     == reruns.true_outlook(question.mission, requirement, question.build, question.set_aside)
 
   outlook = reruns.outlook(question.mission, requirement, question.build, question.set_aside)
-  Prospect { requirement, outlook }
+  goes_first = question.marked.has(requirement.id) and outlook is :restorable(_)
+  Prospect { requirement, outlook, goes_first }
 }
 
 pub fn Forecaster.forecast(self, hours: Size) -> Forecast {
@@ -116,15 +140,15 @@ pub fn Forecaster.forecast(self, hours: Size) -> Forecast {
   claim result.left_over.map(it => it.requirement)
     == @question.in_view().filter(it => not @question.is_proven_after(it, tests))
 
-  // No other allowed reruns that fit end higher, and none end as high in less time.
+  // No other allowed reruns that fit rank higher, and none rank as high in less time.
   claim every rival: List<Test> {
     if @question.allows_all(rival) and search.hours_of(rival) <= hours {
-      @question.points_after(rival) <= result.after.held
+      @question.rank(rival) <= @question.rank(tests)
     }
   }
 
   claim every rival: List<Test> {
-    if @question.allows_all(rival) and @question.points_after(rival) >= result.after.held {
+    if @question.allows_all(rival) and @question.rank(rival) >= @question.rank(tests) {
       search.hours_of(rival) >= result.proposal.hours
     }
   }
@@ -150,21 +174,18 @@ pub fn Forecaster.forecast(self, hours: Size) -> Forecast {
 }
 
 // The plan for the fewest hours, up to `most`, that would end higher than the plan for `hours`.
+// Those in between may end lower, if they make room for a marked requirement.
 pub fn Forecaster.next_step(self, hours: Size, most: Size) -> Forecast? {
   claim terminates
 
   spec held = @forecast(hours).after.held
 
-  // More hours are said not to help only if no allowed reruns that fit in `most` end higher.
+  // More hours are said not to help only if no plan for up to `most` ends higher.
   claim if result is none {
-    every rival: List<Test> {
-      if @question.allows_all(rival) and search.hours_of(rival) <= most {
-        @question.points_after(rival) <= held
-      }
-    }
+    every more in hours..=most { @forecast(more).after.held <= held }
   }
 
-  // Entering its hours does end higher, and no allowed reruns do that in less time.
+  // Entering its hours does end higher, and entering fewer doesn't.
   claim if result is some(step) {
     hours < step.proposal.hours <= most
       and step.after.held > held
@@ -172,6 +193,19 @@ pub fn Forecaster.next_step(self, hours: Size, most: Size) -> Forecast? {
   }
 
   claim if result is some(step) {
+    every more in hours..step.proposal.hours { @forecast(more).after.held <= held }
+  }
+
+  // With nothing marked, those both hold of any allowed reruns, and not just of the plans.
+  claim if @question.marked.is_empty() and result is none {
+    every rival: List<Test> {
+      if @question.allows_all(rival) and search.hours_of(rival) <= most {
+        @question.points_after(rival) <= held
+      }
+    }
+  }
+
+  claim if @question.marked.is_empty() and result is some(step) {
     every rival: List<Test> {
       if @question.allows_all(rival) and @question.points_after(rival) > held {
         search.hours_of(rival) >= step.proposal.hours
@@ -179,22 +213,29 @@ pub fn Forecaster.next_step(self, hours: Size, most: Size) -> Forecast? {
     }
   }
 
+  if @forecast(most).proposal.hours <= hours { return none }
   to_beat = @forecast(hours).after.held
-  if @forecast(most).after.held <= to_beat { return none }
-  for more in hours + 1..most {
+  for more in hours + 1..=most {
     step = @forecast(more)
     if step.after.held > to_beat { return step }
   }
 
-  @forecast(most)
+  none
 }
 
-// A plan depends on the records only through the requirements in view and their outlooks.
+// A plan depends on the records only through the requirements in view and their outlooks, and on
+// the marks only through those of them that reruns could prove.
 pub proof fn same_outlooks_give_same_plan(one: Question, other: Question, hours: Size) {
   require one.in_view() == other.in_view()
   require every it in one.in_view() {
     reruns.true_outlook(one.mission, it, one.build, one.set_aside)
       == reruns.true_outlook(other.mission, it, other.build, other.set_aside)
+  }
+
+  require every it in one.in_view() {
+    if reruns.true_outlook(one.mission, it, one.build, one.set_aside) is :restorable(_) {
+      one.marked.has(it.id) == other.marked.has(it.id)
+    }
   }
 
   require one.points_after([]) == other.points_after([])

@@ -10,7 +10,8 @@ pub type Outlook =
   | needs_fix(Test)  // It failed, and would run the same code again.
   | set_aside(Test)  // The board has asked to plan without it.
 
-pub data Prospect { requirement: Requirement, outlook: Outlook }
+// A requirement goes first if the board has marked it, and reruns could prove it.
+pub data Prospect { requirement: Requirement, outlook: Outlook, goes_first: Bool = false }
 
 // The outlook in the words of the rules, for claims that compare two sets of records.
 pub spec fn true_outlook(
@@ -101,6 +102,24 @@ pub spec fn points_restored(prospects: [Prospect], tests: [Test]) -> Int {
   prospects.sum(it => if it.is_restored_by(tests) { it.requirement.priority.points } else { 0 })
 }
 
+pub spec fn first_points_restored(prospects: [Prospect], tests: [Test]) -> Int {
+  prospects.sum(it => {
+    if it.goes_first and it.is_restored_by(tests) { it.requirement.priority.points } else { 0 }
+  })
+}
+
+// Plans are ranked by this pair, so the other points only decide between those that do equally well
+// by the requirements that go first.
+pub spec fn rank(prospects: [Prospect], tests: [Test]) -> (Int, Int) {
+  (first_points_restored(prospects, tests), points_restored(prospects, tests))
+}
+
+// The search has one score. So each point that goes first earns this much more, which is more than
+// all the points together.
+fn bonus_among(prospects: [Prospect]) -> Int {
+  prospects.sum(it => it.requirement.priority.points) + 1
+}
+
 // Whether a rival plan allows each of its tests all the hours that the requirements say it takes.
 pub spec fn pays_in_full(rival: [Test], prospects: [Prospect]) -> Bool {
   every prospect in prospects {
@@ -126,16 +145,21 @@ pub data Proposal { tests: List<Test>, hours: Int, points: Int, restored: List<P
 pub type Planner { pub readonly prospects: List<Prospect>, frontier: Frontier }
   claim come_from(@frontier.goals, @prospects)
   claim every tests: List<Test> {
-    search.points_of(@frontier.goals, tests) == points_restored(@prospects, tests)
+    search.points_of(@frontier.goals, tests)
+      == points_restored(@prospects, tests)
+        + bonus_among(@prospects) * first_points_restored(@prospects, tests)
   }
 
 pub fn Planner.new(take prospects: List<Prospect>) -> Planner {
   claim result.prospects == prospects
 
+  bonus = bonus_among(prospects)
   var goals = List<Goal>()
   for prospect in prospects {
     if prospect.outlook is :restorable(needs) {
-      goals.push(Goal { points: prospect.requirement.priority.points, needs })
+      points = prospect.requirement.priority.points
+      extra = if prospect.goes_first { bonus * points } else { 0 }
+      goals.push(Goal { points: points + extra, needs })
     }
   }
 
@@ -156,15 +180,16 @@ pub fn Planner.propose(self, hours: Size) -> Proposal {
   claim result.restored == @prospects.filter(prospect => prospect.is_restored_by(result.tests))
   claim result.points == points_restored(@prospects, result.tests)
 
-  // No other reruns that fit restore more, and none restore as much in less time.
+  // No other reruns that fit rank higher, and none rank as high in less time.
   claim every rival: List<Test> {
     if pays_in_full(rival, @prospects) and search.hours_of(rival) <= hours {
-      points_restored(@prospects, rival) <= result.points
+      rank(@prospects, rival) <= rank(@prospects, result.tests)
     }
   }
 
   claim every rival: List<Test> {
-    if pays_in_full(rival, @prospects) and points_restored(@prospects, rival) >= result.points {
+    if pays_in_full(rival, @prospects)
+        and rank(@prospects, rival) >= rank(@prospects, result.tests) {
       search.hours_of(rival) >= result.hours
     }
   }

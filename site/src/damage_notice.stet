@@ -11,7 +11,8 @@ table explain(part: Part) -> Str {
   :set_aside  => "A test that was set aside may be proposed again."
   :notices    => "An earlier notice of damage is lost."
   :builds     => "An added build is left out, and so is every later one."
-  :everything => "Your builds, results, hours and the tests that you set aside are all left out."
+  :marks      => "A “Must prove” mark is left out, so the plan may pass over its requirement."
+  :everything => "Your builds, results, marks, hours and the tests that you set aside are all left out."
 }
 
 data Numbered is Json { number: Build }

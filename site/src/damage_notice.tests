@@ -45,13 +45,17 @@ test "the notice outlasts a save and a reload, and goes from every tab once it's
   }
 }
 
-test "the board is told when the hours, or everything, can't be read" {
+test "the board is told when the hours, a mark or everything can't be read" {
   (text, words) = each(
     (
       `{"hours_left":-5,"set_aside":[],"results":[]}`,
       "The hours left have been reset, so enter them again.",
     ),
-    ("\{", "Your builds, results, hours and the tests that you set aside are all left out."),
+    (
+      `{"hours_left":5,"set_aside":[],"results":[],"marked":["GNC-33"]}`,
+      "A “Must prove” mark is left out, so the plan may pass over its requirement.",
+    ),
+    ("\{", "Your builds, results, marks, hours and the tests that you set aside are all left out."),
   )
   tab = open_tab("/")
   tab.store(:local, "rig", text)

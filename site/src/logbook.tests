@@ -40,6 +40,7 @@ const full = Rig {
   results: [result_of(1, :passed, 8), result_of(3, :failed, 3)],
   unread: [Unread { part: :results, text: "7" }],
   builds: [added(13, [touching(["hazards"])])],
+  marked: ["GNC-05", "THM-06"],
 }
 
 test "each command saves a change to just what it's about" {

@@ -46,8 +46,8 @@ view Entry(result: Result, at: Int) {
 }
 
 fn start_over() {
-  detail = "This forgets the builds that you added, your results, your hours, the tests that you "
-    + "set aside and any notice of damage."
+  detail = "This forgets the builds that you added, your results, your hours, your “Must prove” "
+    + "marks, the tests that you set aside and any notice of damage."
   if await dialog.confirm(
     "Start over?",
     detail: detail,

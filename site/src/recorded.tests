@@ -159,6 +159,7 @@ test "starting over is offered whenever there's anything to forget, and only the
   saved = each(
     Rig { hours_left: 23 },
     Rig { set_aside: [1] },
+    Rig { marked: ["GNC-03"] },
     Rig { unread: [Unread { part: :hours, text: "-5" }] },
     pages.rig_with([["radio"]]),
   )

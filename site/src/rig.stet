@@ -1,5 +1,5 @@
-// The hours left on the test rig, the results that the board has recorded from it, and the builds
-// that the board has added.
+// The hours left on the test rig, the results that the board has recorded from it, the builds that
+// the board has added, and the requirements that it must prove.
 import json { Json }
 import time
 import ./builds { AddedBuild, BuildId, NewChange }
@@ -18,7 +18,7 @@ pub Result is Json
 
 pub fn Result.build(self) -> BuildId { BuildId { number: @run.build, stamp: @stamp } }
 
-pub type Part = hours | set_aside | results | notices | everything | builds
+pub type Part = hours | set_aside | results | notices | everything | builds | marks
 
 // A piece of saved text that couldn't be read, and the part of the rig that it stood for.
 pub data Unread { part: Part, text: Text }
@@ -32,6 +32,8 @@ pub data Rig {
   // This is saved too, so that the notice stays until the board dismisses it.
   unread: List<Unread> = [],
   builds: List<AddedBuild> = [],
+  // The ids of the requirements that are marked "Must prove".
+  marked: List<Text> = [],
 }
 
 pub Rig is Json
@@ -55,9 +57,14 @@ pub fn Rig.has_build(self, build: BuildId) -> Bool { builds.exists(@builds, buil
 
 pub fn Rig.results_on(self, build: BuildId) -> Int { @results.count(it => it.build() == build) }
 
-// Each added build follows the one before it, and each result is for a build that's still there.
+pub fn is_requirement(id: Text) -> Bool { kestrel.records.requirements.any(it => it.id == id) }
+
+// Each added build follows the one before it, each result is for a build that's still there, and
+// each mark is on one of Kestrel's requirements.
 pub fn Rig.is_sound(self) -> Bool {
-  builds.are_in_order(@builds) and @results.all(it => @has_build(it.build()))
+  builds.are_in_order(@builds)
+    and @results.all(it => @has_build(it.build()))
+    and @marked.all(is_requirement)
 }
 
 // A run uses up its hours whether it passes or fails. Returns false if it doesn't fit, or if its
@@ -143,6 +150,8 @@ pub type Command =
   | set_hours(Hours)
   | put_aside(Test)
   | bring_back(Test)
+  | mark(id: Text)
+  | unmark(id: Text)
   | record(test: Test, build: BuildId, outcome: Outcome)
   | take_back(taken: Result, shown_at: Int)
   | dismiss(seen: List<Unread>)
@@ -165,6 +174,11 @@ pub fn Rig.apply(edit self, command: Command) -> Bool {
       and every number: Int {
         @set_aside.has(number) == (before.set_aside.has(number) and number != test.number)
       }
+    :mark(id) => identical(self, Rig { ..before, marked: @marked }) and every it: Text {
+      @marked.has(it) == (before.marked.has(it) or (result and it == id))
+    }
+    :unmark(id) => identical(self, Rig { ..before, marked: @marked })
+      and every it: Text { @marked.has(it) == (before.marked.has(it) and it != id) }
     :record(test, build, outcome) => if result {
       identical(self, Rig { ..before, hours_left: @hours_left, results: @results })
         and @hours_left == before.hours_left - test.hours
@@ -196,6 +210,7 @@ pub fn Rig.apply(edit self, command: Command) -> Bool {
   }
 
   claim result == match command {
+    :mark(id) => is_requirement(id)
     :record(test, build, _) => test.hours <= before.hours_left and before.has_build(build)
     :add_build(order) => before.can_add(order)
     :withdraw(build) => before.can_withdraw(build)
@@ -208,6 +223,11 @@ pub fn Rig.apply(edit self, command: Command) -> Bool {
     :set_hours(hours) => @hours_left = hours
     :put_aside(test) => @set_aside.push_unique(test.number)
     :bring_back(test) => @set_aside.retain(number => number != test.number)
+    :mark(id) => {
+      if not is_requirement(id) { return false }
+      @marked.push_unique(id)
+    }
+    :unmark(id) => @marked.retain(it => it != id)
     :record(test, build, outcome) => return @record(test, build, outcome)
     :take_back(taken, shown_at) => @take_back(taken, shown_at)
     :dismiss(seen) => @unread.retain(unread => not seen.has(unread))

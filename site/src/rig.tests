@@ -92,3 +92,13 @@ test "what was meant for a withdrawn build does nothing to a new one with its nu
   rig.take_back(taken, 0)
   expect rig.results.map(it => it.build()) == [new] and rig.hours_left == 21
 }
+
+test "a requirement is marked once, however often it's asked, and only Kestrel's can be" {
+  var rig = Rig {}
+  expect ["GNC-03", "THM-06", "GNC-03", "GNC-33"].map(id => rig.apply(:mark(id)))
+    == [true, true, true, false]
+  expect rig == Rig { marked: ["GNC-03", "THM-06"] }
+  for _ in 0..2 {
+    expect rig.apply(:unmark("GNC-03")) and rig == Rig { marked: ["THM-06"] }
+  }
+}

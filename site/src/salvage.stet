@@ -2,13 +2,15 @@
 // lists the rest for the board to see.
 import json { Json, RawJson }
 import ./builds { AddedBuild }
+import ./kestrel
 import ./rig { Hours, Part, Result, Rig, Unread }
 
 pub fn read_rig(text: Str) -> Rig {
   // Text that isn't a Rig always gets a notice.
   claim if result.unread.is_empty() { json.try_decode<Rig>(text) == result }
 
-  // Whatever the text, the builds keep the rules, and no result is left without its build.
+  // Whatever the text, the builds keep the rules, no result is left without its build, and no mark
+  // is left without its requirement.
   claim result.is_sound()
 
   // Text can be a Rig and still have lost a field, since each has a default.
@@ -40,6 +42,7 @@ fn read_damaged(text: Str) -> Rig? {
   added = read_builds(fields.builds, edit unread)
   results =
     read_list<Result>(fields.results, :results, edit unread, it => builds.exists(added, it.build()))
+  marked = read_list<Text>(fields.marked, :marks, edit unread, rig.is_requirement)
   earlier = read_list<Unread>(fields.unread, :notices, edit unread, _ => true)
 
   // Every release has saved these three. One that's missing may be there under a damaged name, so
@@ -53,8 +56,14 @@ fn read_damaged(text: Str) -> Rig? {
     unread.push(Unread { part: :builds, text })
   }
 
+  // Nor did they save marks, and no other list begins with a requirement's id.
+  if fields.marked is none
+      and kestrel.records.requirements.any(it => text.contains("[\"{it.id}\"")) {
+    unread.push(Unread { part: :marks, text })
+  }
+
   if unread.is_empty() { return none }
-  Rig { hours_left, set_aside, results, unread: earlier + unread, builds: added }
+  Rig { hours_left, set_aside, results, unread: earlier + unread, builds: added, marked }
 }
 
 // A Rig's fields, whatever they hold.
@@ -64,6 +73,7 @@ data Fields is Json {
   results: RawJson? = none,
   unread: RawJson? = none,
   builds: RawJson? = none,
+  marked: RawJson? = none,
 }
 
 fn read_hours(field: RawJson?, edit unread: List<Unread>) -> Hours {

@@ -90,6 +90,7 @@ fn expect_kept_or_told(saved: Rig, text: Str) {
   expect found.hours_left == saved.hours_left or told.has(:hours)
   expect found.set_aside == saved.set_aside or told.has(:set_aside)
   expect found.results == saved.results or told.has(:results)
+  expect found.marked == saved.marked or told.has(:marks)
 }
 
 test "whichever character is damaged, nothing is lost without a notice" (
@@ -205,4 +206,39 @@ test "whichever character is damaged, no build or result goes without a notice" 
     found = read_rig(damaged_text)
     expect found.latest() == 15 or found.unread.any(it => it.part is :builds | :everything)
   }
+}
+
+test "a damaged mark costs only itself" {
+  bad = each(`"GNC-33"`, `"gnc-03"`, `""`, "7", "null", `["GNC-03"]`)
+  saved = Rig { ..with_three_builds(), set_aside: [3], marked: ["PLD-02", "GNC-03", "PWR-01"] }
+  expect read_rig(json.encode(saved).replace(`"GNC-03"`, bad))
+    == Rig { ..saved, marked: ["PLD-02", "PWR-01"], unread: [Unread { part: :marks, text: bad }] }
+}
+
+test "marks that aren't a list cost nothing else" {
+  bad = each("null", `"GNC-03"`, "\{}")
+  saved = Rig { ..with_three_builds(), marked: ["GNC-03"] }
+  expect read_rig(json.encode(saved).replace(`["GNC-03"]`, bad))
+    == Rig { ..saved, marked: [], unread: [Unread { part: :marks, text: bad }] }
+}
+
+test "whichever character is damaged, no mark goes without a notice" {
+  saved = Rig { marked: each(["THM-06"], ["GNC-03", "PLD-02"]) }
+  text = json.encode(saved)
+  for at in 0..text.size { expect_kept_or_told(saved, "{text[..at]}x{text[at + 1..]}") }
+}
+
+test "damage to another part costs no mark" {
+  saved = Rig { ..with_three_builds(), marked: ["GNC-03", "PLD-02"] }
+  (good, bad) = each(("radio", "radi0"), ("passed", "pased"), ("hours_left", "x"))
+  found = read_rig(json.encode(saved).replace(good, bad))
+  expect found.marked == saved.marked and not found.unread.is_empty()
+}
+
+test "text from before there were marks gets no notice, even if it names a requirement" {
+  words: Text = each("GNC-03", `["GNC-03"]`, `"marked":["GNC-03"]`)
+  var saved = Rig { ..with_three_builds(), unread: [Unread { part: :results, text: words }] }
+  saved.builds[0].changes[0].title = words
+  text = json.encode(saved).replace(`,"marked":[]`, "")
+  expect text != json.encode(saved) and read_rig(text) == saved
 }

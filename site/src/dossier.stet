@@ -9,6 +9,7 @@ import ./logbook
 import ./marks { StatusBadge }
 import ./mission { Change, Requirement, Test }
 import ./modules
+import ./must_prove { MustProveSwitch }
 import ./reruns
 import ./review
 import ./wording
@@ -36,6 +37,7 @@ pub view Dossier(verdict: Verdict) {
         <div><StatusBadge status={verdict.status}/>" on build {review.build}"</div>
         <p>{advice(requirement)}</p>
       </div>
+      <MustProveSwitch requirement={requirement}/>
       for test in requirement.tests { <TestCard test={test}/> }
       if not requirement.tests.is_empty() { <LifelineKey/> }
     </div>

@@ -1,7 +1,7 @@
 // The rig's state, which is kept in the browser.
 import storage
 import ./builds { BuildId }
-import ./mission { Build, Outcome, Test }
+import ./mission { Build, Outcome, Requirement, Test }
 import ./rig { Command, Hours, Order, Result, Rig, Unread }
 import ./salvage
 
@@ -11,6 +11,7 @@ fn from_saved(text: Str) -> Rig? { salvage.read_rig(text) }
 
 pub live hours_left = @store.value.hours_left
 pub live set_aside = @store.value.set_aside
+pub live marked = @store.value.marked
 pub live results = @store.value.results
 pub live unread = @store.value.unread
 pub live added = @store.value.builds
@@ -37,6 +38,10 @@ pub fn set_hours(hours: Hours) { _ = save(:set_hours(hours)) }
 pub fn put_aside(test: Test) { _ = save(:put_aside(test)) }
 
 pub fn bring_back(test: Test) { _ = save(:bring_back(test)) }
+
+pub fn mark(requirement: Requirement) { _ = save(:mark(requirement.id)) }
+
+pub fn unmark(requirement: Requirement) { _ = save(:unmark(requirement.id)) }
 
 // Returns false if the hours don't fit, or the build has gone.
 pub fn record(test: Test, build: BuildId, outcome: Outcome) -> Bool {

@@ -49,6 +49,7 @@ test "each command saves a change to just what it's about" {
     ("Hours left on the rig", Rig { ..full, hours_left: 5 }),
     ("Plan without T-14", Rig { ..full, set_aside: [11, 15, 14] }),
     ("Bring back T-11", Rig { ..full, set_aside: [15] }),
+    ("Remove the mark from GNC-05", Rig { ..full, marked: ["THM-06"] }),
     (
       "T-14 failed",
       Rig { ..full, hours_left: 85, results: full.results + [result_of(14, :failed, 5)] },
@@ -72,6 +73,12 @@ test "each command saves a change to just what it's about" {
   }
 
   expect json.decode<Rig>(saved_text(tab)) == expected
+}
+
+test "marking a requirement saves a change to just the marks" {
+  tab = pages.open_with(full)
+  pages.mark(tab, "PLD-02")
+  expect pages.saved_in(tab) == Rig { ..full, marked: full.marked + ["PLD-02"] }
 }
 
 test "adding a build and withdrawing one each save a change to just the builds" {

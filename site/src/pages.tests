@@ -1,4 +1,4 @@
-// Steps that the page tests of added builds share.
+// Steps that the page tests of added builds and of marks share.
 import json
 import test_tabs { BrowserTab, css, open_blank_tab, wait }
 import ./rig { Rig }
@@ -52,4 +52,10 @@ pub fn add_build(tab: BrowserTab, modules: [Str]) {
   press(tab, "Add a build")
   enter_change(tab, 1, "Fix", modules)
   press(tab, "Add the build")
+}
+
+// Flips the switch on the requirement's evidence sheet.
+pub fn mark(tab: BrowserTab, id: Str) {
+  tab.click(css(".tile[aria-label^='{id}']"))
+  for label in ["Must prove", "Close"] { press(tab, label) }
 }

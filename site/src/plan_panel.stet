@@ -4,6 +4,7 @@ import widgets/toasts
 import ./left_over { LeftOver }
 import ./logbook
 import ./marks { share }
+import ./must_prove { MarkedList }
 import ./payoff { Payoff }
 import ./planning
 import ./recorded { Recorded }
@@ -16,7 +17,9 @@ pub view PlanPanel() {
   <div class="plan stack" tabindex="-1">
     if review.filter.is_everything() {
       <p class="note">
-        "These reruns restore the most confidence in the hours left. "
+        "These reruns "
+        if not logbook.marked.is_empty() { "put the marked requirements first, and then " }
+        "restore the most confidence in the hours left. "
         "A critical requirement counts 5, a major one 3 and a minor one 1."
       </p>
     } else {
@@ -29,6 +32,7 @@ pub view PlanPanel() {
       <div class="stack"><Forecast proposal={planning.proposal}/></div>
     </div>
     if not planning.proposal.tests.is_empty() { <RerunTable/> }
+    <MarkedList/>
     <LeftOver/>
     <Recorded/>
   </div>

@@ -12,6 +12,7 @@ live forecaster = Forecaster(Question {
   build: review.build,
   focus: review.filter,
   set_aside: logbook.set_aside,
+  marked: logbook.marked,
 })
 
 live shown = @forecaster.forecast(logbook.hours_left)

@@ -129,6 +129,7 @@ fn ask(records: Mission, logbook: Rig, build: Build, focus: Focus) -> Question {
     build,
     focus,
     set_aside: logbook.set_aside,
+    marked: logbook.marked,
   }
 }
 

@@ -21,3 +21,10 @@ test "on Kestrel, a build can be added and withdrawn, and the records differ by 
   expect step.shorter == kestrel.records and step.longer.changes.size == 21
   expect withdraw_a_build(with_build, with_build.builds[0].id()) == step
 }
+
+test "on Kestrel, a plan with marks reaches what it promised" {
+  logbook = Rig { marked: ["GNC-03", "PWR-01"] }
+  sixty = Confidence { held: 84, possible: 140 }  // It holds 58 now, and wins 26.
+  expect follow_the_plan(kestrel.records, logbook, BuildId { number: 12 }, Focus {})
+    == Rehearsal { promised: sixty, reached: sixty, refused: 0 }
+}

@@ -1,0 +1,43 @@
+// The switch that marks a requirement as "Must prove", and the list of those that are marked.
+import icons { Icon }
+import ./logbook
+import ./mission { Requirement }
+
+pub view MustProveSwitch(requirement: Requirement) {
+  <div class="must-prove">
+    <label>
+      <input
+        type="checkbox"
+        role="switch"
+        aria-describedby="must-prove-hint"
+        checked={logbook.marked.has(requirement.id)}
+        on.change={if checked { logbook.mark(requirement) } else { logbook.unmark(requirement) }}
+      />
+      "Must prove"
+    </label>
+    <small id="must-prove-hint">
+      "The plan takes any reruns that it needs first, on every build."
+    </small>
+  </div>
+}
+
+// It lists every mark, even one that has no effect on this plan.
+pub view MarkedList() {
+  live marked = logbook.records.requirements.filter(it => logbook.marked.has(it.id))
+
+  if not @marked.is_empty() {
+    <div class="row marked">
+      <span class="muted">"Marked “Must prove”"</span>
+      for requirement in @marked {
+        <button
+          class="small"
+          aria-label="Remove the mark from {requirement.id}"
+          on.click={logbook.unmark(requirement)}
+        >
+          "{requirement.id} {requirement.title}"
+          <Icon name={icons.x}/>
+        </button>
+      }
+    </div>
+  }
+}

@@ -1,0 +1,134 @@
+import json
+import test_tabs { BrowserTab, css, open_tab, role }
+import ./pages { hours, mark, press, standing }
+import ./rig { Rig }
+
+with test_tabs
+
+const usual = "T-01 T-03 T-11 T-15 T-17 T-27, 41% to 68%"
+const for_the_drill = "T-01 T-03 T-11 T-12 T-13 T-27 T-31, 41% to 67%"
+
+fn plan(tab: BrowserTab) -> Text {
+  tests = tab.texts(css(".rerun b")).map(it => Text(it[..4]))
+  "{tests.join(" ")}, {tab.texts(css(".confidence b")).join(" to ")}"
+}
+
+fn marked(tab: BrowserTab) -> Text {
+  tab.texts(css(".marked button")).map(it => Text(it[..6])).join(" ")
+}
+
+fn forecasts(tab: BrowserTab, words: Str) -> Bool { tab.has_text(css(".forecast"), words) }
+
+// Why the requirement is listed as still unproven.
+fn reason_for(tab: BrowserTab, id: Str) -> Text? {
+  at = try tab.texts(css(".left-over dd")).find_where(ids => ids.contains(id))
+  tab.texts(css(".left-over dt"))[at]
+}
+
+fn set_hours(tab: BrowserTab, count: Int) { tab.type("Slide the hours left", "{count}") }
+
+test "a mark puts its reruns in the plan, and removing it brings back the usual one" {
+  tab = open_tab("/")
+  mark(tab, "PLD-02")
+  expect standing(tab) == "12: 20 22 3 3" and plan(tab) == for_the_drill
+  expect forecasts(tab, "would prove 11 requirements, in 24 of the 24 h left.")
+  expect tab.texts(css(".next-step")) == ["2 more hours would reach 69%."]
+  expect tab.texts(css(".marked button")) == ["PLD-02 Free a jammed drill"]
+  expect tab.has_text(css(".plan > .note"), "put the marked requirements first")
+  press(tab, "Remove the mark from PLD-02")
+  expect plan(tab) == usual and tab.count(css(".marked")) == 0
+  expect tab.has_text(css(".plan > .note"), "These reruns restore the most confidence")
+}
+
+test "marks outlast a reload, reach a second tab, and go when the board starts over" {
+  tab = open_tab("/")
+  for id in ["PWR-01", "GNC-03"] { mark(tab, id) }
+  both = "T-02 T-03 T-07 T-14 T-15 T-17, 41% to 60%"
+  expect plan(tab) == both and forecasts(tab, "would prove 8 requirements, in 24 of the 24 h left.")
+  tab.reload()
+  other = open_tab("/")
+  for it in [tab, other] { expect plan(it) == both and marked(it) == "GNC-03 PWR-01" }
+
+  set_hours(tab, 40)
+  expect plan(tab) == "T-01 T-02 T-03 T-07 T-11 T-13 T-14 T-15 T-17 T-27, 41% to 77%"
+  expect forecasts(tab, "would prove 14 requirements")
+  for label in ["Start over", "Forget them"] { press(tab, label) }
+  for it in [tab, other] { expect plan(it) == usual and marked(it) == "" }
+}
+
+test "the plan keeps to the marks as results come in, and a failure leaves its mark" {
+  tab = open_tab("/")
+  for id in ["GNC-03", "PWR-01"] { mark(tab, id) }
+  press(tab, "T-02 passed")
+  expect hours(tab) == "18" and plan(tab) == "T-03 T-07 T-14 T-15 T-17, 41% to 60%"
+  press(tab, "T-07 failed")
+  expect hours(tab) == "14" and plan(tab) == "T-03 T-14 T-15 T-17, 41% to 55%"
+  expect marked(tab) == "GNC-03 PWR-01"
+  expect reason_for(tab, "GNC-03") == "T-07 failed, and has no fix yet"
+}
+
+test "a mark that asks for nothing stays, and counts once its requirement goes stale" {
+  tab = open_tab("/")
+  for id in ["PLD-01", "PWR-03", "THM-06"] { mark(tab, id) }
+  expect plan(tab) == usual and marked(tab) == "PWR-03 THM-06 PLD-01"
+  expect reason_for(tab, "PWR-03") == "T-16 failed, and has no fix yet"
+  expect reason_for(tab, "THM-06") == "No test has been written"
+
+  pages.add_build(tab, ["drill"])
+  expect standing(tab) == "13: 19 23 3 3"
+  expect plan(tab) == "T-03 T-11 T-13 T-15 T-17 T-27 T-30, 39% to 62%"
+  expect forecasts(tab, "in 23 of the 24 h left.")
+  press(tab, "Build 12")
+  expect plan(tab) == usual
+}
+
+test "a mark has no effect while it's filtered out, or its test is set aside" {
+  tab = open_tab("/")
+  mark(tab, "PLD-02")
+  press(tab, "Guidance")
+  expect plan(tab) == "T-01 T-02 T-03 T-07, 35% to 100%" and marked(tab) == "PLD-02"
+  expect forecasts(tab, "in 21 of the 24 h left.")
+  for label in ["Guidance", "Plan without T-31"] { press(tab, label) }
+  expect plan(tab) == usual and marked(tab) == "PLD-02"
+  expect reason_for(tab, "PLD-02") == "T-31 is set aside"
+}
+
+test "a sheet's switch shows its own requirement's mark, follows another tab, and turns it off" {
+  (tab, other) = (open_tab("/"), open_tab("/"))
+  press(tab, "GNC-03, stale")
+  mark(other, "PLD-02")
+  expect not tab.is_checked(role(:switch, "Must prove"))
+  mark(other, "GNC-03")
+  expect tab.is_checked("Must prove")
+  press(tab, "Must prove")
+  expect not tab.is_checked("Must prove") and marked(other) == "PLD-02"
+}
+
+test "a tab that hasn't heard of another's marks keeps them when it saves its own" {
+  tab = pages.open_with(Rig { marked: ["PLD-02"] })
+  tab.store(:local, "rig", json.encode(Rig { marked: ["GNC-03", "PLD-02"] }), is_heard: false)
+  press(tab, "Remove the mark from PLD-02")
+  expect pages.saved_in(tab) == Rig { marked: ["GNC-03"] }
+  tab.store(:local, "rig", json.encode(Rig { marked: ["GNC-03", "PWR-01"] }), is_heard: false)
+  mark(tab, "THM-06")
+  expect pages.saved_in(tab) == Rig { marked: ["GNC-03", "PWR-01", "THM-06"] }
+}
+
+test "what the last release saved opens with no marks and no notice" {
+  tab = open_tab("/")
+  tab.store(
+    :local,
+    "rig",
+    `{"hours_left":24,"set_aside":[36],"results":[],"unread":[],"builds":[]}`,
+  )
+  tab.reload()
+  expect plan(tab) == usual and marked(tab) == "" and tab.is_visible("Bring back T-36")
+  expect tab.count(css(".damage")) == 0
+}
+
+test "the cost of a new build takes no account of marks" {
+  tab = pages.open_with(Rig { marked: each([], ["PLD-01", "PLD-02", "GNC-03"]) })
+  press(tab, "Add a build")
+  pages.enter_change(tab, 1, "Fix", ["drill"])
+  expect tab.texts(css(".cost li")) == ["PLD-01"] and tab.has_text(css(".cost"), "take 6 h of")
+}

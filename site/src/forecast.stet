@@ -173,6 +173,9 @@ pub fn Forecaster.forecast(self, hours: Size) -> Forecast {
   Forecast { proposal, now: @now, after: @now.plus(proposal.points), left_over }
 }
 
+// The hours that it takes to prove every marked requirement in view that reruns can.
+pub fn Forecaster.hours_for_marks(self) -> Int { reruns.hours_for_first(@planner.prospects) }
+
 // The plan for the fewest hours, up to `most`, that would end higher than the plan for `hours`.
 // Those in between may end lower, if they make room for a marked requirement.
 pub fn Forecaster.next_step(self, hours: Size, most: Size) -> Forecast? {

@@ -135,3 +135,14 @@ test "with any marks, the plan and the offer agree with trying every set" (
 
   expect forecaster.next_step(hours, most)?.proposal.hours == higher
 }
+
+test "the hours for the marks are the fewest in which the plan proves them all" (
+  rows: List<Row>,
+  hours: Few,
+) {
+  forecaster = forecaster_for(rows)
+  left_out = forecaster.forecast(hours).left_over.filter(it => it.goes_first)
+  marked_points = rows.filter(row => row.is_marked).sum(row => row.priority.points)
+  all_fit = best_score(rows, hours).0 == marked_points
+  expect left_out.is_empty() == all_fit and (forecaster.hours_for_marks() <= hours) == all_fit
+}

@@ -4,3 +4,5 @@
 
 /* A long title wraps, so that its button stays whole on a phone. */
 .marked button { max-width: 100%; height: auto; text-align: start; white-space: normal }
+
+.shortfall { display: block; margin: 0 }

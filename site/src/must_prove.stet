@@ -1,7 +1,10 @@
-// The switch that marks a requirement as "Must prove", and the list of those that are marked.
+// The switch that marks a requirement as "Must prove", the list of those that are marked, and the
+// warning that they don't all fit.
 import icons { Icon }
 import ./logbook
 import ./mission { Requirement }
+import ./planning
+import ./wording
 
 pub view MustProveSwitch(requirement: Requirement) {
   <div class="must-prove">
@@ -39,5 +42,17 @@ pub view MarkedList() {
         </button>
       }
     </div>
+  }
+}
+
+// The plan never overbooks the rig, so the board has to be told when that costs it a mark.
+pub view Shortfall() {
+  live left_out = planning.left_over.filter(it => it.goes_first).map(it => it.requirement.id)
+
+  if not @left_out.is_empty() {
+    <p class="shortfall alert warning" role="status">
+      "The marked requirements need {planning.hours_for_marks} h of reruns, but the rig has "
+      "{logbook.hours_left} h left. This plan leaves out {wording.listed(@left_out)}."
+    </p>
   }
 }

@@ -132,3 +132,37 @@ test "the cost of a new build takes no account of marks" {
   pages.enter_change(tab, 1, "Fix", ["drill"])
   expect tab.texts(css(".cost li")) == ["PLD-01"] and tab.has_text(css(".cost"), "take 6 h of")
 }
+
+fn shortfall(tab: BrowserTab) -> Text { tab.texts(css(".shortfall")).join("") }
+
+// GNC-03 needs T-02 and T-07, and GNC-08 needs T-07 too. PWR-01 needs T-14, and THM-06 has no test.
+test "marks that don't all fit never overbook the rig, and a warning names those left out" {
+  tab = pages.open_with(Rig { hours_left: 15, marked: ["PWR-01", "GNC-08", "GNC-03", "THM-06"] })
+  expect plan(tab) == "T-02 T-07 T-14, 41% to 49%" and shortfall(tab) == ""
+  for (count, reruns, left_out) in [
+    (14, "T-03 T-07 T-13 T-14, 41% to 50%", "GNC-03"),
+    (5, "T-14, 41% to 45%", "GNC-03 and GNC-08"),
+    (3, "T-03, 41% to 45%", "GNC-03, GNC-08 and PWR-01"),
+    (0, ", 41%", "GNC-03, GNC-08 and PWR-01"),
+  ] {
+    set_hours(tab, count)
+    expect plan(tab) == reruns and reason_for(tab, "GNC-03") == "More hours are needed"
+    expect shortfall(tab)
+      == "The marked requirements need 15 h of reruns, but the rig has "
+        + "{count} h left. This plan leaves out {left_out}."
+  }
+
+  press(tab, "Payload")
+  expect shortfall(tab) == ""
+}
+
+// Payload holds 8 of 18 points. PLD-02 and PLD-06 each win 3 in 3 hours, PLD-04 wins 3 in 7, and
+// PLD-08 then wins 1 in 5.
+test "the curve steps down where a mark first fits, and the offer looks past that" {
+  tab = pages.open_with(Rig { hours_left: 6, marked: ["PLD-04"] })
+  press(tab, "Payload")
+  expect tab.attribute(css("polyline"), "points")
+    == "0,56 3,56 3,39 6,39 6,23 7,23 7,39 10,39 10,23 13,23 13,6 18,6 18,0 120,0"
+  expect plan(tab) == "T-31 T-36, 44% to 77%"
+  expect tab.texts(css(".next-step")) == ["7 more hours would reach 94%."]
+}

@@ -4,7 +4,7 @@ import widgets/toasts
 import ./left_over { LeftOver }
 import ./logbook
 import ./marks { share }
-import ./must_prove { MarkedList }
+import ./must_prove { MarkedList, Shortfall }
 import ./payoff { Payoff }
 import ./planning
 import ./recorded { Recorded }
@@ -31,6 +31,7 @@ pub view PlanPanel() {
       <div class="hours"><HoursLeft/><Payoff/></div>
       <div class="stack"><Forecast proposal={planning.proposal}/></div>
     </div>
+    <Shortfall/>
     if not planning.proposal.tests.is_empty() { <RerunTable/> }
     <MarkedList/>
     <LeftOver/>

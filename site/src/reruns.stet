@@ -213,3 +213,9 @@ pub fn Proposal.restored_through(self, test: Test) -> List<Prospect> {
 pub fn quickest_gain(prospects: [Prospect]) -> Int? {
   prospects.map(prospect => prospect.hours_alone()).filter(hours => hours > 0).min()
 }
+
+// The hours that it takes to prove all those that go first, with a shared test counted once.
+pub fn hours_for_first(prospects: [Prospect]) -> Int {
+  needs = prospects.filter(it => it.goes_first).flat_map(it => it.needs())
+  Map.of(needs, test => (test.number, test.hours)).values().sum(hours => hours)
+}

@@ -1,5 +1,6 @@
 import json
-import test_tabs { BrowserTab, css, open_tab, role }
+import test_tabs { BrowserTab, css, open_tab, role, wait }
+import ./kestrel
 import ./pages { hours, mark, press, standing }
 import ./rig { Rig }
 
@@ -165,4 +166,68 @@ test "the curve steps down where a mark first fits, and the offer looks past tha
     == "0,56 3,56 3,39 6,39 6,23 7,23 7,39 10,39 10,23 13,23 13,6 18,6 18,0 120,0"
   expect plan(tab) == "T-31 T-36, 44% to 77%"
   expect tab.texts(css(".next-step")) == ["7 more hours would reach 94%."]
+}
+
+fn tab_to(tab: BrowserTab, name: Str) {
+  for _ in 0..200 {
+    tab.press("tab")
+    if tab.is_focused(name) { return }
+  }
+
+  panic("Tab never reaches {name}")
+}
+
+// Whether it's all on a phone's screen, and below the top bar if that's over it.
+fn is_whole(tab: BrowserTab, name: Str) -> Bool {
+  box = tab.bounding_box(name)
+  bar = tab.bounding_box(css(".top-bar"))
+  top = if tab.count(css("dialog")) > 0 { 0.0 } else { max(0.0, bar.y + bar.height) }
+  box.x >= 0.0 and box.x + box.width <= 390.0 and box.y >= top and box.y + box.height <= 800.0
+}
+
+// The second opener goes from the list of the unproven while its sheet is open.
+test "on a phone, the keyboard alone marks a requirement and removes the mark" {
+  set_time_limit(2m)
+  opener = each("PLD-02, failed", "PLD-02")
+  tab = open_tab("/")
+  tab.resize(390, 800)
+  tab_to(tab, opener)
+  tab.press("enter")
+  wait(1s)
+  tab_to(tab, "Must prove")
+  expect is_whole(tab, "Must prove")
+  for key in ["space", "escape"] { tab.press(key) }
+  wait(1s)
+  expect plan(tab) == for_the_drill and tab.count(css("main :focus")) == 1
+
+  tab_to(tab, "Remove the mark from PLD-02")
+  expect is_whole(tab, "Remove the mark from PLD-02")
+  tab.press("enter")
+  expect plan(tab) == usual and tab.is_focused(css(".plan"))
+}
+
+test "with every requirement marked, a phone shows each mark's button whole" {
+  set_time_limit(2m)
+  ids = kestrel.records.requirements.map(it => it.id)
+  tab = pages.open_with(Rig { marked: ids })
+  tab.resize(390, 800)
+  expect plan(tab) == usual and not tab.overflows_horizontally(css("html"))
+  tab.focus("Plan without T-27")
+  for id in ids {
+    tab.press("tab")
+    expect tab.is_focused("Remove the mark from {id}")
+      and is_whole(tab, "Remove the mark from {id}")
+  }
+}
+
+test "a double click or a second Enter doesn't remove the next mark as well" {
+  tab = pages.open_with(Rig { marked: ["GNC-01", "GNC-03", "PWR-01"] })
+  if each(true, false) {
+    tab.double_click("Remove the mark from GNC-01")
+  } else {
+    tab.press_in("Remove the mark from GNC-01", "enter")
+    tab.press("enter")
+  }
+
+  expect marked(tab) == "GNC-03 PWR-01"
 }

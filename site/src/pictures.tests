@@ -1,5 +1,6 @@
 // Takes the pictures for site/test/focus_ring.py, since a page test can't read colors.
 import test_tabs { BrowserTab, css, role, wait }
+import ./pages
 
 // Returns the picture's name, the box of the control that has the focus, and that control's name.
 fn picture_focus(tab: BrowserTab, number: Int) -> Text {
@@ -14,6 +15,7 @@ fn picture_focus(tab: BrowserTab, number: Int) -> Text {
 pub fn focus_rings(tab: BrowserTab) -> List<Text> {
   tab.resize(600, 400)
   tab.click("T-03 failed")
+  pages.mark(tab, "PWR-01")
   tab.click("Power")
   tab.click("CHG-119 Raise the low-battery threshold")
   wait(5s)  // The toast goes.

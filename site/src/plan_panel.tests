@@ -1,5 +1,6 @@
 import test_tabs { BrowserTab, css, open_tab, wait }
 import ./kestrel
+import ./pages
 
 with test_tabs
 
@@ -159,6 +160,7 @@ test "when a row goes, in this tab or another, the focus never passes to a diffe
     tab.click(label)
   }
 
+  for id in ["GNC-04", "PLD-02"] { pages.mark(tab, id) }
   saved = tab.stored(:local, "rig") else panic("the results were saved")
   commands = commands_on(tab)
   for at, chosen in commands {

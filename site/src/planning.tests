@@ -21,6 +21,8 @@ type Step =
   | set_hours(Size)
   | set_aside(Pick)
   | bring_back(Pick)
+  | flip_mark(Pick)  // By the switch on its sheet.
+  | remove_mark(Pick)
   | record(Pick, Outcome)
   | take_back(Pick)
   | add_build(modules: List<Pick>)  // It has a change for each.
@@ -32,6 +34,7 @@ data Account {
   focus: Focus = Focus {},
   hours: Size = 24,
   set_aside: List<Int> = [],
+  marked: List<Text> = [],
   results: List<(Test, Run)> = [],
   latest: Build = 12,
   changes: List<Change> = kestrel.records.changes,
@@ -40,10 +43,15 @@ data Account {
 fn Account.question(self) -> Question {
   runs = kestrel.records.runs + @results.map(((_, run)) => run)
   mission = Mission { ..kestrel.records, changes: @changes, runs }
-  Question { mission, build: @build, focus: @focus, set_aside: @set_aside }
+  Question { mission, build: @build, focus: @focus, set_aside: @set_aside, marked: @marked }
 }
 
 fn Account.forecast(self) -> forecast.Forecast { Forecaster(@question()).forecast(@hours) }
+
+fn Account.in_view(self) -> List<mission.Requirement> {
+  records = @question().mission
+  records.requirements.filter(requirement => @focus.admits(records, requirement))
+}
 
 fn pick<T: Copy>(items: [T], at: Pick) -> T? {
   if items.is_empty() { none } else { items[at % items.size] }
@@ -78,6 +86,16 @@ fn Account.take_step(edit self, tab: BrowserTab, step: Step) {
       number = pick(@set_aside, at) else return
       tab.click("Bring back {mission.test_id(number)}")
       @set_aside.retain(other => other != number)
+    }
+    :flip_mark(at) => {
+      requirement = pick(@in_view(), at) else return
+      id = requirement.id
+      pages.mark(tab, id)
+      if @marked.has(id) { @marked.retain(other => other != id) } else { @marked.push(id) }
+    }
+    :remove_mark(at) => {
+      if @marked.is_empty() { return }
+      tab.click("Remove the mark from {@marked.remove(at % @marked.size)}")
     }
     :record(at, outcome) => {
       test = pick(@forecast().proposal.tests, at) else return
@@ -150,9 +168,7 @@ fn Account.withdraw(edit self, tab: BrowserTab) {
 fn Account.expect_on(self, tab: BrowserTab) {
   expect tab.value("Build") == "{@build}" and pages.build_count(tab) == @latest
   records = @question().mission
-  statuses = records.requirements
-    .filter(requirement => @focus.admits(records, requirement))
-    .map(requirement => evidence.status(records, requirement, @build))
+  statuses = @in_view().map(requirement => evidence.status(records, requirement, @build))
   expect tab.texts(css(".total"))
     == Status.all.map(status => "{statuses.count(it => it == status)}")
 
@@ -164,6 +180,12 @@ fn Account.expect_on(self, tab: BrowserTab) {
   expect tab.texts(css(".confidence b")) == percents[..if tests.is_empty() { 1 } else { 2 }]
   expect tab.texts(css(".left-over .requirement-link")).sorted()
     == due.left_over.map(it => it.requirement.id).sorted()
+
+  expect tab.texts(css(".marked button")).map(it => Text(it[..6])).sorted() == @marked.sorted()
+  warning = tab.texts(css(".shortfall")).join("")
+  short = due.left_over.filter(it => @marked.has(it.requirement.id) and not it.needs().is_empty())
+  expect records.requirements.filter(it => warning.contains(it.id))
+    == short.map(it => it.requirement)
 }
 
 fn play(steps: [Step]) {
@@ -224,10 +246,29 @@ test "the page agrees with the account as builds come and go" {
   }))
 }
 
+test "the page agrees with the account as marks come and go" {
+  set_time_limit(3m)
+  var dice = random.new(each(1..=6))
+  play(List.filled_by(25, _ => {
+    at = dice.below(48)
+    match dice.below(14) {
+      0..=4 => Step.flip_mark(at)
+      5 => :remove_mark(at)
+      6 => :choose_build(1 + at % 12)
+      7 => :toggle_subsystem(Subsystem.all[at % Subsystem.all.size])
+      8 | 9 => :set_hours(at / 2)
+      10 => :set_aside(at)
+      11 => :record(at, :passed)
+      12 => :record(at, :failed)
+      else => :reload
+    }
+  }))
+}
+
 // The page plans again after each result, and may change its mind between equally good plans.
 test "passing whatever is proposed next ends at the confidence that was first forecast" {
   (build, hours) = each((12, 40), (5, 17), (3, 9))
-  tab = open_tab("/")
+  tab = pages.open_with(rig.Rig { marked: each([], ["GNC-03", "PWR-06", "PLD-04"]) })
   tab.click("Build {build}")
   tab.type("Slide the hours left", "{hours}")
   promised = tab.texts(css(".confidence b"))[1]

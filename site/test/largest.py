@@ -1,6 +1,7 @@
 #!/usr/bin/env python3
 """Checks in Chromium that the built page answers within a second, with the most that can be added:
-28 builds of ten changes, which leave nothing proven."""
+28 builds of ten changes, which leave nothing proven, and with none, half or all of the
+requirements marked."""
 import fcntl
 import functools
 import http.server
@@ -45,7 +46,15 @@ STEPS = """async () => {
     }
   }
 
-  return { before, times, results: JSON.parse(localStorage.rig).results.length }
+  tab("Reruns").click()
+  document.querySelector(".tile").click()
+  await drawn()
+  for (let count = 0; count < 4; count++) {
+    await time("flipping a mark under Reruns", document.querySelector("[role=switch]"))
+  }
+
+  const { results, marked } = JSON.parse(localStorage.rig)
+  return { before, times, results: results.length, marks: marked.length }
 }"""
 
 
@@ -100,13 +109,14 @@ class QuietHandler(http.server.SimpleHTTPRequestHandler):
         pass
 
 
-def saved_text(touches):
+def saved_text(touches, marked):
     changes = [{"title": "W" * 80, "touches": touches}] * 10
     builds = [
         {"number": number, "stamp": f"s{number}", "day": "2027-01-09", "changes": changes}
         for number in range(13, 41)
     ]
-    return json.dumps({"hours_left": 999, "set_aside": [], "results": [], "builds": builds})
+    rig = {"hours_left": 999, "set_aside": [], "results": [], "builds": builds, "marked": marked}
+    return json.dumps(rig)
 
 
 def measure(browser, url):
@@ -118,13 +128,16 @@ def measure(browser, url):
       while (!document.querySelector(".module-name")) await pause()
       return [...document.querySelectorAll(".module-name")].map(it => it.innerText)
     })()""")
-    for touches in (DEEPEST, every_module[::-1]):
-        browser.run(f"localStorage.rig = {json.dumps(saved_text(touches))}")
+    ids = browser.run("[...document.querySelectorAll('.tile')].map(it => it.ariaLabel.slice(0, 6))")
+    backward = every_module[::-1]
+    for touches, marked in [(DEEPEST, []), (backward, []), (backward, ids[::2]), (backward, ids)]:
+        browser.run(f"localStorage.rig = {json.dumps(saved_text(touches, marked))}")
         browser.visit(url)
         report = browser.run(f"({STEPS})()")
         assert report["before"] == "0" and report["results"] == 6, report
+        assert report["marks"] == len(marked), report
         for step, ms in report["times"].items():
-            yield f"{step}, with {len(touches)} modules to a change", ms
+            yield f"{step}, with {len(touches)} modules to a change and {len(marked)} marks", ms
 
 
 program = os.environ.get("CHROME_PATH") or os.environ.get("CHROME") or shutil.which("chromium")

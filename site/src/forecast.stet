@@ -47,13 +47,12 @@ pub spec fn Question.points_after(self, passes: [Test]) -> Int {
 
 // The points that the marked requirements in view would gain by these passes.
 pub spec fn Question.marked_gain(self, passes: [Test]) -> Int {
-  @in_view().sum(it => {
-    if @marked.has(it.id) and @is_proven_after(it, passes) and not @is_proven_after(it, []) {
-      it.priority.points
-    } else {
-      0
-    }
-  })
+  @in_view().sum(it => @gain_if_marked(it, passes))
+}
+
+pub spec fn Question.gain_if_marked(self, requirement: Requirement, passes: [Test]) -> Int {
+  is_won = @is_proven_after(requirement, passes) and not @is_proven_after(requirement, [])
+  if is_won and @marked.has(requirement.id) { requirement.priority.points } else { 0 }
 }
 
 // The marks come first, so other points only decide between plans that do equally well by those.
@@ -163,6 +162,7 @@ pub fn Forecaster.forecast(self, hours: Size) -> Forecast {
   prove every rival: List<Test> {
     if @question.allows_all(rival) {
       reruns.pays_in_full(rival, @planner.prospects)
+        and @question.marked_gain(rival) == reruns.first_points_restored(@planner.prospects, rival)
         and @question.points_after(rival)
           == @now.held + reruns.points_restored(@planner.prospects, rival)
     }
@@ -216,9 +216,14 @@ pub fn Forecaster.next_step(self, hours: Size, most: Size) -> Forecast? {
     }
   }
 
+  prove every tests: List<Test> {
+    if @question.marked.is_empty() { @question.marked_gain(tests) == 0 }
+  }
+
   if @forecast(most).proposal.hours <= hours { return none }
   to_beat = @forecast(hours).after.held
   for more in hours + 1..=most {
+    prove @forecast(more - 1).after.held <= to_beat
     step = @forecast(more)
     if step.after.held > to_beat { return step }
   }

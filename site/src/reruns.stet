@@ -3,6 +3,8 @@ import ./evidence
 import ./mission { Build, Mission, Requirement, Test }
 import ./search { Frontier, Goal }
 
+part proofs/reruns
+
 pub type Outlook =
   | proven
   | restorable(needs: List<Test>)
@@ -114,10 +116,10 @@ pub spec fn rank(prospects: [Prospect], tests: [Test]) -> (Int, Int) {
   (first_points_restored(prospects, tests), points_restored(prospects, tests))
 }
 
-// The search has one score. So each point that goes first earns this much more, which is more than
-// all the points together.
-fn bonus_among(prospects: [Prospect]) -> Int {
-  prospects.sum(it => it.requirement.priority.points) + 1
+// What the search scores for it. Each point that goes first earns the bonus as well.
+fn Prospect.worth(self, bonus: Int) -> Int {
+  points = @requirement.priority.points
+  if @goes_first { points + bonus * points } else { points }
 }
 
 // Whether a rival plan allows each of its tests all the hours that the requirements say it takes.
@@ -144,23 +146,36 @@ pub data Proposal { tests: List<Test>, hours: Int, points: Int, restored: List<P
 // It searches once, and can then answer for any number of hours.
 pub type Planner { pub readonly prospects: List<Prospect>, frontier: Frontier }
   claim come_from(@frontier.goals, @prospects)
-  claim every tests: List<Test> {
-    search.points_of(@frontier.goals, tests)
-      == points_restored(@prospects, tests)
-        + bonus_among(@prospects) * first_points_restored(@prospects, tests)
+  claim every one: List<Test> {
+    every other: List<Test> {
+      (search.points_of(@frontier.goals, one) <= search.points_of(@frontier.goals, other))
+        == (rank(@prospects, one) <= rank(@prospects, other))
+    }
   }
 
 pub fn Planner.new(take prospects: List<Prospect>) -> Planner {
   claim result.prospects == prospects
 
-  bonus = bonus_among(prospects)
+  // One point that goes first has to outweigh all the others together.
+  bonus = prospects.sum(it => it.requirement.priority.points) + 1
   var goals = List<Goal>()
   for prospect in prospects {
     if prospect.outlook is :restorable(needs) {
-      points = prospect.requirement.priority.points
-      extra = if prospect.goes_first { bonus * points } else { 0 }
-      goals.push(Goal { points: points + extra, needs })
+      goals.push(Goal { points: prospect.worth(bonus), needs })
     }
+  }
+
+  prove every tests: List<Test> {
+    search.points_of(goals, tests) == score(prospects, tests, bonus)
+  }
+
+  prove every one: List<Test> {
+    every other: List<Test> {
+      (score(prospects, one, bonus) <= score(prospects, other, bonus))
+        == (rank(prospects, one) <= rank(prospects, other))
+    }
+  } by {
+    scores_follow_ranks(prospects, one, other, bonus)
   }
 
   Planner { prospects, frontier: Frontier(goals) }

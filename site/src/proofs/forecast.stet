@@ -1,22 +1,24 @@
 // Why the planner's points, which it counts from outlooks, are those that the records would give.
 part of forecast
 
-// Whether the outlook is the true one for its requirement.
+// Whether the outlook is the true one for its requirement, which goes first only for a mark.
 spec fn is_sound(question: Question, prospect: Prospect) -> Bool {
   tests = prospect.requirement.tests
-  match prospect.outlook {
-    :proven => question.is_proven_after(prospect.requirement, [])
-    :restorable(needs) => not needs.is_empty()
-      and (every test in needs {
-        tests.has(test) and is_due(question, test) and not is_barred(question, test)
-      })
-      and every test in tests {
-        if is_due(question, test) { needs.has(test) }
-      }
-    :has_no_tests => tests.is_empty()
-    :needs_fix(test) | :set_aside(test) =>
-      tests.has(test) and is_due(question, test) and is_barred(question, test)
-  }
+  is_marked = question.marked.has(prospect.requirement.id)
+  prospect.goes_first == (is_marked and prospect.outlook is :restorable(_))
+    and match prospect.outlook {
+      :proven => question.is_proven_after(prospect.requirement, [])
+      :restorable(needs) => not needs.is_empty()
+        and (every test in needs {
+          tests.has(test) and is_due(question, test) and not is_barred(question, test)
+        })
+        and every test in tests {
+          if is_due(question, test) { needs.has(test) }
+        }
+      :has_no_tests => tests.is_empty()
+      :needs_fix(test) | :set_aside(test) =>
+        tests.has(test) and is_due(question, test) and is_barred(question, test)
+    }
 }
 
 spec fn is_due(question: Question, test: Test) -> Bool {
@@ -49,6 +51,7 @@ proof fn planner_counts_truly(question: Question, prospects: [Prospect], passes:
   claim reruns.pays_in_full(passes, prospects)
   claim question.points_after(passes)
     == question.points_after([]) + reruns.points_restored(prospects, passes)
+  claim question.marked_gain(passes) == reruns.first_points_restored(prospects, passes)
   claim every prospect in prospects {
     question.is_proven_after(prospect.requirement, []) == (prospect.outlook is :proven)
       and question.is_proven_after(prospect.requirement, passes)

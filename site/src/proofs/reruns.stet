@@ -17,6 +17,7 @@ proof fn score_splits(prospects: [Prospect], tests: [Test], bonus: Int) {
   claim score(prospects, tests, bonus)
     == points_restored(prospects, tests) + bonus * first_points_restored(prospects, tests)
 
+  // The bonus comes out of the sum.
   sum_scaled(prospects, bonus, it => won_first(it, tests), it => bonus * won_first(it, tests))
   prove prospects.sum(it => won_first(it, tests)) == first_points_restored(prospects, tests)
   prove score(prospects, tests, bonus)
@@ -35,6 +36,6 @@ proof fn scores_follow_ranks(prospects: [Prospect], one: [Test], other: [Test], 
     == (rank(prospects, one) <= rank(prospects, other))
 
   score_splits(prospects, one, bonus)
-  score_splits(prospects, other, bonus)
+  score_splits(prospects, other, bonus)  // Each score is now its rank's two digits.
   digits_compare(rank(prospects, one), rank(prospects, other), bonus)
 }

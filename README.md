@@ -40,7 +40,8 @@ The ticket leaves these open, and the owner hasn't yet seen the answers.
 
 - **What if the marked requirements don't all fit?** The plan still fits the hours, as the brief demands. It proves those marked ones that hold the most points between them, whatever order they were marked in, and spends what's left as usual. It books no test for the sake of one that it can't finish. A warning names those that are left out, and the hours that all of them need.
 - **Can more hours lower the forecast?** Yes. The curve can step down where a marked requirement first fits, and displaces others. The hours that are offered are still the fewest whose plan ends higher than the present one.
-- **What if a saved mark names no requirement of Kestrel's?** It's damage, so it's left out and shown in the notice.
+- **What if a saved mark names no requirement of Kestrel's?** It's damage, so it's left out and shown in the notice. So is a list of marks whose name is damaged. If the whole list has been cut out, the text looks like an earlier release's, and gets no notice.
+- **What if a tab still runs the release from before marks?** It drops them when it saves, so reload open tabs after an upgrade.
 
 ## Added builds
 
@@ -63,7 +64,7 @@ The owner has accepted these answers.
 - **How is time counted?** There's one rig, booked in whole hours up to 999. A recorded run spends its hours whether it passes or fails, and counts for the chosen build. Taking it back returns them, as far as 999. If they don't fit, nothing is recorded. A test that's set aside can be recorded, and stays set aside.
 - **When are two tests the same?** When they have the same number, whatever their titles. Records are refused if they give one number two lengths or two lists of modules, name a test that isn't listed, or name it twice for one requirement.
 - **Do results outlast a crash?** They're in the browser's local storage, so a browser that's killed can lose the last minute of saves.
-- **What if the saved text is damaged?** Every result and set-aside test that can still be read is kept, and so are the hours. A notice shows the rest in full until it's dismissed, which erases it. Hours that are missing or can't be read go back to 24, and text that isn't JSON at all costs everything. There's no notice for damage that turns one number into another, even a test that Kestrel doesn't have, or for a missing list of earlier notices, which the first release didn't save.
+- **What if the saved text is damaged?** Every result, mark and set-aside test that can still be read is kept, and so are the hours. A notice shows the rest in full until it's dismissed, which erases it. Hours that are missing or can't be read go back to 24, and text that isn't JSON at all costs everything. There's no notice for damage that turns one number into another, even a test that Kestrel doesn't have, or for a missing list of earlier notices, which the first release didn't save.
 - **What is a character of a title?** A Unicode code point. So é or a plain emoji counts once, and a flag twice.
 - **What if a build's cost changes unseen,** as in a tab that was asleep while another saved? The build isn't added. The form shows the new cost, and can be sent again.
 - **Does a tab follow a build that another tab adds?** It lists the build, but stays on the one that it had chosen, so that a result doesn't land on the wrong one.
@@ -91,9 +92,11 @@ These hold for any records that aren't refused, and not just Kestrel's. Those ab
 | Confidence is the share of points that proven requirements hold, rounded down. | board.stet |
 | A filter keeps exactly the requirements of its subsystem that have a test which depends on its module, or on one that its change touches. It never alters a status, or hides a requirement that the change outdated. | focus.stet, harms.stet |
 | Each change's counts, of the requirements that it reaches and that it leaves stale, are exact. | focus.stet |
-| For a given build, filter, set-aside tests and hours, the proposed reruns fit, and no test number is listed or counted twice. Each is needed by a requirement in view, and none is set aside or awaits a fix. | forecast.stet |
-| No other reruns that fit, of tests that aren't set aside or awaiting a fix, restore more points in view. None restore as many in less time. | forecast.stet |
-| More hours are said not to help only if no such reruns that fit in 999 would restore more points. Otherwise the hours that are offered are the fewest that would. | forecast.stet |
+| For a given build, filter, set-aside tests, marks and hours, the proposed reruns fit, and no test number is listed or counted twice. Each is needed by a requirement in view, and none is set aside or awaits a fix. | forecast.stet |
+| No other reruns that fit, of tests that aren't set aside or awaiting a fix, win more points for the marked requirements in view. So the plan leaves out no marked one that there was time to prove as well. | forecast.stet, promises.stet |
+| No such reruns that prove the same marked requirements as the plan restore more points in view, or as many in less time. With nothing marked, that's true of them all. | forecast.stet, promises.stet |
+| A mark never changes the confidence now. It changes no plan if its requirement is proven, is filtered out or can't be proven by reruns. | promises.stet |
+| More hours are said not to help only if no plan for up to 999 would restore more points. Otherwise the hours that are offered are the fewest whose plan would. With nothing marked, no other reruns would do so sooner. | forecast.stet |
 | The plan names exactly the requirements that it would prove, and those that it would leave. | forecast.stet |
 | The rig has time to record every proposed rerun, and once they have all passed, the confidence is exactly what was forecast. | rehearsal.stet |
 | Reruns are ruled out for a requirement only if it has no tests, or needs one that awaits a fix or is set aside. | reruns.stet |
@@ -101,16 +104,16 @@ These hold for any records that aren't refused, and not just Kestrel's. Those ab
 | A result is recorded exactly when its hours fit and its build still exists, and spends just those. Taking it back removes just that result, and returns just its hours, as far as 999. | rig.stet |
 | When a build is added, the cost that came with it names exactly the proven requirements that turn stale, the hours of their tests that need a rerun, each counted once, and the tests that no longer await a fix. | cost.stet, next_build.stet, rehearsal.stet |
 | An added build has the statuses of the one before it, except that proven may turn stale. So it proves nothing and clears no failure. | next_build.stet, rehearsal.stet |
-| Adding or withdrawing a build changes no status on an earlier build, and no plan there, for any filter, set-aside tests and hours. | next_build.stet, rehearsal.stet |
+| Adding or withdrawing a build changes no status on an earlier build, and no plan there, for any filter, set-aside tests, marks and hours. | next_build.stet, rehearsal.stet |
 | An added build takes the next number, and its changes the next numbers in order. Only the latest can be withdrawn. | rig.stet, builds.stet |
-| After any command, and whatever text was saved, each result is for a build that exists, and has that build's stamp if the board added it. | rig.stet, salvage.stet, harms.stet |
+| After any command, and whatever text was saved, each result is for a build that exists, and has that build's stamp if the board added it. Each mark is on one of Kestrel's requirements. | rig.stet, salvage.stet, harms.stet |
 | What the page saves is read back unchanged, and text that can't be read as a whole always leaves a notice to show. That a missing field does is only tested. | salvage.stet |
-| Each command changes only the saved parts that it's about, and erases only the result, the set-aside test, the notices or the build that it names. | rig.stet |
+| Each command changes only the saved parts that it's about, and erases only the result, the set-aside test, the mark, the notices or the build that it names. So a mark leaves alone the results and builds, from which statuses and costs are worked out. | rig.stet |
 | The page's code saves only through the function that applies a command, and the one that starts over, which is called only after a yes to a question. So is the one that withdraws a build. | app.stet |
 
 ### Where the proofs stop
 
-- Finding dependencies, judging a status and filtering are proved to end without a panic, and planning is proved to end. The search's sums of hours and points, and the percentage, are checked for overflow at run time. No proof covers running out of memory, or says how long a call takes.
+- Finding dependencies, judging a status and filtering are proved to end without a panic, and planning is proved to end. The search's sums of hours and points, the extra weight that it gives to marks, and the percentage, are checked for overflow at run time. No proof covers running out of memory, or says how long a call takes.
 - The proofs start from the values that the rules are given. That the page gives them the board's current choices, and draws their answers, is only tested.
 - The proofs take names as they're written. A change to a misspelled module would reach no test, and an id that two requirements share would have two statuses. kestrel.tests checks that Kestrel has neither.
 - A build's stamp is a random UUID, which tells it from a withdrawn one with its number. That no two are the same is assumed.
@@ -123,12 +126,13 @@ That the records agree about each test is a `where` on `Mission`. Kestrel's are 
 
 ### Only tested
 
-- **The state that feeds the rules.** planning.tests plays random sessions, keeps its own account of the added builds, the chosen one, filters, set-aside tests, results and hours, and after each step compares the page with what the proved rules give for that account. It also passes whatever is proposed next, as the page plans again, and ends at the first forecast.
+- **The state that feeds the rules.** planning.tests plays random sessions, keeps its own account of the added builds, the chosen one, filters, set-aside tests, marks, results and hours, and after each step compares the page with what the proved rules give for that account. It also passes whatever is proposed next, as the page plans again, and ends at the first forecast.
 - **The plan's list.** That the forecast counts each rerun once and adds up their hours is proved, but that the list shows them all is only tested. rerun_table.tests compares it with drawn plans of up to all 36 tests, in every order, on a laptop and a phone.
+- **Marks:** the warning and its hours, that the curve follows the plan, and that the switch and the list fit a phone and work by keyboard. forecast.tests compares the plan, the offer and the warning's hours with trying every set of tests. It also checks that with nothing marked, ties on Kestrel's builds are broken as the search breaks them by points alone.
 - **All that the page draws and says.** The other page tests compare it with figures that were worked out separately.
 - **Storage:** two tabs, reloads, storage that is full, which parts of damaged text are kept, and that the rest are named and shown in the notice.
 - **Added builds:** the form's limits and messages, that it sends the cost that it shows, the date, that a yes or a result is sent for the build that was on the screen, and where a tab goes when its build is withdrawn.
-- **Size:** that the form fits a phone and works by keyboard, that the chosen one of 40 builds is in view, that no figure in the chart or a strip shows cut, and that a phone's Changes panel keeps to its height and can be swiped and tabbed through. site/test/largest.py times the built page with 280 added changes and nothing proven. Choosing a build or recording a result takes about a fifth of a second, and has to take under one.
+- **Size:** that the form fits a phone and works by keyboard, that the chosen one of 40 builds is in view, that no figure in the chart or a strip shows cut, and that a phone's Changes panel keeps to its height and can be swiped and tabbed through. site/test/largest.py times the built page with 280 added changes, nothing proven and up to all 48 requirements marked. Choosing a build, recording a result or flipping a mark takes at most about a quarter of a second, and has to take under one.
 - **Recording:** that the keyboard reaches Passed and Failed for every test, that they fit a phone, and that a double press records once.
 - **The keyboard's focus,** which never passes from one of the plan's commands to another when a row goes. site/test/focus_ring.py checks in pictures that its ring is clear on each kind of button under the top bar, faded or not.
 - **Smaller figures:** the hours that sharing saves, the quickest gain, a module's price, and that an explaining chain is the shortest.

@@ -79,12 +79,14 @@ The files are in site/src.
 
 ### Proved
 
-These hold for any records that aren't refused, and not just Kestrel's. Those about the rig's builds hold for Kestrel's records with anything that the board adds.
+These hold for any records that agree about each test, and not just Kestrel's. Those about added builds and saving hold for Kestrel's records, with anything that the board adds.
+
+A requirement is *in view* if the filter keeps it. *Other reruns* are any that fit the hours, of tests that aren't set aside or awaiting a fix. A *command* is one change to what's saved, such as recording a result or marking a requirement.
 
 | Proved | Where |
 |-|-|
 | A requirement is proven exactly when it has tests, all of them last passed after the latest change to anything that they depend on, and no failure of theirs stands. | evidence.stet |
-| A requirement is failed exactly when a failure of one of its tests stands. A test's evidence has the one on the highest build. | evidence.stet |
+| A requirement is failed exactly when a failure of one of its tests stands. If several stand, the test shows the one on the highest build. | evidence.stet |
 | A test depends on just the modules that a chain of uses leads to, however deep or circular. The chain that explains a stale test is a real one. | modules.stet |
 | The changes that a test missed are exactly those in the build that reach it and came after the highest build that it has run on. | evidence.stet |
 | A requirement is never proven while one of its tests depends on a change that none of its passes has seen. An earlier pass never hides a newer failure of the same code, on the failure's build or any later one. | harms.stet |
@@ -93,32 +95,34 @@ These hold for any records that aren't refused, and not just Kestrel's. Those ab
 | A filter keeps exactly the requirements of its subsystem that have a test which depends on its module, or on one that its change touches. It never alters a status, or hides a requirement that the change outdated. | focus.stet, harms.stet |
 | Each change's counts, of the requirements that it reaches and that it leaves stale, are exact. | focus.stet |
 | For a given build, filter, set-aside tests, marks and hours, the proposed reruns fit, and no test number is listed or counted twice. Each is needed by a requirement in view, and none is set aside or awaits a fix. | forecast.stet |
-| No other reruns that fit, of tests that aren't set aside or awaiting a fix, win more points for the marked requirements in view. So the plan leaves out no marked one that there was time to prove as well. | forecast.stet, promises.stet |
-| No such reruns that prove the same marked requirements as the plan restore more points in view, or as many in less time. With nothing marked, that's true of them all. | forecast.stet, promises.stet |
+| No other reruns win more points for the marked requirements in view. So if there's time for all those that reruns can prove, the plan proves them all. If there isn't, it may leave out one that would fit by itself. | forecast.stet, promises.stet |
+| No other reruns that prove the same marked requirements restore more points in view, or as many in less time. So with nothing marked, no plan is better. | forecast.stet, promises.stet |
 | A mark never changes the confidence now. It changes no plan if its requirement is proven, is filtered out or can't be proven by reruns. | promises.stet |
-| More hours are said not to help only if no plan for up to 999 would restore more points. Otherwise the hours that are offered are the fewest whose plan would. With nothing marked, no other reruns would do so sooner. | forecast.stet |
+| The offer of more hours is the fewest whose plan would restore more points, which may not be the fewest that would prove a marked requirement. There's no offer only if no plan for up to 999 hours would restore more. With nothing marked, no choice of tests that can be proposed would do so sooner. | forecast.stet |
 | The plan names exactly the requirements that it would prove, and those that it would leave. | forecast.stet |
 | The rig has time to record every proposed rerun, and once they have all passed, the confidence is exactly what was forecast. | rehearsal.stet |
 | Reruns are ruled out for a requirement only if it has no tests, or needs one that awaits a fix or is set aside. | reruns.stet |
 | If the tests that a requirement is said to need all pass, it becomes proven. | harms.stet |
-| A result is recorded exactly when its hours fit and its build still exists, and spends just those. Taking it back removes just that result, and returns just its hours, as far as 999. | rig.stet |
-| When a build is added, the cost that came with it names exactly the proven requirements that turn stale, the hours of their tests that need a rerun, each counted once, and the tests that no longer await a fix. | cost.stet, next_build.stet, rehearsal.stet |
+| The command to record a result is accepted exactly when its hours fit and its build still exists, and spends just those hours. Taking it back removes just that result, and returns just its hours, as far as 999. | rig.stet |
+| A build is added only at its true cost. That names exactly the proven requirements that turn stale, the hours of their tests that need a rerun, each counted once, and the tests that no longer await a fix. | cost.stet, next_build.stet, rehearsal.stet |
 | An added build has the statuses of the one before it, except that proven may turn stale. So it proves nothing and clears no failure. | next_build.stet, rehearsal.stet |
 | Adding or withdrawing a build changes no status on an earlier build, and no plan there, for any filter, set-aside tests, marks and hours. | next_build.stet, rehearsal.stet |
 | An added build takes the next number, and its changes the next numbers in order. Only the latest can be withdrawn. | rig.stet, builds.stet |
-| After any command, and whatever text was saved, each result is for a build that exists, and has that build's stamp if the board added it. Each mark is on one of Kestrel's requirements. | rig.stet, salvage.stet, harms.stet |
-| What the page saves is read back unchanged, and text that can't be read as a whole always leaves a notice to show. That a missing field does is only tested. | salvage.stet |
+| After any command, and whatever text was saved, each result is for a build that exists, and never for a withdrawn one that had its number. Each mark is on one of Kestrel's requirements. | rig.stet, salvage.stet, harms.stet |
+| The text that the page saves is read back unchanged. Text that can't be read as a whole always leaves a notice to show. | salvage.stet |
 | Each command changes only the saved parts that it's about, and erases only the result, the set-aside test, the mark, the notices or the build that it names. So a mark leaves alone the results and builds, from which statuses and costs are worked out. | rig.stet |
-| The page's code saves only through the function that applies a command, and the one that starts over, which is called only after a yes to a question. So is the one that withdraws a build. | app.stet |
+| The page saves only to apply a command or to start over. It starts over, or withdraws a build, only after a yes to a question. | app.stet |
 
 ### Where the proofs stop
 
 - Finding dependencies, judging a status and filtering are proved to end without a panic, and planning is proved to end. The search's sums of hours and points, the extra weight that it gives to marks, and the percentage, are checked for overflow at run time. No proof covers running out of memory, or says how long a call takes.
 - The proofs start from the values that the rules are given. That the page gives them the board's current choices, and draws their answers, is only tested.
+- No proof says that a click is heard, or that the browser keeps what's saved. A click just after typing the hours can be missed (REVIEWS.md), and a crash or two tabs saving at once can lose a result.
+- Damage that leaves the text readable is outside the proof about notices. That missing hours, results or set-aside tests get a notice is only tested. A changed number, or a list of builds or marks that has been cut out whole, may get none.
 - The proofs take names as they're written. A change to a misspelled module would reach no test, and an id that two requirements share would have two statuses. kestrel.tests checks that Kestrel has neither.
 - A build's stamp is a random UUID, which tells it from a withdrawn one with its number. That no two are the same is assumed.
-- The proofs don't say that a good entry is accepted and a bad one refused, or that a build with no results can be withdrawn. Those are only tested.
-- The claims about saving assume Stet's experimental model of a page. That each control sends the right command, and that the one-line `save` in logbook.stet does nothing but apply it, is only tested, in logbook.tests.
+- The proofs don't say that the form accepts a good build and refuses a bad one, or that a build with no results can be withdrawn. Those are only tested.
+- The claims about saving assume Stet's experimental model of a page. That each control sends the right command, and that saving does nothing but apply it, is only tested, in logbook.tests.
 
 ### Checked when records are made
 

@@ -42,3 +42,39 @@ README.md or the ticket allows each of these, but they could hurt a board.
 - **Some damage gets no notice.** If a saved failure of T-04 becomes one of T-94, its two requirements show as proven again. Text whose whole list of marks or builds has been cut out can open as if it never had any.
 
 One gap was milder than README.md says. A tab of the last release, left open while the new one saved a mark, didn't drop the mark. It said "Your changes couldn't be saved on this device", and its own result wasn't saved. So the advice to reload open tabs still holds.
+
+## 2027-01-09, a second look (9470bf7)
+
+The code hasn't changed since the review above, so its bugs are still open. I looked where it didn't.
+
+### What I tried
+
+All of it was on the built page, in Chromium. Touch was emulated, and I had no real phone.
+
+- **The rest of the page.** In 300 random steps with no reload, I compared a separate model with the tiles, the build chart, each change's counts, the Requirements and Tests tables, the strips, the map's prices and the evidence sheet. Another tab recorded results, and added, withdrew and replaced builds, while a sheet was open. They all agreed.
+- **Touch.** Swipes, and double taps that are uneven, on a slow processor, or on a sheet, a question or a toast.
+- **The browser.** Back after another tab has saved, blocked storage, plain HTTP, three locales and time zones, dark and high-contrast colors, and widths down to 320. After 400 changes of build and tab, the page was no slower or larger.
+- **The build form.** Enter, Escape and Backspace in the list of modules, a module that's entered twice, and a double click on Remove.
+
+### Bugs, worst first
+
+**1. Scrolling a phone from the slider overwrites the hours left.**
+
+- **Input.** On a fresh page at 390 by 800, scroll to Reruns. Put a finger on the slider's track, about three quarters along and well clear of its knob, and swipe straight up to reach the plan.
+- **Right answer.** The page scrolls, and the rig still has 24 hours. The board never entered any others, and SPEC.md says that the reruns fit the hours available.
+- **What it did.** The page scrolled, and the hours were saved as 87, with no message and no way to undo it. The plan went from 6 reruns in 24 h to 17 in 76 h, and the forecast from 68% to 96%. The field of hours had by then scrolled out of sight.
+- **Also seen** swiping down, and starting from 200 hours. From the track's ends, the hours became 0 and 120. A bare slider in Chromium moves in the same way, but this one spans most of the screen, and holds the only record of the hours.
+
+**2. Two quick taps on Passed can also pass a test that was never run.**
+
+- **Input.** On a fresh page at 390 by 800, tap Passed on the plan's row of T-01 twice, a quarter of a second apart. Land 15 px left of the button's middle, and then 15 px right of it. The button is 71 px wide.
+- **Right answer.** Only T-01 passes, for 16 hours and totals of 21, 21, 3, 3. README.md says that two taps on one button within half a second record one result.
+- **What it did.** It recorded T-03 as passed too, since that row had moved under the finger. That left 13 hours and totals of 24, 18, 3, 3, so GNC-01, GNC-04 and GNC-09 showed as proven with no evidence. The extra result is listed, and can be taken back.
+- **Also seen** on T-11, T-15 and T-17, with Failed, and under Tests when it's sorted by status. There, taps 28 px apart recorded once. Taps 30 px apart also set two tests aside, and removed the marks of both GNC-05 and GNC-06.
+- **On a slow phone, the taps needn't be apart.** Slow the processor four times, and sort Tests by status. Two taps on the very same spot of T-14's Passed, 0.45 s apart, passed T-15 too. At full speed they recorded once.
+
+### For the owner to decide
+
+- **After a failed save, a tab can stop saving.** Fill the storage, record a failure, set the hours in a second tab, and free the storage. The first tab didn't take up the new hours, and didn't save its next result either. It does keep saying that it couldn't save, but its three failures were only on its screen. With no second tab, it recovers.
+- **Escape throws away the build form without asking.** I lost three finished changes by one press. The same key closes the list of modules, so it's easy to press once too often. A click outside is guarded against.
+- **High-contrast mode blanks the charts.** With forced colors, the status bar, every column but the chosen one, and the dots on critical tiles vanish. The chosen subsystem's name is white on pale blue. The figures and the status icons still show.

@@ -1,4 +1,4 @@
-// Steps that the page tests of added builds and of marks share.
+// Steps that the page tests share.
 import json
 import test_tabs { BrowserTab, css, open_blank_tab, wait }
 import ./rig { Rig }
@@ -15,6 +15,15 @@ pub fn rig_with(touched: [List<Text>], stamp: Str = "first") -> Rig {
 
 pub fn open_with(saved: Rig) -> BrowserTab {
   tab = open_blank_tab()
+  tab.store(:local, "rig", json.encode(saved))
+  tab.visit("/")
+  tab
+}
+
+pub fn open_phone(saved: Rig = Rig {}) -> BrowserTab {
+  tab = open_blank_tab()
+  tab.add_touch_screen()
+  tab.resize(390, 800)
   tab.store(:local, "rig", json.encode(saved))
   tab.visit("/")
   tab

@@ -1,0 +1,69 @@
+#!/usr/bin/env python3
+"""Checks that a double tap acts once on a slow phone, which a page test can't be. Each tap is given
+its own time, so that other work on this machine doesn't move it."""
+import json
+import time
+
+import chromium
+
+DRAWN = "await new Promise(done => requestAnimationFrame(() => setTimeout(done)))"
+
+
+def open_tests(browser, url, order):
+    """Opens a fresh page at Tests, and returns the middle of T-14's Passed."""
+    browser.call("Emulation.setCPUThrottlingRate", rate=1)
+    browser.visit(url)
+    browser.run("localStorage.clear()")
+    browser.visit(url)
+    return browser.run(f"""(async () => {{
+      const find = async selector => {{
+        while (!document.querySelector(selector)) {DRAWN}
+        return document.querySelector(selector)
+      }}
+
+      (await find("[role=tab]:nth-of-type(3)")).click()
+      await find(".tests")
+      const sort = await find(".details select")
+      sort.value = "{order}"
+      sort.dispatchEvent(new Event("change", {{ bubbles: true }}))
+      {DRAWN}
+      const button = await find("[aria-label='T-14 passed']")
+      button.scrollIntoView({{ block: "center" }})
+      await new Promise(done => setTimeout(done, 600))
+      const box = button.getBoundingClientRect()
+      return {{ x: box.x + box.width / 2, y: box.y + box.height / 2 }}
+    }})()""")
+
+
+def tap(browser, point, at):
+    time.sleep(max(0, at - time.time()))
+    browser.call("Input.dispatchTouchEvent", type="touchStart", touchPoints=[point], timestamp=at)
+    browser.call("Input.dispatchTouchEvent", type="touchEnd", touchPoints=[], timestamp=at + 0.01)
+    browser.run(f"(async () => {{ {DRAWN} }})()")
+
+
+def recorded(browser):
+    saved = json.loads(browser.run("localStorage.rig"))
+    return [it["run"]["test"] for it in saved["results"]], saved["hours_left"]
+
+
+with chromium.started() as (browser, url):
+    phone = {"width": 390, "height": 800, "deviceScaleFactor": 1, "mobile": True}
+    browser.call("Emulation.setDeviceMetricsOverride", **phone)
+    browser.call("Emulation.setTouchEmulationEnabled", enabled=True)
+
+    # By status, T-15 takes T-14's place. By name, T-14 stays there.
+    for order, slowdown, is_late in [("status", 4, False), ("status", 4, True), ("name", 12, True)]:
+        point = open_tests(browser, url, order)
+        browser.call("Emulation.setCPUThrottlingRate", rate=slowdown)
+        first = time.time()
+        tap(browser, point, first)
+
+        # A busy device may add the time that it spent on the first tap to that of the second.
+        delay = min(time.time() - first, 0.4) if is_late else 0
+        tap(browser, point, first + 0.45 + delay)
+        assert recorded(browser) == ([14], 19), (order, slowdown, is_late, recorded(browser))
+        totals = browser.run("[...document.querySelectorAll('.total')].map(it => it.innerText)")
+        assert totals == ["21", "21", "3", "3"], totals
+
+print("A double tap records once on a slow phone.")

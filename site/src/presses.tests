@@ -1,30 +1,51 @@
-import test_tabs { BoundingBox, BrowserTab, css, wait }
+import json
+import random
+import test_tabs { BoundingBox, BrowserTab, css, role, wait }
+import ./mission { Run }
 import ./pages { hours, open_phone, standing }
-import ./rig { Rig }
+import ./rig { Result, Rig }
 
 with test_tabs
+
+fn has_dialog(tab: BrowserTab) -> Bool { tab.count(css("dialog")) > 0 }
 
 // Scrolls the button clear of the top bar and the toasts, and gives its place in the window.
 fn place_of(tab: BrowserTab, label: Str) -> BoundingBox {
   tab.hover(label)
-  tab.scroll_by(label, 0.0, tab.bounding_box(label).y - 600.0)
+  if not has_dialog(tab) {
+    tab.scroll_by(css(".top-bar"), 0.0, tab.bounding_box(label).y - 600.0)
+  }
+
   wait(1s)
   tab.bounding_box(label)
 }
 
-// Taps a point of the window, whatever is there.
-fn tap_at(tab: BrowserTab, x: F64, y: F64) {
-  whole = tab.bounding_box(css("html"))
-  tab.finger_down(css("html"), x - whole.x, y - whole.y)
-  tab.finger_up()
+type Device = phone | laptop
+
+fn Device.open(self, saved: Rig) -> BrowserTab {
+  if self == :phone { open_phone(saved) } else { pages.open_with(saved) }
+}
+
+// Taps or clicks a point of the window, whatever is there.
+fn Device.press_at(self, tab: BrowserTab, x: F64, y: F64) {
+  top = css(if has_dialog(tab) { "dialog" } else { "html" })
+  box = tab.bounding_box(top)
+  if self == :phone {
+    tab.finger_down(top, x - box.x, y - box.y)
+    tab.finger_up()
+  } else {
+    tab.point_at(top, x - box.x, y - box.y)
+    tab.pointer_down()
+    tab.pointer_up()
+  }
 }
 
 fn tap_twice(tab: BrowserTab, label: Str, apart: F64) {
   place = place_of(tab, label)
   (x, y) = (place.x + place.width / 2.0, place.y + place.height / 2.0)
-  tap_at(tab, x - apart / 2.0, y)
+  Device.phone.press_at(tab, x - apart / 2.0, y)
   wait(250ms)
-  tap_at(tab, x + apart / 2.0, y)
+  Device.phone.press_at(tab, x + apart / 2.0, y)
 }
 
 test "two quick taps on Passed record one test, and a tap a second later records the next" {
@@ -40,4 +61,71 @@ test "two quick taps remove one mark" {
   tab = open_phone(Rig { marked: ["GNC-05", "GNC-06"] })
   tap_twice(tab, "Remove the mark from GNC-05", 40.0)
   expect pages.saved_in(tab).marked == ["GNC-06"]
+}
+
+// Each of the panel's lists has several rows, so that one can move into another's place.
+const busy = Rig {
+  set_aside: [12, 13, 14],
+  marked: ["GNC-05", "GNC-06", "GNC-07", "PWR-01"],
+  results: [4, 5, 6].map(test => Result {
+    run: Run { test, build: 12, outcome: :passed },
+    hours: 2,
+  }),
+}
+
+// What's saved, and what a press may have chosen or opened.
+data Effect { saved: Rig, standing: Text, open: List<Text> }
+
+fn effect_on(tab: BrowserTab) -> Effect {
+  open = tab.texts(css("dialog h2, [aria-selected=true]"))
+  Effect { saved: pages.saved_in(tab), standing: standing(tab), open }
+}
+
+// Follows the labels on a busy page, and presses the last one's place at each of the points, which
+// are shares of its width and height.
+fn Device.try_presses(self, tab: BrowserTab, labels: [Text], points: [(F64, F64)]) -> Effect {
+  tab.store(:local, "rig", json.encode(busy))
+  tab.reload()
+  for label in labels[..labels.size - 1] { pages.press(tab, label) }
+  (place, before) = (place_of(tab, labels[labels.size - 1]), effect_on(tab))
+  for (across, down) in points {
+    @press_at(tab, place.x + across * place.width, place.y + down * place.height)
+    wait(490ms)
+  }
+
+  wait(1s)
+  expect effect_on(tab) != before
+  effect_on(tab)
+}
+
+test "two presses anywhere on a button's place, within half a second, do just what one does" {
+  set_time_limit(5m)
+  device = each(Device.phone, Device.laptop)
+  labels: List<Text> = each(
+    ["T-03 passed"],
+    ["T-11 failed"],
+    ["Plan without T-03"],
+    ["Bring back T-12"],
+    ["Take back T-04 passed on build 12"],
+    ["Remove the mark from GNC-05"],
+    [role(:tab, "Tests"), "T-02 passed"],
+    ["Start over"],
+    ["GNC-01, stale"],
+    ["GNC-01, stale", "Close"],
+  )
+  var dice = random.new(labels[0].size)
+  tab = device.open(busy)
+  once = device.try_presses(tab, labels, [(0.5, 0.5)])
+  for points in [[(0.1, 0.2), (0.95, 0.9)], [(0.9, 0.8), (dice.float() / 2.0, dice.float())]] {
+    expect device.try_presses(tab, labels, points) == once
+  }
+}
+
+test "a quick press on another button, or on a filter that's still there, acts as usual" {
+  tab = open_phone()
+  for label in ["T-01 passed", "Plan without T-11"] { tab.tap(label) }
+  expect hours(tab) == "16" and pages.saved_in(tab).set_aside == [11]
+  wait(1s)
+  tap_twice(tab, "Guidance", 30.0)
+  expect standing(tab) == "12: 21 21 3 3"
 }

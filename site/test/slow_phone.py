@@ -36,10 +36,15 @@ def open_tests(browser, url, order):
 
 
 def tap(browser, point, at):
+    """Returns the seconds that the page took to show what the tap did."""
+    browser.run(f"""void (window.busy = new Promise(tell => addEventListener("touchend", async event => {{
+      {DRAWN}
+      tell((performance.now() - event.timeStamp) / 1000)
+    }}, {{ once: true }})))""")
     time.sleep(max(0, at - time.time()))
     browser.call("Input.dispatchTouchEvent", type="touchStart", touchPoints=[point], timestamp=at)
     browser.call("Input.dispatchTouchEvent", type="touchEnd", touchPoints=[], timestamp=at + 0.01)
-    browser.run(f"(async () => {{ {DRAWN} }})()")
+    return browser.run("busy")
 
 
 def recorded(browser):
@@ -57,10 +62,10 @@ with chromium.started() as (browser, url):
         point = open_tests(browser, url, order)
         browser.call("Emulation.setCPUThrottlingRate", rate=slowdown)
         first = time.time()
-        tap(browser, point, first)
+        busy = tap(browser, point, first)
 
         # A busy device may add the time that it spent on the first tap to that of the second.
-        delay = min(time.time() - first, 0.4) if is_late else 0
+        delay = min(busy, 0.4) if is_late else 0
         tap(browser, point, first + 0.45 + delay)
         assert recorded(browser) == ([14], 19), (order, slowdown, is_late, recorded(browser))
         totals = browser.run("[...document.querySelectorAll('.total')].map(it => it.innerText)")

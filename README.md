@@ -16,10 +16,15 @@ It's a web page with no server, written in Stet. Stet's pages are experimental, 
 - **Click a tile** to trace a requirement through its tests and modules to the changes that they missed.
 - **Set the hours left** under Reruns. Mark a rerun as passed or failed, or plan without it, and the page plans again. The browser keeps all of this, and each result can be taken back.
 - **Mark a requirement as "Must prove"** on its evidence sheet, and the plan takes its reruns first. The marks are listed under Reruns, and can be removed there.
-- **Record any test** under Tests, whatever its status. The result is listed with the others under Reruns. A double click records one result, and so do two taps or keys on one button within half a second.
+- **Record any test** under Tests, whatever its status. The result is listed with the others under Reruns.
 - **Click a module** under Modules to see what changing it now would cost.
 - **Add a build** under Changes, and see first what it would cost. The latest one can be withdrawn there too.
 - **Start over** under Reruns, which is offered whenever the browser keeps anything. It forgets added builds and marks too.
+
+## Presses and swipes
+
+- **A double press acts once.** A second tap or click within half a second, anywhere on the place where a button stood, does nothing to whatever has moved there. Passed and Failed also record once if they stay put, and for two keys. Other buttons that stay put, such as a filter, hear both.
+- **On a slow device,** the half second runs from when the page showed what the first press did. A press a second later acts as usual, unless the page still hadn't shown that.
 
 ## What's shown
 
@@ -137,7 +142,8 @@ That the records agree about each test is a `where` on `Mission`. Kestrel's are 
 - **Storage:** two tabs, reloads, storage that is full, which parts of damaged text are kept, and that the rest are named and shown in the notice.
 - **Added builds:** the form's limits and messages, that it sends the cost that it shows, the date, that a yes or a result is sent for the build that was on the screen, and where a tab goes when its build is withdrawn.
 - **Size:** that the form fits a phone and works by keyboard, that the chosen one of 40 builds is in view, that no figure in the chart or a strip shows cut, and that a phone's Changes panel keeps to its height and can be swiped and tabbed through. site/test/largest.py times the built page with 280 added changes, nothing proven and up to all 48 requirements marked. Choosing a build, recording a result or flipping a mark takes at most about a quarter of a second, and has to take under one.
-- **Recording:** that the keyboard reaches Passed and Failed for every test, that they fit a phone, and that a double press records once.
+- **Recording:** that the keyboard reaches Passed and Failed for every test, and that they fit a phone.
+- **Double presses:** presses.tests compares two presses, at far and drawn points of each kind of button, with one. site/test/slow_phone.py tries them with the processor slowed. Touch is emulated in both.
 - **The keyboard's focus,** which never passes from one of the plan's commands to another when a row goes. site/test/focus_ring.py checks in pictures that its ring is clear on each kind of button under the top bar, faded or not.
 - **Smaller figures:** the hours that sharing saves, the quickest gain, a module's price, and that an explaining chain is the shortest.
 

@@ -7,6 +7,7 @@ import ./damage_notice { DamageNotice }
 import ./details { Details }
 import ./dossier { Dossier }
 import ./logbook
+import ./presses
 import ./review
 import ./summary { Summary }
 import ./top_bar { TopBar }
@@ -21,7 +22,7 @@ claim before logbook.withdraw(_) { dialog.confirm returned true }
 claim never uses Storage.set except [logbook.save, logbook.clear]
 
 view Page() {
-  <div class="app">
+  <div class="app" on.mount={presses.drop_second_halves()}>
     <TopBar/>
     <DamageNotice/>
     <main class="dashboard">

@@ -30,7 +30,7 @@ test "a subsystem and a change combine, and each can be removed alone" {
   expect tab.texts(css(".summary h2"))
     == ["On paper, 1 of 1 requirement passed. Build 12 has proof for 0."]
   expect tab.texts(css(".scope")) == ["Requirements of Power that CHG-117 reaches"]
-  tab.click("Remove the filter Power")
+  pages.press(tab, "Remove the filter Power")
   expect tab.texts(css(".total")) == ["3", "13", "0", "0"]
   tab.click("Remove the filter CHG-117")
   expect tab.texts(css(".scope")) == ["All requirements"]

@@ -13,7 +13,7 @@ const misspelled = `{"run":{"test":3,"build":12,"outcome":"faild"},"hours":3}`
 fn open_damaged() -> BrowserTab {
   tab = open_tab("/")
   for label in ["T-01 passed", "T-03 failed", "T-11 passed", "Plan without T-15"] {
-    tab.click(label)
+    press(tab, label)
   }
 
   expect tab.count(css(".damage")) == 0
@@ -86,7 +86,7 @@ test "a failure doesn't vanish without a word when the name of its list is damag
 
 test "when the text is cut short, the notice still shows the last result" {
   tab = open_tab("/")
-  for id in ["T-01", "T-03", "T-11", "T-15", "T-17"] { tab.click("{id} passed") }
+  for id in ["T-01", "T-03", "T-11", "T-15", "T-17"] { press(tab, "{id} passed") }
   tab.click("T-27 failed")
   saved = tab.stored(:local, "rig") else panic("the results were saved")
   tab.store(:local, "rig", saved[..saved.size - 1])

@@ -157,7 +157,7 @@ test "when a row goes, in this tab or another, the focus never passes to a diffe
 
   // This gives each list several rows, so that one can move up into another's place.
   for label in ["T-03 passed", "T-11 failed", "Plan without T-17", "Plan without T-27"] {
-    tab.click(label)
+    pages.press(tab, label)
   }
 
   for id in ["GNC-04", "PLD-02"] { pages.mark(tab, id) }

@@ -9,7 +9,7 @@ fn totals(tab: BrowserTab) -> Text { tab.texts(css(".total")).join(" ") }
 
 test "passing the whole plan gives just what it promised" {
   tab = open_tab("/")
-  for id in ["T-01", "T-03", "T-11", "T-15", "T-17", "T-27"] { tab.click("{id} passed") }
+  for id in ["T-01", "T-03", "T-11", "T-15", "T-17", "T-27"] { press(tab, "{id} passed") }
   expect totals(tab) == "30 12 3 3" and tab.texts(css(".confidence b")) == ["68%"]
   expect tab.value("Hours left on the rig") == "0"
   expect tab.is_visible("Your results, from 24 h on the rig")
@@ -18,7 +18,7 @@ test "passing the whole plan gives just what it promised" {
 
 test "a requirement with two stale tests waits for both" {
   tab = open_tab("/")
-  tab.click("T-01 passed")
+  press(tab, "T-01 passed")
   expect tab.is_visible("GNC-02, proven") and tab.is_visible("GNC-01, stale")
   expect tab.is_visible("T-01 passed. Build 12 has proof for 21 of 48.")
   tab.click("T-03 passed")
@@ -38,7 +38,7 @@ test "a failure spends its hours, and isn't proposed again" {
 
 test "taking back one of several results removes just that one, and returns just its hours" {
   tab = open_tab("/")
-  for label in ["T-01 passed", "T-11 passed", "T-27 failed"] { tab.click(label) }
+  for label in ["T-01 passed", "T-11 passed", "T-27 failed"] { press(tab, label) }
   tab.click("Take back T-11 passed on build 12")
   expect tab.texts(css(".entry")) == ["T-01 passed on build 12", "T-27 failed on build 12"]
   expect tab.value("Hours left on the rig") == "13" and tab.is_visible("PRP-04, stale")
@@ -199,14 +199,14 @@ test "saved text that is damaged or strange doesn't break the page" {
 
 test "a double click on one result doesn't take back the next as well" {
   tab = open_tab("/")
-  for label in ["T-01 passed", "T-11 passed"] { tab.click(label) }
+  for label in ["T-01 passed", "T-11 passed"] { press(tab, label) }
   tab.double_click("Take back T-01 passed on build 12")
   expect tab.texts(css(".entry")) == ["T-11 passed on build 12"]
 }
 
 test "pressing Enter twice on one result doesn't take back the next as well" {
   tab = open_tab("/")
-  for label in ["T-01 passed", "T-03 failed"] { tab.click(label) }
+  for label in ["T-01 passed", "T-03 failed"] { press(tab, label) }
   tab.press_in("Take back T-01 passed on build 12", "enter")
   tab.press("enter")
   expect tab.texts(css(".entry")) == ["T-03 failed on build 12"]
@@ -215,7 +215,7 @@ test "pressing Enter twice on one result doesn't take back the next as well" {
 
 test "Enter takes back the result that was chosen, or none, after another tab has moved it" {
   (tab, other) = (open_tab("/"), open_tab("/"))
-  for label in ["T-01 passed", "T-11 passed", "T-03 failed"] { tab.click(label) }
+  for label in ["T-01 passed", "T-11 passed", "T-03 failed"] { press(tab, label) }
   tab.focus("Take back T-11 passed on build 12")
   other.click("Take back T-01 passed on build 12")
   tab.press("enter")

@@ -25,6 +25,7 @@ pub view ResultButtons(test: Test) {
     <button
       class="small"
       aria-label="{test.id()} {outcome.name}"
+      data-acts-once=""
       on.click={press(outcome, event.click_count, event.time_stamp)}
     >
       if outcome == :passed { "Passed" } else { "Failed" }

@@ -71,4 +71,7 @@ with chromium.started() as (browser, url):
         totals = browser.run("[...document.querySelectorAll('.total')].map(it => it.innerText)")
         assert totals == ["21", "21", "3", "3"], totals
 
+        tap(browser, point, max(first + 1.45, time.time()))
+        assert len(recorded(browser)[0]) == 2, "a tap a second later should act as usual"
+
 print("A double tap records once on a slow phone.")

@@ -1,0 +1,88 @@
+// One press, or one double press, acts once, on the button that was pressed.
+import browser
+
+const double_press_ms = 500.0
+
+// This is short of a second, after which a press is a new one.
+const longest_ms = 900.0
+
+// A click's position is rounded, so it can be just outside its button's box.
+const slack = 2.0
+
+// A click or a tap on a button. `place` is where that stood in the window, and `drawn` is when the
+// page first showed what it did.
+data Press { button: Element, place: DOMRect, lifted: F64, drawn: F64? = none }
+
+var last_press: Press? = none
+
+// The pointer's latest landing, if that came soon enough for a double press.
+var quick_landing: MouseEvent? = none
+
+// Stet drops the second half of a double press only near the first, and on a page that keeps up.
+// This drops it anywhere on the button's place, whatever has moved there. A button that's still
+// there hears both halves, unless it has the attribute `data-acts-once`.
+pub fn drop_second_halves() {
+  window.on_pointerdown(event => land(event), capture: true)
+  window.on_mousedown(event => if is_second_half(event) { drop(event) }, capture: true)
+  window.on_click(event => hear_click(event), capture: true)
+}
+
+fn land(event: MouseEvent) {
+  is_quick = @last_press is some(first) and first.can_be_doubled_at(time_of(event))
+  @quick_landing = if is_quick { event } else { none }
+}
+
+fn hear_click(click: MouseEvent) {
+  if click.detail == 0 { return }  // It came from a key.
+  if is_second_half(click) { drop(click) } else { remember(button_of(click), time_of(click)) }
+  @quick_landing = none
+}
+
+action remember(button: Element?, lifted: F64) {
+  restart if running
+
+  @last_press = button.map(it => Press { button: it, place: it.get_bounding_client_rect(), lifted })
+  _ = await Window.next_frame()
+  await sleep(1ms)  // A frame is painted after its callbacks have run.
+  if edit @last_press is some(press) { press.drawn = window.performance.now() }
+}
+
+fn is_second_half(event: MouseEvent) -> Bool {
+  (some(first), some(landing)) = (@last_press, @quick_landing) else return false
+
+  // The browser moves a tap that just misses a button onto it, so both points count.
+  (first.stood_at(landing) or first.stood_at(event))
+    and (button_of(event) != first.button or first.button.has_attribute("data-acts-once"))
+}
+
+fn drop(event: Event) {
+  event.prevent_default()
+  event.stop_propagation()
+}
+
+fn button_of(event: Event) -> Element? { (try event.target?.as<Element>()).closest("button") }
+
+// On a slow device, this is well before the event is heard. It goes by the event's age, since a
+// page test moves the page's clock, and not the one that stamps the browser's own events.
+fn time_of(event: Event) -> F64 {
+  window.performance.now() - (Event("now").time_stamp - event.time_stamp)
+}
+
+fn Press.stood_at(self, event: MouseEvent) -> Bool {
+  @place.left - slack <= event.client_x <= @place.right + slack
+    and @place.top - slack <= event.client_y <= @place.bottom + slack
+}
+
+fn Press.can_be_doubled_at(self, time: F64) -> Bool {
+  time <= end_of_double(@lifted, @drawn else return true)
+}
+
+// A busy device may report the second half late, so the half second runs from the redraw. It's cut
+// short before a second has passed, but never before the redraw, since until then a finger is still
+// aiming at the old button.
+fn end_of_double(lifted: F64, drawn: F64) -> F64 {
+  (lifted + longest_ms).clamp(drawn, drawn + double_press_ms)
+}
+
+expect [20.0, 300.0, 700.0, 1500.0].map(drawn => end_of_double(0.0, drawn))
+  == [520.0, 800.0, 900.0, 1500.0]

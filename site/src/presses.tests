@@ -129,3 +129,45 @@ test "a quick press on another button, or on a filter that's still there, acts a
   tap_twice(tab, "Guidance", 30.0)
   expect standing(tab) == "12: 21 21 3 3"
 }
+
+const field = "Hours left on the rig"
+
+fn planned(tab: BrowserTab) -> Text {
+  tab.texts(css(".rerun b")).map(it => Text(it[..4])).join(" ")
+}
+
+// Presses the button where it stands once the hours are typed, with no Enter.
+fn Device.type_and_press(self, tab: BrowserTab, typed: Str, label: Str) {
+  tab.type(field, typed)
+  place = place_of(tab, label)
+  @press_at(tab, place.x + place.width / 2.0, place.y + place.height / 2.0)
+}
+
+fn laptop_after(typed: Str, label: Str) -> BrowserTab {
+  tab = Device.laptop.open(Rig {})
+  tab.resize(1366, 768)
+  Device.laptop.type_and_press(tab, typed, label)
+  tab
+}
+
+test "a result that's clicked just after typing the hours is recorded" {
+  tab = laptop_after("20", "T-15 failed")
+  expect hours(tab) == "17" and standing(tab) == "12: 20 20 5 3"
+}
+
+test "a test is set aside just after typing hours that take it out of the plan" {
+  tab = laptop_after("20", "Plan without T-15")
+  expect tab.is_visible("Bring back T-15") and planned(tab) == "T-01 T-03 T-11 T-12 T-27"
+}
+
+test "a result that no longer fits the typed hours gets the usual message" {
+  tab = laptop_after("2", "T-15 failed")
+  expect tab.is_visible("T-15 needs 3 h, but the rig has 2 h left.")
+  expect hours(tab) == "2" and pages.saved_in(tab) == Rig { hours_left: 2 }
+}
+
+test "a result that's tapped just after typing the hours is recorded" {
+  tab = open_phone()
+  Device.phone.type_and_press(tab, "30", "T-01 failed")
+  expect hours(tab) == "22" and standing(tab) == "12: 20 19 6 3"
+}

@@ -1,9 +1,11 @@
 import json
 import random
 import test_tabs { BoundingBox, BrowserTab, css, role, wait }
-import ./mission { Run }
+import ./builds { BuildId }
+import ./kestrel
+import ./mission { Run, Test }
 import ./pages { hours, open_phone, standing }
-import ./rig { Result, Rig }
+import ./rig { Command, Result, Rig }
 
 with test_tabs
 
@@ -170,4 +172,40 @@ test "a result that's tapped just after typing the hours is recorded" {
   tab = open_phone()
   Device.phone.type_and_press(tab, "30", "T-01 failed")
   expect hours(tab) == "22" and standing(tab) == "12: 20 19 6 3"
+}
+
+fn numbered(number: Int) -> Test { kestrel.records.tests[number - 1] }
+
+// Few hours empty the plan, and many lengthen it. After 27, a result brings them back to the 24
+// that were last drawn, and a word leaves them there.
+test "whatever hours are typed, they count first, and then the button that was pressed acts" {
+  set_time_limit(5m)
+  device = each(Device.phone, Device.laptop)
+  (label, command, opened): (Text, Command?, Text) = each(
+    ("T-03 passed", :record(numbered(3), BuildId { number: 12 }, :passed), "Reruns"),
+    ("T-27 failed", :record(numbered(27), BuildId { number: 12 }, :failed), "Reruns"),
+    ("Plan without T-15", :put_aside(numbered(15)), "Reruns"),
+    ("Bring back T-12", :bring_back(numbered(12)), "Reruns"),
+    ("Take back T-05 passed on build 12", :take_back(busy.results[1], 1), "Reruns"),
+    ("Remove the mark from GNC-05", :unmark("GNC-05"), "Reruns"),
+    (css(".reruns .requirement-link", text: "GNC-04"), none, "dialog"),
+    ("Start over", none, "dialog"),
+    (role(:tab, "Tests"), none, "Tests"),
+  )
+  var dice = random.new(label.size)
+  tab = device.open(busy)
+  for typed in ["{dice.below(3)}", "27", "{40 + dice.below(960)}", "soon"] {
+    var expected = busy
+    if typed.to_int() is some(count) { expect expected.apply(:set_hours(count)) }
+    is_refused = command is some(it) and not expected.apply(it)
+
+    tab.store(:local, "rig", json.encode(busy))
+    tab.reload()
+    device.type_and_press(tab, typed, label)
+    expect pages.saved_in(tab) == expected
+    expect if opened == "dialog" { has_dialog(tab) } else { effect_on(tab).open == [opened] }
+    expect tab.has_text(css("body"), " h, but the rig has ") == is_refused
+    expect tab.has_text(css("body"), "Enter whole hours") == (typed == "soon")
+    if opened != "Tests" { expect hours(tab) == "{expected.hours_left}" }
+  }
 }

@@ -25,6 +25,7 @@ It's a web page with no server, written in Stet. Stet's pages are experimental, 
 
 - **A double press acts once.** A second tap or click within half a second, anywhere on the place where a button stood, does nothing to whatever has moved there. Passed and Failed also record once if they stay put, and for two keys. Other buttons that stay put, such as a filter, hear both.
 - **On a slow device,** the half second runs from when the page showed what the first press did. A press a second later acts as usual, unless the page still hadn't shown that.
+- **Typed hours count first.** If a button is pressed before Enter, the hours are saved, and then that button acts, even if they move it or take it out of the plan. A result that no longer fits is refused with the usual message.
 
 ## What's shown
 
@@ -122,7 +123,7 @@ A requirement is *in view* if the filter keeps it. *Other reruns* are any that f
 
 - Finding dependencies, judging a status and filtering are proved to end without a panic, and planning is proved to end. The search's sums of hours and points, the extra weight that it gives to marks, and the percentage, are checked for overflow at run time. No proof covers running out of memory, or says how long a call takes.
 - The proofs start from the values that the rules are given. That the page gives them the board's current choices, and draws their answers, is only tested.
-- No proof says that a click is heard, or that the browser keeps what's saved. A click just after typing the hours can be missed (REVIEWS.md), and a crash or two tabs saving at once can lose a result.
+- No proof says that a click is heard, or that the browser keeps what's saved. A crash or two tabs saving at once can lose a result.
 - Damage that leaves the text readable is outside the proof about notices. That missing hours, results or set-aside tests get a notice is only tested. A changed number, or a list of builds or marks that has been cut out whole, may get none.
 - The proofs take names as they're written. A change to a misspelled module would reach no test, and an id that two requirements share would have two statuses. kestrel.tests checks that Kestrel has neither.
 - A build's stamp is a random UUID, which tells it from a withdrawn one with its number. That no two are the same is assumed.
@@ -144,6 +145,7 @@ That the records agree about each test is a `where` on `Mission`. Kestrel's are 
 - **Size:** that the form fits a phone and works by keyboard, that the chosen one of 40 builds is in view, that no figure in the chart or a strip shows cut, and that a phone's Changes panel keeps to its height and can be swiped and tabbed through. site/test/largest.py times the built page with 280 added changes, nothing proven and up to all 48 requirements marked. Choosing a build, recording a result or flipping a mark takes at most about a quarter of a second, and has to take under one.
 - **Recording:** that the keyboard reaches Passed and Failed for every test, and that they fit a phone.
 - **Double presses:** presses.tests compares two presses, at far and drawn points of each kind of button, with one. site/test/slow_phone.py tries them with the processor slowed. Touch is emulated in both.
+- **A press after typing the hours:** presses.tests compares what each kind of button then saves with the proved commands.
 - **The keyboard's focus,** which never passes from one of the plan's commands to another when a row goes. site/test/focus_ring.py checks in pictures that its ring is clear on each kind of button under the top bar, faded or not.
 - **Smaller figures:** the hours that sharing saves, the quickest gain, a module's price, and that an explaining chain is the shortest.
 

@@ -1,4 +1,5 @@
 // Asks how many hours are left on the rig, and says what they could restore.
+import browser
 import icons { Icon }
 import widgets/toasts
 import ./left_over { LeftOver }
@@ -7,6 +8,7 @@ import ./marks { share }
 import ./must_prove { MarkedList, Shortfall }
 import ./payoff { Payoff }
 import ./planning
+import ./presses
 import ./recorded { Recorded }
 import ./reruns { Proposal }
 import ./rerun_table { RerunTable }
@@ -42,7 +44,7 @@ pub view PlanPanel() {
 view HoursLeft() {
   <label class="hours-field">
     "Hours left on the rig"
-    <input inputmode="numeric" value="{logbook.hours_left}" on.change={enter_hours(value)}/>
+    <input inputmode="numeric" value="{logbook.hours_left}" on.mount={presses.keep_focus_until_click(element)} on.change={enter_hours(value)}/>
   </label>
   <p class="next-step">{describe_next_step()}</p>
 }

@@ -55,6 +55,21 @@ fn is_second_half(event: MouseEvent) -> Bool {
     and (button_of(event) != first.button or first.button.has_attribute("data-acts-once"))
 }
 
+// For a field whose change moves buttons. Left alone, it would lose the focus and change as the
+// pointer went down, and the button would be gone when that came up. So it keeps the focus until
+// the click, and changes just before the button acts.
+pub fn keep_focus_until_click(field: Element) {
+  document.on_mousedown(event => {
+    if document.active_element == field and button_of(event) is not none { event.prevent_default() }
+  }, capture: true)
+
+  document.on_click(event => {
+    if document.active_element == field and button_of(event) is some(button) {
+      button.focus(prevent_scroll: true, focus_visible: false)
+    }
+  }, capture: true)
+}
+
 fn drop(event: Event) {
   event.prevent_default()
   event.stop_propagation()

@@ -46,6 +46,17 @@ pub fn standing(tab: BrowserTab) -> Text {
 
 pub fn hours(tab: BrowserTab) -> Text { tab.value("Hours left on the rig") }
 
+pub fn planned(tab: BrowserTab) -> Text {
+  tab.texts(css(".rerun b")).map(it => Text(it[..4])).join(" ")
+}
+
+// Scrolls the page until the control is this far down the window, or as near as it can be.
+pub fn scroll_to(tab: BrowserTab, label: Str, y: F64) {
+  tab.hover(label)
+  tab.scroll_by(css(".top-bar"), 0.0, tab.bounding_box(label).y - y)
+  wait(1s)
+}
+
 pub fn build_count(tab: BrowserTab) -> Int { tab.count(css(".build-picker option")) }
 
 // Fills in the form's change at this place, which has to be there.

@@ -4,7 +4,7 @@ import test_tabs { BoundingBox, BrowserTab, css, role, wait }
 import ./builds { BuildId }
 import ./kestrel
 import ./mission { Run, Test }
-import ./pages { hours, open_phone, standing }
+import ./pages { hours, open_phone, planned, standing }
 import ./rig { Command, Result, Rig }
 
 with test_tabs
@@ -13,12 +13,7 @@ fn has_dialog(tab: BrowserTab) -> Bool { tab.count(css("dialog")) > 0 }
 
 // Scrolls the button clear of the top bar and the toasts, and gives its place in the window.
 fn place_of(tab: BrowserTab, label: Str) -> BoundingBox {
-  tab.hover(label)
-  if not has_dialog(tab) {
-    tab.scroll_by(css(".top-bar"), 0.0, tab.bounding_box(label).y - 600.0)
-  }
-
-  wait(1s)
+  if not has_dialog(tab) { pages.scroll_to(tab, label, 600.0) }
   tab.bounding_box(label)
 }
 
@@ -133,10 +128,6 @@ test "a quick press on another button, or on a filter that's still there, acts a
 }
 
 const field = "Hours left on the rig"
-
-fn planned(tab: BrowserTab) -> Text {
-  tab.texts(css(".rerun b")).map(it => Text(it[..4])).join(" ")
-}
 
 // Presses the button where it stands once the hours are typed, with no Enter.
 fn Device.type_and_press(self, tab: BrowserTab, typed: Str, label: Str) {

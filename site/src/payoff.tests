@@ -1,3 +1,4 @@
+import random
 import test_tabs { BrowserTab, css, wait }
 import ./pages { hours, open_phone, saved_in }
 import ./rig { Rig }
@@ -6,23 +7,22 @@ with test_tabs
 
 const slider = "Slide the hours left"
 
-// Scrolls the slider to the middle of the screen, and puts a finger on it, this far along.
-fn touch_slider(tab: BrowserTab, along: F64) -> (F64, F64) {
-  pages.scroll_to(tab, slider, 400.0)
-  box = tab.bounding_box(slider)
+// Scrolls the control to the middle of the screen, and slides a finger from this far along it.
+// Returns how far the page moved, and leaves the finger down.
+fn slide_from(tab: BrowserTab, control: Str, along: F64, right: F64, down: F64) -> F64 {
+  pages.scroll_to(tab, control, 400.0)
+  box = tab.bounding_box(control)
   (x, y) = (along * box.width, box.height / 2.0)
-  tab.finger_down(slider, x, y)
-  (x, y)
+  tab.finger_down(control, x, y)
+  tab.finger_move(control, x + right, y + down)
+  tab.bounding_box(control).y - box.y
 }
 
-// Returns how far the page moved.
 fn swipe(tab: BrowserTab, along: F64, right: F64, down: F64) -> F64 {
-  (x, y) = touch_slider(tab, along)
-  before = tab.bounding_box(slider).y
-  tab.finger_move(slider, x + right, y + down)
+  scrolled = slide_from(tab, slider, along, right, down)
   tab.finger_up()
   wait(1s)
-  tab.bounding_box(slider).y - before
+  scrolled
 }
 
 test "a swipe up from the slider's track scrolls the page, and leaves the hours and the plan" {
@@ -42,4 +42,43 @@ test "a swipe down leaves more hours than the slider has, and dragging its knob 
   expect swipe(tab, 0.02, 0.0, 250.0) > 200.0 and hours(tab) == "200"
   expect swipe(tab, 0.97, -0.47 * tab.bounding_box(slider).width, 0.0) == 0.0
   expect saved_in(tab).hours_left == 60 and tab.value(slider) == "60"
+}
+
+test "wherever a swipe starts and however it slants, nothing is saved, even while it lasts" {
+  set_time_limit(3m)
+  saved = Rig { hours_left: each(0, 24, 200), set_aside: [12], marked: ["GNC-05"] }
+  var dice = random.new(saved.hours_left)
+  tab = open_phone(saved)
+  knob = 0.03 + 0.94 * F64(min(saved.hours_left, 120)) / 120.0
+  others = ["Hours left on the rig", "Remove the mark from GNC-05", "Bring back T-12", "Start over"]
+  starts = [knob, 0.01, 0.99, dice.float(), dice.float()].map(along => (Text(slider), along))
+    + others.map(control => (Text(control), 0.5))
+  for (control, along) in starts {
+    // The others can be too near the foot of the screen for a swipe down.
+    is_down = control == slider and dice.below(2) == 0
+    down = (40.0 + 200.0 * dice.float()) * if is_down { 1.0 } else { -1.0 }
+    box = tab.bounding_box(control)
+    inward = if box.x + along * box.width < 195.0 { 1.0 } else { -1.0 }
+    _ = slide_from(tab, control, along, inward * 0.9 * dice.float() * down.abs(), down)
+    expect saved_in(tab) == saved and tab.value(slider) == "{min(saved.hours_left, 120)}"
+    if dice.below(3) == 0 { tab.cancel_touch() } else { tab.finger_up() }
+    wait(1s)
+    expect saved_in(tab) == saved and tab.value(slider) == "{min(saved.hours_left, 120)}"
+  }
+}
+
+test "a tap on the track does nothing, and the keys and the mouse work after a tap or a swipe" {
+  tab = open_phone()
+  if each(true, false) { tab.tap(slider) } else { _ = swipe(tab, 0.75, 0.0, -100.0) }
+  expect saved_in(tab) == Rig {} and tab.value(slider) == "24"
+  tab.press_in(slider, "right")
+  expect hours(tab) == "25"
+  tab.click(slider)
+  expect hours(tab) == "60"
+}
+
+test "the plan follows a finger that's still dragging the knob" {
+  tab = open_phone()
+  _ = slide_from(tab, slider, 0.21, 0.29 * tab.bounding_box(slider).width, 5.0)
+  expect saved_in(tab).hours_left == 60 and tab.has_text(css(".forecast"), "of the 60 h left")
 }

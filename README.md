@@ -26,6 +26,7 @@ It's a web page with no server, written in Stet. Stet's pages are experimental, 
 - **A double press acts once.** A second tap or click within half a second, anywhere on the place where a button stood, does nothing to whatever has moved there. Passed and Failed also record once if they stay put, and for two keys. Other buttons that stay put, such as a filter, hear both.
 - **On a slow device,** the half second runs from when the page showed what the first press did. A press a second later acts as usual, unless the page still hadn't shown that.
 - **Typed hours count first.** If a button is pressed before Enter, the hours are saved, and then that button acts, even if they move it or take it out of the plan. A result that no longer fits is refused with the usual message.
+- **Scrolling never changes what's saved.** A finger sets the hours only by dragging the slider sideways, by 16 px or more. A plain tap on its track does nothing. The mouse and the keys set them as on any slider.
 
 ## What's shown
 
@@ -146,6 +147,7 @@ That the records agree about each test is a `where` on `Mission`. Kestrel's are 
 - **Recording:** that the keyboard reaches Passed and Failed for every test, and that they fit a phone.
 - **Double presses:** presses.tests compares two presses, at far and drawn points of each kind of button, with one. site/test/slow_phone.py tries them with the processor slowed. Touch is emulated in both.
 - **A press after typing the hours:** presses.tests compares what each kind of button then saves with the proved commands.
+- **Swipes:** payoff.tests starts slanted ones along the slider and on the plan's other controls, and checks that nothing is saved, even while the finger is down.
 - **The keyboard's focus,** which never passes from one of the plan's commands to another when a row goes. site/test/focus_ring.py checks in pictures that its ring is clear on each kind of button under the top bar, faded or not.
 - **Smaller figures:** the hours that sharing saves, the quickest gain, a module's price, and that an explaining chain is the shortest.
 

@@ -3,6 +3,9 @@ import ./logbook
 import ./marks { share }
 import ./planning { charted_hours }
 
+// A browser has decided whether to scroll by the time that a finger has moved this many pixels.
+const least_drag = 16.0
+
 pub view Payoff() {
   live line = staircase(planning.payoff)
   live x = share(min(logbook.hours_left, charted_hours), charted_hours)
@@ -26,18 +29,37 @@ pub view Payoff() {
       ></span>
       for percent in [0, 50, 100] { <small style.bottom="{percent}%">"{percent}%"</small> }
     </div>
-    <input
-      type="range"
-      aria-label="Slide the hours left"
-      min="0"
-      max={charted_hours}
-      value={logbook.hours_left}
-      on.input={logbook.set_hours(value)}
-    />
+    <Slider/>
     <div class="ticks" aria-hidden="true">
       for hours in 0..=charted_hours by 24 { <small>"{hours} h"</small> }
     </div>
   </div>
+}
+
+// The browser moves the knob to a finger as soon as it lands, though it may only be scrolling. So a
+// finger counts only once it has dragged sideways.
+view Slider() {
+  var start = (0.0, 0.0)
+  var may_be_scrolling = false
+
+  fn follow(x: F64, y: F64) {
+    across = (x - @start.0).abs()
+    if across >= least_drag and across > (y - @start.1).abs() { @may_be_scrolling = false }
+  }
+
+  <input
+    type="range"
+    aria-label="Slide the hours left"
+    min="0"
+    max={charted_hours}
+    value={logbook.hours_left}
+    on.pointerdown={@start = (event.client_x, event.client_y)}
+    on.touchstart={@may_be_scrolling = true}
+    on.pointermove={follow(event.client_x, event.client_y)}
+    on.touchend={@may_be_scrolling = false}
+    on.touchcancel={@may_be_scrolling = false}
+    on.input={if not @may_be_scrolling { logbook.set_hours(value) }}
+  />
 }
 
 // Confidence stays level until there's time for a better plan, so the line rises in steps.

@@ -157,6 +157,45 @@ test "marks that don't all fit never overbook the rig, and a warning names those
   expect shortfall(tab) == ""
 }
 
+fn blocked(tab: BrowserTab) -> List<Text> { tab.texts(css(".blocked li")) }
+
+test "a marked requirement whose test fails gets a warning, whatever the hours" {
+  tab = open_tab("/")
+  mark(tab, "GNC-03")
+  press(tab, "T-07 failed")
+  expect hours(tab) == "20" and pages.planned(tab) == "T-01 T-03 T-11 T-12 T-27"
+  for count in [20, 0] {
+    set_hours(tab, count)
+    expect blocked(tab) == ["GNC-03: T-07 failed, and has no fix yet"] and shortfall(tab) == ""
+    expect tab.is_visible("No number of hours would prove this marked requirement.")
+  }
+
+  press(tab, "Take back T-07 failed on build 12")
+  expect hours(tab) == "4" and tab.count(css(".blocked")) == 0
+  expect shortfall(tab).starts_with("The marked requirements need 10 h")
+}
+
+test "beside a mark that reruns can't prove, the hours are said to be for the others" {
+  tab = pages.open_with(Rig { hours_left: 9, marked: ["GNC-03", "PWR-03"] })
+  warning: List<Text> = ["PWR-03: T-16 failed, and has no fix yet"]
+  expect pages.planned(tab) == "T-03 T-15 T-17" and blocked(tab) == warning
+  expect shortfall(tab)
+    == "The other marked requirements need 10 h of reruns, but the rig has 9 h left. "
+      + "This plan leaves out GNC-03."
+  set_hours(tab, 10)
+  expect pages.planned(tab) == "T-02 T-07" and blocked(tab) == warning and shortfall(tab) == ""
+}
+
+test "the warning gives each mark's reason, and leaves out those that are proven or out of view" {
+  tab = pages.open_with(Rig { marked: ["PLD-02", "THM-06", "PLD-01"] })
+  press(tab, "Plan without T-31")
+  expect plan(tab) == usual and shortfall(tab) == ""
+  expect blocked(tab) == ["THM-06: No test has been written", "PLD-02: T-31 is set aside"]
+  expect tab.is_visible("No number of hours would prove these marked requirements.")
+  press(tab, "Guidance")
+  expect tab.count(css(".blocked, .shortfall")) == 0
+}
+
 // Payload holds 8 of 18 points. PLD-02 and PLD-06 each win 3 in 3 hours, PLD-04 wins 3 in 7, and
 // PLD-08 then wins 1 in 5.
 test "the curve steps down where a mark first fits, and the offer looks past that" {

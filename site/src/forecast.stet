@@ -173,6 +173,29 @@ pub fn Forecaster.forecast(self, hours: Size) -> Forecast {
   Forecast { proposal, now: @now, after: @now.plus(proposal.points), left_over }
 }
 
+// The marked requirements to warn of. Those that go first lack only hours.
+pub fn Forecaster.missed_marks(self, hours: Size) -> List<Prospect> {
+  spec plan = @forecast(hours).proposal.tests
+
+  // Every marked requirement in view is proven, or would be by the plan, or is named here.
+  claim result.map(it => it.requirement) == @question.in_view().filter(it => {
+    @question.marked.has(it.id) and not @question.is_proven_after(it, plan)
+  })
+
+  // The hours are blamed exactly when reruns could prove it.
+  claim every it in result {
+    if it.goes_first {
+      @question.allows_all(it.needs()) and @question.is_proven_after(it.requirement, it.needs())
+    } else {
+      every rival: List<Test> {
+        not (@question.allows_all(rival) and @question.is_proven_after(it.requirement, rival))
+      }
+    }
+  }
+
+  @forecast(hours).left_over.filter(it => it.goes_first)
+}
+
 // The hours that it takes to prove every marked requirement in view that reruns can.
 pub fn Forecaster.hours_for_marks(self) -> Int { reruns.hours_for_first(@planner.prospects) }
 

@@ -47,7 +47,7 @@ pub view MarkedList() {
 
 // The plan never overbooks the rig, so the board has to be told when that costs it a mark.
 pub view Shortfall() {
-  live left_out = planning.left_over.filter(it => it.goes_first).map(it => it.requirement.id)
+  live left_out = planning.missed_marks.map(it => it.requirement.id)
 
   if not @left_out.is_empty() {
     <p class="shortfall alert warning" role="status">

@@ -44,7 +44,12 @@ pub view PlanPanel() {
 view HoursLeft() {
   <label class="hours-field">
     "Hours left on the rig"
-    <input inputmode="numeric" value="{logbook.hours_left}" on.mount={presses.keep_focus_until_click(element)} on.change={enter_hours(value)}/>
+    <input
+      inputmode="numeric"
+      value="{logbook.hours_left}"
+      on.mount={presses.keep_focus_until_click(element)}
+      on.change={enter_hours(value)}
+    />
   </label>
   <p class="next-step">{describe_next_step()}</p>
 }

@@ -21,6 +21,7 @@ pub live proposal = @shown.proposal
 pub live confidence_now = @shown.now
 pub live confidence_after = @shown.after
 pub live left_over = @shown.left_over
+pub live missed_marks = @forecaster.missed_marks(logbook.hours_left)
 pub live hours_for_marks = @forecaster.hours_for_marks()
 pub live next_step = @forecaster.next_step(logbook.hours_left, rig.most_hours)
 

@@ -182,10 +182,12 @@ fn Account.expect_on(self, tab: BrowserTab) {
     == due.left_over.map(it => it.requirement.id).sorted()
 
   expect tab.texts(css(".marked button")).map(it => Text(it[..6])).sorted() == @marked.sorted()
-  warning = tab.texts(css(".shortfall")).join("")
-  short = due.left_over.filter(it => @marked.has(it.requirement.id) and not it.needs().is_empty())
-  expect records.requirements.filter(it => warning.contains(it.id))
-    == short.map(it => it.requirement)
+  missed = due.left_over.filter(it => @marked.has(it.requirement.id))
+  for (selector, lacks_hours) in [(".shortfall", true), (".blocked", false)] {
+    warning = tab.texts(css(selector)).join("")
+    expect records.requirements.filter(it => warning.contains(it.id))
+      == missed.filter(it => it.needs().is_empty() != lacks_hours).map(it => it.requirement)
+  }
 }
 
 fn play(steps: [Step]) {

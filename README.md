@@ -39,11 +39,12 @@ It's a web page with no server, written in Stet. Stet's pages are experimental, 
 
 - **The plan** takes the reruns that the marked requirements need first, and spends the rest of the hours by points. The forecast, the curve and the offer of more hours all follow that plan. Any number of requirements can be marked.
 - **A mark holds for every build.** On a proven requirement it asks for no reruns, and stays in case that one goes stale.
-- **A mark has no effect** on a requirement that the filter leaves out, that has no tests, or that needs a test which awaits a fix or is set aside. One that reruns can't prove is listed as still unproven, with its usual reason.
+- **A mark changes no plan** if the filter leaves its requirement out, or if that has no tests, or needs a test which awaits a fix or is set aside.
+- **Every marked requirement in view** is proven, or would be by the plan, or is named in a warning under Reruns, even if the plan is empty. One warning names those that reruns can't prove, each with its usual reason. The other names those that lack hours, and if both show, it says that its hours are for the other marks.
 - **Marks are kept** as set-aside tests are: after a reload, between tabs, and as far as they can be read from damaged text. Text that was saved before there were marks opens with none, and with no notice.
 - **What never happens.** A mark never changes a status, the confidence now, a requirement's points or the cost of a new build. With nothing marked, the plan goes by points alone. No other plan that fits and proves the same marked requirements restores more points, or as many in less time.
 
-The ticket leaves these open, and the owner hasn't yet seen the answers.
+The owner has accepted these answers.
 
 - **What if the marked requirements don't all fit?** The plan still fits the hours, as the brief demands. It proves those marked ones that hold the most points between them, whatever order they were marked in, and spends what's left as usual. It books no test for the sake of one that it can't finish. A warning names those that are left out, and the hours that all of them need.
 - **Can more hours lower the forecast?** Yes. The curve can step down where a marked requirement first fits, and displaces others. The hours that are offered are still the fewest whose plan ends higher than the present one.
@@ -105,6 +106,7 @@ A requirement is *in view* if the filter keeps it. *Other reruns* are any that f
 | No other reruns win more points for the marked requirements in view. So if there's time for all those that reruns can prove, the plan proves them all. If there isn't, it may leave out one that would fit by itself. | forecast.stet, promises.stet |
 | No other reruns that prove the same marked requirements restore more points in view, or as many in less time. So with nothing marked, no plan is better. | forecast.stet, promises.stet |
 | A mark never changes the confidence now. It changes no plan if its requirement is proven, is filtered out or can't be proven by reruns. | promises.stet |
+| The marks to warn of are exactly those on requirements in view that aren't proven, and wouldn't be by the plan. The hours are blamed for one exactly when reruns could prove it. | forecast.stet |
 | The offer of more hours is the fewest whose plan would restore more points, which may not be the fewest that would prove a marked requirement. There's no offer only if no plan for up to 999 hours would restore more. With nothing marked, no choice of tests that can be proposed would do so sooner. | forecast.stet |
 | The plan names exactly the requirements that it would prove, and those that it would leave. | forecast.stet |
 | The rig has time to record every proposed rerun, and once they have all passed, the confidence is exactly what was forecast. | rehearsal.stet |
@@ -139,7 +141,7 @@ That the records agree about each test is a `where` on `Mission`. Kestrel's are 
 
 - **The state that feeds the rules.** planning.tests plays random sessions, keeps its own account of the added builds, the chosen one, filters, set-aside tests, marks, results and hours, and after each step compares the page with what the proved rules give for that account. It also passes whatever is proposed next, as the page plans again, and ends at the first forecast.
 - **The plan's list.** That the forecast counts each rerun once and adds up their hours is proved, but that the list shows them all is only tested. rerun_table.tests compares it with drawn plans of up to all 36 tests, in every order, on a laptop and a phone.
-- **Marks:** the warning and its hours, that the curve follows the plan, and that the switch and the list fit a phone and work by keyboard. forecast.tests compares the plan, the offer and the warning's hours with trying every set of tests. It also checks that with nothing marked, ties on Kestrel's builds are broken as the search breaks them by points alone.
+- **Marks:** that the warnings show what's proved above, the hours that they give, that the curve follows the plan, and that the switch and the list fit a phone and work by keyboard. forecast.tests compares the plan, the offer and the warning's hours with trying every set of tests. It also checks that with nothing marked, ties on Kestrel's builds are broken as the search breaks them by points alone.
 - **All that the page draws and says.** The other page tests compare it with figures that were worked out separately.
 - **Storage:** two tabs, reloads, storage that is full, which parts of damaged text are kept, and that the rest are named and shown in the notice.
 - **Added builds:** the form's limits and messages, that it sends the cost that it shows, the date, that a yes or a result is sent for the build that was on the screen, and where a tab goes when its build is withdrawn.

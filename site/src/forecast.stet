@@ -173,7 +173,19 @@ pub fn Forecaster.forecast(self, hours: Size) -> Forecast {
   Forecast { proposal, now: @now, after: @now.plus(proposal.points), left_over }
 }
 
-// The marked requirements to warn of. Those that go first lack only hours.
+// The hours are blamed, by `goes_first`, exactly when reruns could prove the requirement.
+spec fn is_blamed_truly(question: Question, missed: Prospect) -> Bool {
+  if missed.goes_first {
+    question.allows_all(missed.needs())
+      and question.is_proven_after(missed.requirement, missed.needs())
+  } else {
+    every rival: List<Test> {
+      not (question.allows_all(rival) and question.is_proven_after(missed.requirement, rival))
+    }
+  }
+}
+
+// The marked requirements to warn of.
 pub fn Forecaster.missed_marks(self, hours: Size) -> List<Prospect> {
   spec plan = @forecast(hours).proposal.tests
 
@@ -182,18 +194,24 @@ pub fn Forecaster.missed_marks(self, hours: Size) -> List<Prospect> {
     @question.marked.has(it.id) and not @question.is_proven_after(it, plan)
   })
 
-  // The hours are blamed exactly when reruns could prove it.
-  claim every it in result {
-    if it.goes_first {
-      @question.allows_all(it.needs()) and @question.is_proven_after(it.requirement, it.needs())
-    } else {
-      every rival: List<Test> {
-        not (@question.allows_all(rival) and @question.is_proven_after(it.requirement, rival))
-      }
-    }
-  }
+  claim every it in result { is_blamed_truly(@question, it) }
 
-  @forecast(hours).left_over.filter(it => it.goes_first)
+  left_over = @forecast(hours).left_over
+  proof filter_by_part(
+    left_over,
+    it => it.requirement,
+    it => @question.marked.has(it.requirement.id),
+    it => @question.marked.has(it.id),
+  )
+  proof filters_combine(
+    @question.in_view(),
+    it => not @question.is_proven_after(it, plan),
+    it => @question.marked.has(it.id),
+    it => @question.marked.has(it.id) and not @question.is_proven_after(it, plan),
+  )
+  missed = left_over.filter(it => @question.marked.has(it.requirement.id))
+  prove every it in missed { is_blamed_truly(@question, it) } by { blame_is_true(@question, it) }
+  missed
 }
 
 // The hours that it takes to prove every marked requirement in view that reruns can.

@@ -3,10 +3,10 @@ import icons { Icon }
 import ./logbook
 import ./marks { RequirementLinks }
 import ./planning
-import ./reruns { Outlook }
+import ./wording
 
 pub view LeftOver() {
-  live by_reason = planning.left_over.group_by(prospect => reason(prospect.outlook))
+  live by_reason = planning.left_over.group_by(prospect => wording.of_outlook(prospect.outlook))
   live set_aside = logbook.records.tests.filter(test => logbook.set_aside.has(test.number))
 
   if not @by_reason.is_empty() {
@@ -34,15 +34,5 @@ pub view LeftOver() {
         </button>
       }
     </div>
-  }
-}
-
-fn reason(outlook: Outlook) -> Text {
-  match outlook {
-    :proven => "Already proven"
-    :restorable(_) => "More hours are needed"
-    :has_no_tests => "No test has been written"
-    :needs_fix(test) => "{test.id()} failed, and has no fix yet"
-    :set_aside(test) => "{test.id()} is set aside"
   }
 }

@@ -5,4 +5,6 @@
 /* A long title wraps, so that its button stays whole on a phone. */
 .marked button { max-width: 100%; height: auto; text-align: start; white-space: normal }
 
-.shortfall { display: block; margin: 0 }
+.blocked, .shortfall { display: block; margin: 0 }
+.blocked p, .blocked li { margin: 0 }
+.blocked ul { margin: 0.25rem 0 0 }

@@ -1,5 +1,5 @@
 // The switch that marks a requirement as "Must prove", the list of those that are marked, and the
-// warning that they don't all fit.
+// warnings of those that the plan won't prove.
 import icons { Icon }
 import ./logbook
 import ./mission { Requirement }
@@ -45,13 +45,29 @@ pub view MarkedList() {
   }
 }
 
-// The plan never overbooks the rig, so the board has to be told when that costs it a mark.
-pub view Shortfall() {
-  live left_out = planning.missed_marks.map(it => it.requirement.id)
+pub view MissedMarks() {
+  live blocked = planning.missed_marks.filter(it => not it.goes_first)
+  live left_out = planning.missed_marks.filter(it => it.goes_first).map(it => it.requirement.id)
 
+  if not @blocked.is_empty() {
+    <div class="blocked alert warning" role="status">
+      <p>
+        "No number of hours would prove "
+        if @blocked.size == 1 { "this marked requirement." } else { "these marked requirements." }
+      </p>
+      <ul>
+        for it in @blocked key it.requirement.id {
+          <li><b>{it.requirement.id}</b>": {wording.of_outlook(it.outlook)}"</li>
+        }
+      </ul>
+    </div>
+  }
+
+  // The plan never overbooks the rig, so the board has to be told when that costs it a mark.
   if not @left_out.is_empty() {
     <p class="shortfall alert warning" role="status">
-      "The marked requirements need {planning.hours_for_marks} h of reruns, but the rig has "
+      if @blocked.is_empty() { "The marked " } else { "The other marked " }
+      "requirements need {planning.hours_for_marks} h of reruns, but the rig has "
       "{logbook.hours_left} h left. This plan leaves out {wording.listed(@left_out)}."
     </p>
   }

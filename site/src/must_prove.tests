@@ -149,7 +149,7 @@ test "marks that don't all fit never overbook the rig, and a warning names those
     set_hours(tab, count)
     expect plan(tab) == reruns and reason_for(tab, "GNC-03") == "More hours are needed"
     expect shortfall(tab)
-      == "The marked requirements need 15 h of reruns, but the rig has "
+      == "The other marked requirements need 15 h of reruns, but the rig has "
         + "{count} h left. This plan leaves out {left_out}."
   }
 

@@ -5,7 +5,7 @@ import widgets/toasts
 import ./left_over { LeftOver }
 import ./logbook
 import ./marks { share }
-import ./must_prove { MarkedList, Shortfall }
+import ./must_prove { MarkedList, MissedMarks }
 import ./payoff { Payoff }
 import ./planning
 import ./presses
@@ -33,7 +33,7 @@ pub view PlanPanel() {
       <div class="hours"><HoursLeft/><Payoff/></div>
       <div class="stack"><Forecast proposal={planning.proposal}/></div>
     </div>
-    <Shortfall/>
+    <MissedMarks/>
     if not planning.proposal.tests.is_empty() { <RerunTable/> }
     <MarkedList/>
     <LeftOver/>

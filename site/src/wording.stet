@@ -1,6 +1,7 @@
 // Sentences that more than one part of the page uses.
 import ./evidence { Evidence }
 import ./mission { Run }
+import ./reruns { Outlook }
 
 // A test can miss hundreds of changes, which would bury the plan. Its evidence sheet has them all.
 const most_named = 5
@@ -21,6 +22,16 @@ pub fn history_of(found: Evidence) -> Text {
 
 pub fn of_run(run: Run) -> Text {
   "{mission.test_id(run.test)} {run.outcome.name} on build {run.build}"
+}
+
+pub fn of_outlook(outlook: Outlook) -> Text {
+  match outlook {
+    :proven => "Already proven"
+    :restorable(_) => "More hours are needed"
+    :has_no_tests => "No test has been written"
+    :needs_fix(test) => "{test.id()} failed, and has no fix yet"
+    :set_aside(test) => "{test.id()} is set aside"
+  }
 }
 
 pub fn listed(names: [Text]) -> Text {

@@ -72,6 +72,21 @@ proof fn planner_counts_truly(question: Question, prospects: [Prospect], passes:
   }
 }
 
+proof fn blame_is_true(question: Question, prospect: Prospect) {
+  require is_sound(question, prospect) and prospect.outlook is not :proven
+  require question.mission.requirements.has(prospect.requirement)
+  require question.marked.has(prospect.requirement.id)
+  claim is_blamed_truly(question, prospect)
+
+  prove every rival: List<Test> {
+    if question.allows_all(rival) {
+      question.is_proven_after(prospect.requirement, rival) == prospect.is_restored_by(rival)
+    }
+  } by {
+    outlook_comes_true(question, prospect, rival)
+  }
+}
+
 proof fn verdicts_count_truly(question: Question, verdicts: [Verdict]) {
   require verdicts.map(it => it.requirement) == question.in_view()
   require every it in verdicts {
@@ -94,5 +109,19 @@ proof fn filter_by_part<T: Exact>(
 
   if items.size > 0 {
     filter_by_part(items[..items.size - 1], part, keeps_item, keeps_part)
+  }
+}
+
+proof fn filters_combine<T: Exact>(
+  items: [T],
+  first: fn(T) -> Bool,
+  second: fn(T) -> Bool,
+  both: fn(T) -> Bool,
+) {
+  require every item in items { both(item) == (first(item) and second(item)) }
+  claim items.filter(first).filter(second) == items.filter(both)
+
+  if items.size > 0 {
+    filters_combine(items[..items.size - 1], first, second, both)
   }
 }

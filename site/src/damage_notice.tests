@@ -151,3 +151,35 @@ test "a result that went with a damaged build doesn't come back on a new one wit
     tab.reload()
   }
 }
+
+fn open_on(text: Str) -> BrowserTab {
+  tab = open_tab("/")
+  tab.store(:local, "rig", text)
+  tab.reload()
+  tab
+}
+
+test "a result and a set-aside test that Kestrel doesn't have are left out, and shown" {
+  unknown = `{"run":{"test":94,"build":12,"outcome":"failed"},"hours":2}`
+  known = `{"run":{"test":4,"build":12,"outcome":"failed"},"hours":2}`
+  tab = open_on("\{\"hours_left\":22,\"set_aside\":[94],\"results\":[{unknown},{known}]}")
+  expect hours(tab) == "22" and standing(tab) == "12: 18 22 5 3"
+  expect tab.texts(css(".entry")) == ["T-04 failed on build 12"]
+  expect tab.texts(css(".damage code")) == ["94", unknown]
+  expect tab.texts(css(".damage li span")) == [
+    "The set-aside T-94 is left out, since Kestrel has no such test. "
+      + "The one that was meant may be proposed again.",
+    "“T-94 failed on build 12” is left out, since Kestrel has no such test. "
+      + "If it was a failure, the statuses may look too good.",
+  ]
+}
+
+test "marks under a damaged name are shown in a notice, and text without them gets none" {
+  field = `"markd":[ "GNC-03"]`
+  has_field = each(true, false)
+  tab = open_on(
+    `{"hours_left":30,"set_aside":[],"results":[]` + if has_field { ",{field}}" } else { "}" }
+  )
+  expect hours(tab) == "30" and tab.count(css(".marked")) == 0
+  expect tab.texts(css(".damage code")) == if has_field { ["\{{field}}"] } else { [] }
+}

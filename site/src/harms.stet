@@ -1,6 +1,7 @@
 // What must never happen to a release board, put without the words of the rules.
 import ./evidence
 import ./focus { Focus }
+import ./kestrel
 import ./mission { Build, Change, Mission, Requirement, Run, Test }
 import ./modules
 import ./reruns
@@ -74,6 +75,15 @@ pub proof fn results_stay_with_their_builds(logbook: Rig, recorded: Result) {
   claim 1 <= recorded.run.build <= logbook.latest()
   claim every build in logbook.builds {
     if build.number == recorded.run.build { recorded.stamp == build.stamp }
+  }
+}
+
+// The board is never shown a result, or told that it's planning without a test, that counts for none
+// of Kestrel's tests.
+pub proof fn saved_tests_are_real(logbook: Rig) {
+  require logbook.is_sound()
+  claim every number in logbook.set_aside + logbook.results.map(it => it.run.test) {
+    any test in kestrel.records.tests { test.number == number }
   }
 }
 

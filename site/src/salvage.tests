@@ -242,3 +242,48 @@ test "text from before there were marks gets no notice, even if it names a requi
   text = json.encode(saved).replace(`,"marked":[]`, "")
   expect text != json.encode(saved) and read_rig(text) == saved
 }
+
+const saved_names: List<Text> = ["hours_left", "set_aside", "results", "unread", "builds", "marked"]
+
+const odd_values: List<Text> = [
+  "null",
+  "0",
+  `""`,
+  "[]",
+  `[ "GNC-03"]`,
+  `["GNX-03","PWR-01"]`,
+  `{"results":[],"results":[]}`,
+  "[".repeat(500) + "]".repeat(500),
+]
+
+// The field goes anywhere among those that one of the releases saved.
+test "a field that no release has saved is always shown, and costs nothing else" (
+  name: Text,
+  value_at: Size,
+  place: Size,
+  release: Size,
+) {
+  if saved_names.has(name) { return }
+  full = Rig {
+    ..with_three_builds(),
+    set_aside: [3],
+    marked: ["GNC-03"],
+    results: [json.decode<Result>(sound)],
+  }
+
+  fields = json.decode<Map<Text, RawJson>>(json.encode(full))
+  var members = saved_names[..3 + release % 4].map(it => "\"{it}\":{fields[it].text()}")
+  before = read_rig("\{{members.join(",")}}")
+  expect before.unread.is_empty() and before.results == full.results
+
+  stray = "{json.quote(name)}:{odd_values[value_at % odd_values.size]}"
+  members.insert(place % (members.size + 1), stray)
+  found = read_rig("\{{members.join(",")}}")
+  expect Rig { ..found, unread: [] } == before and found.unread.any(it => it.text.contains(stray))
+}
+
+test "text that repeats a field gets a notice that shows it" {
+  extra = each(`"hours_left":5`, `"markd":[1],"markd":[2]`)
+  found = read_rig("\{\"hours_left\":5,\"set_aside\":[],\"results\":[{sound}],{extra}}")
+  expect found.unread.any(it => it.text.contains(extra))
+}

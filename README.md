@@ -72,7 +72,7 @@ The owner has accepted these answers.
 - **How is time counted?** There's one rig, booked in whole hours up to 999. A recorded run spends its hours whether it passes or fails, and counts for the chosen build. Taking it back returns them, as far as 999. If they don't fit, nothing is recorded. A test that's set aside can be recorded, and stays set aside.
 - **When are two tests the same?** When they have the same number, whatever their titles. Records are refused if they give one number two lengths or two lists of modules, name a test that isn't listed, or name it twice for one requirement.
 - **Do results outlast a crash?** They're in the browser's local storage, so a browser that's killed can lose the last minute of saves.
-- **What if the saved text is damaged?** Every result, mark and set-aside test that can still be read is kept, and so are the hours. A notice shows the rest in full until it's dismissed, which erases it. Hours that are missing or can't be read go back to 24, and text that isn't JSON at all costs everything. There's no notice for damage that turns one number into another, even a test that Kestrel doesn't have, or for a missing list of earlier notices, which the first release didn't save.
+- **What if the saved text is damaged?** Every result, mark and set-aside test that can still be read is kept, and so are the hours. A notice shows the rest in full until it's dismissed, which erases it. A result or a set-aside test with a number that Kestrel doesn't have is damage, and the hours stay as saved. So is a top-level field with a name that no release has saved. Hours that are missing or can't be read go back to 24. Text that isn't JSON at all, or that repeats a top-level field, costs everything, with a notice. There's no notice for damage that turns one valid number into another, such as T-04 into T-05, or for a missing list of earlier notices, which the first release didn't save.
 - **What is a character of a title?** A Unicode code point. So é or a plain emoji counts once, and a flag twice.
 - **What if a build's cost changes unseen,** as in a tab that was asleep while another saved? The build isn't added. The form shows the new cost, and can be sent again.
 - **Does a tab follow a build that another tab adds?** It lists the build, but stays on the one that it had chosen, so that a result doesn't land on the wrong one.
@@ -112,12 +112,12 @@ A requirement is *in view* if the filter keeps it. *Other reruns* are any that f
 | The rig has time to record every proposed rerun, and once they have all passed, the confidence is exactly what was forecast. | rehearsal.stet |
 | Reruns are ruled out for a requirement only if it has no tests, or needs one that awaits a fix or is set aside. | reruns.stet |
 | If the tests that a requirement is said to need all pass, it becomes proven. | harms.stet |
-| The command to record a result is accepted exactly when its hours fit and its build still exists, and spends just those hours. Taking it back removes just that result, and returns just its hours, as far as 999. | rig.stet |
+| The command to record a result is accepted exactly when its test is Kestrel's, its hours fit and its build still exists, and spends just those hours. Taking it back removes just that result, and returns just its hours, as far as 999. | rig.stet |
 | A build is added only at its true cost. That names exactly the proven requirements that turn stale, the hours of their tests that need a rerun, each counted once, and the tests that no longer await a fix. | cost.stet, next_build.stet, rehearsal.stet |
 | An added build has the statuses of the one before it, except that proven may turn stale. So it proves nothing and clears no failure. | next_build.stet, rehearsal.stet |
 | Adding or withdrawing a build changes no status on an earlier build, and no plan there, for any filter, set-aside tests, marks and hours. | next_build.stet, rehearsal.stet |
 | An added build takes the next number, and its changes the next numbers in order. Only the latest can be withdrawn. | rig.stet, builds.stet |
-| After any command, and whatever text was saved, each result is for a build that exists, and never for a withdrawn one that had its number. Each mark is on one of Kestrel's requirements. | rig.stet, salvage.stet, harms.stet |
+| After any command, and whatever text was saved, each result is for a build that exists, and never for a withdrawn one that had its number. Each result and set-aside test is for one of Kestrel's tests, and each mark is on one of its requirements. | rig.stet, salvage.stet, harms.stet |
 | The text that the page saves is read back unchanged. Text that can't be read as a whole always leaves a notice to show. | salvage.stet |
 | Each command changes only the saved parts that it's about, and erases only the result, the set-aside test, the mark, the notices or the build that it names. So a mark leaves alone the results and builds, from which statuses and costs are worked out. | rig.stet |
 | The page saves only to apply a command or to start over. It starts over, or withdraws a build, only after a yes to a question. | app.stet |
@@ -127,7 +127,7 @@ A requirement is *in view* if the filter keeps it. *Other reruns* are any that f
 - Finding dependencies, judging a status and filtering are proved to end without a panic, and planning is proved to end. The search's sums of hours and points, the extra weight that it gives to marks, and the percentage, are checked for overflow at run time. No proof covers running out of memory, or says how long a call takes.
 - The proofs start from the values that the rules are given. That the page gives them the board's current choices, and draws their answers, is only tested.
 - No proof says that a click is heard, or that the browser keeps what's saved. A crash or two tabs saving at once can lose a result.
-- Damage that leaves the text readable is outside the proof about notices. That missing hours, results or set-aside tests get a notice is only tested. A changed number, or a list of builds or marks that has been cut out whole, may get none.
+- Damage that leaves the text readable is outside the proof about notices. That missing hours, results or set-aside tests get a notice is only tested, and so is the notice for an unknown field. A number that has become another valid one, or a list of builds or marks that has been cut out whole, may get none.
 - The proofs take names as they're written. A change to a misspelled module would reach no test, and an id that two requirements share would have two statuses. kestrel.tests checks that Kestrel has neither.
 - A build's stamp is a random UUID, which tells it from a withdrawn one with its number. That no two are the same is assumed.
 - The proofs don't say that the form accepts a good build and refuses a bad one, or that a build with no results can be withdrawn. Those are only tested.

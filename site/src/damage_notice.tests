@@ -78,8 +78,10 @@ test "a failure doesn't vanish without a word when the name of its list is damag
   saved = tab.stored(:local, "rig") else panic("the result was saved")
   tab.store(:local, "rig", saved.replace("results", "resalts"))
   tab.reload()
-  expect tab.texts(css(".damage li span"))
-    == ["A result is left out. If it was a failure, the statuses may look too good."]
+  expect tab.texts(css(".damage li span")) == [
+    "A part with an unknown name is left out. It may have held results, builds or marks.",
+    "A result is left out. If it was a failure, the statuses may look too good.",
+  ]
   expect tab.has_text(css(".damage code"), `{"test":3,"build":12,"outcome":"failed"}`)
   expect tab.value("Hours left on the rig") == "21"
 }

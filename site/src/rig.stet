@@ -18,7 +18,7 @@ pub Result is Json
 
 pub fn Result.build(self) -> BuildId { BuildId { number: @run.build, stamp: @stamp } }
 
-pub type Part = hours | set_aside | results | notices | everything | builds | marks
+pub type Part = hours | set_aside | results | notices | everything | builds | marks | unknown
 
 // A piece of saved text that couldn't be read, and the part of the rig that it stood for.
 pub data Unread { part: Part, text: Text }
@@ -59,11 +59,14 @@ pub fn Rig.results_on(self, build: BuildId) -> Int { @results.count(it => it.bui
 
 pub fn is_requirement(id: Text) -> Bool { kestrel.records.requirements.any(it => it.id == id) }
 
+pub fn is_test(number: Int) -> Bool { kestrel.records.tests.any(it => it.number == number) }
+
 // Each added build follows the one before it, each result is for a build that's still there, and
-// each mark is on one of Kestrel's requirements.
+// each test or requirement that's named is one of Kestrel's.
 pub fn Rig.is_sound(self) -> Bool {
   builds.are_in_order(@builds)
-    and @results.all(it => @has_build(it.build()))
+    and @results.all(it => @has_build(it.build()) and is_test(it.run.test))
+    and @set_aside.all(is_test)
     and @marked.all(is_requirement)
 }
 
@@ -168,7 +171,8 @@ pub fn Rig.apply(edit self, command: Command) -> Bool {
     :set_hours(hours) => identical(self, Rig { ..before, hours_left: hours })
     :put_aside(test) => identical(self, Rig { ..before, set_aside: @set_aside })
       and every number: Int {
-        @set_aside.has(number) == (before.set_aside.has(number) or number == test.number)
+        @set_aside.has(number)
+          == (before.set_aside.has(number) or (result and number == test.number))
       }
     :bring_back(test) => identical(self, Rig { ..before, set_aside: @set_aside })
       and every number: Int {
@@ -211,7 +215,9 @@ pub fn Rig.apply(edit self, command: Command) -> Bool {
 
   claim result == match command {
     :mark(id) => is_requirement(id)
-    :record(test, build, _) => test.hours <= before.hours_left and before.has_build(build)
+    :put_aside(test) => is_test(test.number)
+    :record(test, build, _) =>
+      is_test(test.number) and test.hours <= before.hours_left and before.has_build(build)
     :add_build(order) => before.can_add(order)
     :withdraw(build) => before.can_withdraw(build)
     else => true
@@ -221,14 +227,17 @@ pub fn Rig.apply(edit self, command: Command) -> Bool {
 
   match command {
     :set_hours(hours) => @hours_left = hours
-    :put_aside(test) => @set_aside.push_unique(test.number)
+    :put_aside(test) => {
+      if not is_test(test.number) { return false }
+      @set_aside.push_unique(test.number)
+    }
     :bring_back(test) => @set_aside.retain(number => number != test.number)
     :mark(id) => {
       if not is_requirement(id) { return false }
       @marked.push_unique(id)
     }
     :unmark(id) => @marked.retain(it => it != id)
-    :record(test, build, outcome) => return @record(test, build, outcome)
+    :record(test, build, outcome) => return is_test(test.number) and @record(test, build, outcome)
     :take_back(taken, shown_at) => @take_back(taken, shown_at)
     :dismiss(seen) => @unread.retain(unread => not seen.has(unread))
     :add_build(order) => {

@@ -102,3 +102,10 @@ test "a requirement is marked once, however often it's asked, and only Kestrel's
     expect rig.apply(:unmark("GNC-03")) and rig == Rig { marked: ["THM-06"] }
   }
 }
+
+test "only one of Kestrel's tests can be recorded or set aside" {
+  var rig = Rig {}
+  stranger = Test { ..flight, number: each(0, 37) }
+  expect not rig.apply(:record(stranger, own, :failed)) and not rig.apply(:put_aside(stranger))
+  expect rig == Rig {}
+}

@@ -9,15 +9,18 @@ pub fn read_rig(text: Str) -> Rig {
   // Text that isn't a Rig always gets a notice.
   claim if result.unread.is_empty() { json.try_decode<Rig>(text) == result }
 
-  // Whatever the text, the builds keep the rules, no result is left without its build, and no mark
-  // is left without its requirement.
+  // Whatever the text, the builds keep the rules, no result is left without its build, and every
+  // test and requirement is Kestrel's.
   claim result.is_sound()
 
   // Text can be a Rig and still have lost a field, since each has a default.
   whole = read_sound(text)
   if whole is some(saved) and json.encode(saved) == text { return saved }
-  if read_damaged(text) is some(remains) { return remains }
-  whole else Rig { unread: [Unread { part: :everything, text }] }
+
+  // Text that repeats a field can't be taken apart, and so costs everything too.
+  nothing = Rig { unread: [Unread { part: :everything, text }] }
+  fields = json.try_decode<Fields>(text) else return nothing
+  read_damaged(fields, text) else whole else nothing
 }
 
 // Whatever the page saved is read back unchanged. Every command keeps a rig sound.
@@ -31,19 +34,26 @@ fn read_sound(text: Str) -> Rig? {
   if saved.is_sound() { saved } else { none }
 }
 
-// Returns none unless the text has fields, and some of them are damaged or missing.
-fn read_damaged(text: Str) -> Rig? {
+// Returns none unless some of the text's fields are damaged, missing or unknown.
+fn read_damaged(fields: Fields, text: Str) -> Rig? {
   claim if result is some(remains) { remains.is_sound() }
 
-  fields = try json.try_decode<Fields>(text)
   var unread = List<Unread>()
   hours_left = read_hours(fields.hours_left, edit unread)
-  set_aside = read_list<Int>(fields.set_aside, :set_aside, edit unread, _ => true)
+  set_aside = read_list<Int>(fields.set_aside, :set_aside, edit unread, rig.is_test)
   added = read_builds(fields.builds, edit unread)
-  results =
-    read_list<Result>(fields.results, :results, edit unread, it => builds.exists(added, it.build()))
+  results = read_list<Result>(
+    fields.results,
+    :results,
+    edit unread,
+    it => builds.exists(added, it.build()) and rig.is_test(it.run.test),
+  )
   marked = read_list<Text>(fields.marked, :marks, edit unread, rig.is_requirement)
   earlier = read_list<Unread>(fields.unread, :notices, edit unread, _ => true)
+
+  // No release has saved any other field, so one with another name may have been any of these.
+  strays = json.encode(Fields { rest: fields.rest })
+  if strays != "\{}" { unread.push(Unread { part: :unknown, text: strays }) }
 
   // Every release has saved these three. One that's missing may be there under a damaged name, so
   // its notice has the whole text.
@@ -51,7 +61,8 @@ fn read_damaged(text: Str) -> Rig? {
   if fields.set_aside is none { unread.push(Unread { part: :set_aside, text }) }
   if fields.results is none { unread.push(Unread { part: :results, text }) }
 
-  // Earlier releases saved no builds, so their list is missed only if a change is there without it.
+  // Earlier releases saved no builds, so they're named as lost only if a change is there without
+  // their list.
   if fields.builds is none and text.contains(`"touches":`) {
     unread.push(Unread { part: :builds, text })
   }
@@ -66,7 +77,7 @@ fn read_damaged(text: Str) -> Rig? {
   Rig { hours_left, set_aside, results, unread: earlier + unread, builds: added, marked }
 }
 
-// A Rig's fields, whatever they hold.
+// A Rig's fields, whatever they hold, and any others.
 data Fields is Json {
   hours_left: RawJson? = none,
   set_aside: RawJson? = none,
@@ -74,6 +85,7 @@ data Fields is Json {
   unread: RawJson? = none,
   builds: RawJson? = none,
   marked: RawJson? = none,
+  rest: json.Unknown = json.Unknown.empty(),
 }
 
 fn read_hours(field: RawJson?, edit unread: List<Unread>) -> Hours {

@@ -16,9 +16,10 @@ table damaged(damage: Damage) -> Str {
   :list       => "[]"
 }
 
-// A result for one of Kestrel's own builds, which are always there.
+// A result for one of Kestrel's own tests and builds, which are always there.
+type OwnTest = Int where 1 <= it <= 36
 type OwnBuild = Int where 1 <= it <= 12
-data OwnResult { test: Int, build: OwnBuild, outcome: Outcome, hours: RigHours }
+data OwnResult { test: OwnTest, build: OwnBuild, outcome: Outcome, hours: RigHours }
 
 fn OwnResult.saved(self) -> Result {
   Result { run: Run { test: @test, build: @build, outcome: @outcome }, hours: @hours }
@@ -26,12 +27,20 @@ fn OwnResult.saved(self) -> Result {
 
 type Entry = good(OwnResult) | any_build(Result) | bad(Damage)
 
-test "a damaged result costs only itself" (
+test "a damaged result or set-aside test costs only itself" (
   hours_left: Hours,
   set_aside: List<u8>,
   entries: List<Entry>,
 ) {
-  var items = List<Text>(), expected = Rig { hours_left, set_aside: set_aside.map(it => Int(it)) }
+  var items = List<Text>(), expected = Rig { hours_left }
+  for number in set_aside {
+    if 1 <= number <= 36 {
+      expected.set_aside.push(number)
+    } else {
+      expected.unread.push(Unread { part: :set_aside, text: "{number}" })
+    }
+  }
+
   for entry in entries {
     match entry {
       :good(result) => {
@@ -40,7 +49,7 @@ test "a damaged result costs only itself" (
       }
       :any_build(result) => {
         items.push(json.encode(result))
-        if result.stamp is none and 1 <= result.run.build <= 12 {
+        if result.stamp is none and 1 <= result.run.build <= 12 and 1 <= result.run.test <= 36 {
           expected.results.push(result)
         } else {
           expected.unread.push(Unread { part: :results, text: json.encode(result) })
@@ -54,9 +63,26 @@ test "a damaged result costs only itself" (
   }
 
   results = RawJson.read_json("[{items.join(",")}]") else panic("each item is JSON")
-  text =
-    json.fill(`{"hours_left":?,"set_aside":?,"results":?}`, hours_left, expected.set_aside, results)
+  text = json.fill(
+    `{"hours_left":?,"set_aside":?,"results":?}`,
+    hours_left,
+    set_aside.map(it => Int(it)),
+    results,
+  )
   expect read_rig(text) == expected
+}
+
+test "a result is kept just if its test is one of Kestrel's, and the hours stay as saved" {
+  number = each(-1..=38)
+  result = Result { run: Run { test: number, build: 12, outcome: :failed }, hours: 2 }
+  saved = Rig { hours_left: 22, set_aside: [number], results: [result] }
+  found = read_rig(json.encode(saved))
+  if 1 <= number <= 36 {
+    expect found == saved
+  } else {
+    expect Rig { ..found, unread: [] } == Rig { hours_left: 22 }
+    expect losses(found) == ["set_aside {number}", "results {json.encode(result)}"]
+  }
 }
 
 test "damage to the hours or the tests set aside costs no result" {
@@ -95,10 +121,10 @@ fn expect_kept_or_told(saved: Rig, text: Str) {
 
 test "whichever character is damaged, nothing is lost without a notice" (
   hours_left: Hours,
-  aside: u8,
+  aside: OwnTest,
   results: [OwnResult; 2],
 ) {
-  saved = Rig { hours_left, set_aside: [Int(aside)], results: results.map(it => it.saved()) }
+  saved = Rig { hours_left, set_aside: [aside], results: results.map(it => it.saved()) }
   text = json.encode(saved)
   for at in 0..text.size { expect_kept_or_told(saved, "{text[..at]}x{text[at + 1..]}") }
 }
@@ -117,11 +143,16 @@ fn member(name: Str, value: Str, fate: Fate) -> Text? {
 // The first release saved these three fields, and no list of notices.
 test "just the fields that are gone get a notice, and the others are kept" (
   hours_left: Hours,
-  set_aside: List<Int>,
+  set_aside: List<OwnTest>,
   results: List<OwnResult>,
   fates: [Fate; 3],
 ) {
-  saved = Rig { hours_left, set_aside, results: results.map(it => it.saved()) }
+  saved = Rig {
+    hours_left,
+    set_aside: set_aside.map(it => Int(it)),
+    results: results.map(it => it.saved()),
+  }
+
   members = [
     member("hours_left", json.encode(saved.hours_left), fates[0]),
     member("set_aside", json.encode(saved.set_aside), fates[1]),
@@ -129,7 +160,8 @@ test "just the fields that are gone get a notice, and the others are kept" (
   ]
   text = "\{{members.filter_map(it => it).join(",")}}"
   parts = [Part.hours, :set_aside, :results]
-  gone = parts.filter(part => fates[Int(part)] != :intact)
+  var gone = parts.filter(part => fates[Int(part)] != :intact)
+  if fates.has(:misnamed) { gone.push(:unknown) }
   expect read_rig(text).unread.map(it => it.part).sorted_by(part => Int(part)) == gone
   expect_kept_or_told(saved, text)
 }

@@ -82,8 +82,6 @@ proof fn blame_is_true(question: Question, prospect: Prospect) {
     if question.allows_all(rival) {
       question.is_proven_after(prospect.requirement, rival) == prospect.is_restored_by(rival)
     }
-  } by {
-    outlook_comes_true(question, prospect, rival)
   }
 }
 

@@ -28,6 +28,7 @@ class Chromium:
         for it in (theirs_in, theirs_out, *theirs):
             os.close(it)
         self.out, self.answers, self.unread, self.session = out, answers, b"", {}
+        self.sent = 0
         target = self.call("Target.createTarget", url="about:blank")
         self.session = self.call("Target.attachToTarget", flatten=True, **target)
         self.call("Page.enable")
@@ -42,10 +43,14 @@ class Chromium:
             if is_wanted(json.loads(message)):
                 return json.loads(message)
 
-    def call(self, method, **params):
-        message = {"id": 1, "method": method, "params": params, **self.session}
+    def send(self, method, **params):
+        self.sent += 1
+        message = {"id": self.sent, "method": method, "params": params, **self.session}
         os.write(self.out, json.dumps(message).encode() + b"\0")
-        return self.wait_for(lambda it: "id" in it)["result"]
+
+    def call(self, method, **params):
+        self.send(method, **params)
+        return self.wait_for(lambda it: it.get("id") == self.sent)["result"]
 
     def visit(self, url):
         self.call("Page.navigate", url=url)

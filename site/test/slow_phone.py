@@ -74,4 +74,17 @@ with chromium.started() as (browser, url):
         tap(browser, point, max(first + 1.45, time.time()))
         assert len(recorded(browser)[0]) == 2, "a tap a second later should act as usual"
 
+    # A page that's frozen for both taps hears the second finger land before the first one's click.
+    for order in ["status", "name"]:
+        point = open_tests(browser, url, order)
+        freeze = "for (const end = Date.now() + 1500; Date.now() < end; );"
+        browser.send("Runtime.evaluate", expression=freeze)
+        first = time.time() + 0.1
+        for at, x in [(first, point["x"] - 20), (first + 0.45, point["x"] + 20)]:
+            time.sleep(max(0, at - time.time()))
+            for step, fingers in [("touchStart", [{**point, "x": x}]), ("touchEnd", [])]:
+                browser.send("Input.dispatchTouchEvent", type=step, touchPoints=fingers, timestamp=at)
+        browser.run("new Promise(done => setTimeout(done, 2000))")
+        assert recorded(browser) == ([14], 19), (order, "frozen", recorded(browser))
+
 print("A double tap records once on a slow phone.")

@@ -78,8 +78,8 @@ pub proof fn results_stay_with_their_builds(logbook: Rig, recorded: Result) {
   }
 }
 
-// The board is never shown a result, or told that it's planning without a test, that counts for none
-// of Kestrel's tests.
+// The board is never shown a result, or told that it's planning without a test, that counts for
+// none of Kestrel's tests.
 pub proof fn saved_tests_are_real(logbook: Rig) {
   require logbook.is_sound()
   claim every number in logbook.set_aside + logbook.results.map(it => it.run.test) {

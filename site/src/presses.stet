@@ -9,49 +9,52 @@ const longest_ms = 900.0
 // A click's position is rounded, so it can be just outside its button's box.
 const slack = 2.0
 
+data TimedEvent { event: MouseEvent, time: F64 }
+
 // A click or a tap on a button. `place` is where that stood in the window, and `drawn` is when the
 // page first showed what it did.
-data Press { button: Element, place: DOMRect, lifted: F64, drawn: F64? = none }
+data Press { click: TimedEvent, button: Element, place: DOMRect, drawn: F64? = none }
 
 var last_press: Press? = none
-
-// The pointer's latest landing, if that came soon enough for a double press.
-var quick_landing: MouseEvent? = none
+var last_landing: TimedEvent? = none
 
 // Stet drops the second half of a double press only near the first, and on a page that keeps up.
 // This drops it anywhere on the button's place, whatever has moved there. A button that's still
 // there hears both halves, unless it has the attribute `data-acts-once`.
 pub fn drop_second_halves() {
-  window.on_pointerdown(event => land(event), capture: true)
+  window.on_pointerdown(event => @last_landing = timed(event), capture: true)
   window.on_mousedown(event => if is_second_half(event) { drop(event) }, capture: true)
-  window.on_click(event => hear_click(event), capture: true)
+  window.on_click(event => {
+    if event.detail == 0 { return }  // It came from a key.
+    if is_second_half(event) { drop(event) } else { remember(timed(event)) }
+  }, capture: true)
 }
 
-fn land(event: MouseEvent) {
-  is_quick = @last_press is some(first) and first.can_be_doubled_at(time_of(event))
-  @quick_landing = if is_quick { event } else { none }
-}
-
-fn hear_click(click: MouseEvent) {
-  if click.detail == 0 { return }  // It came from a key.
-  if is_second_half(click) { drop(click) } else { remember(button_of(click), time_of(click)) }
-  @quick_landing = none
-}
-
-action remember(button: Element?, lifted: F64) {
+action remember(click: TimedEvent) {
   restart if running
 
-  @last_press = button.map(it => Press { button: it, place: it.get_bounding_client_rect(), lifted })
+  @last_press = button_of(click.event).map(button => {
+    Press { click, button, place: button.get_bounding_client_rect() }
+  })
+
   _ = await Window.next_frame()
   await sleep(1ms)  // A frame is painted after its callbacks have run.
   if edit @last_press is some(press) { press.drawn = window.performance.now() }
 }
 
 fn is_second_half(event: MouseEvent) -> Bool {
-  (some(first), some(landing)) = (@last_press, @quick_landing) else return false
+  first = @last_press else return false
+
+  // A press starts when the pointer lands. But a busy page can hear a later finger land before it
+  // hears this one's click.
+  start = match @last_landing {
+    some(it) if first.click.event.time_stamp <= it.event.time_stamp <= event.time_stamp => it
+    else => timed(event)
+  }
 
   // The browser moves a tap that just misses a button onto it, so both points count.
-  (first.stood_at(landing) or first.stood_at(event))
+  first.can_be_doubled_at(start.time)
+    and (first.stood_at(start.event) or first.stood_at(event))
     and (button_of(event) != first.button or first.button.has_attribute("data-acts-once"))
 }
 
@@ -77,10 +80,11 @@ fn drop(event: Event) {
 
 fn button_of(event: Event) -> Element? { (try event.target?.as<Element>()).closest("button") }
 
-// On a slow device, this is well before the event is heard. It goes by the event's age, since a
-// page test moves the page's clock, and not the one that stamps the browser's own events.
-fn time_of(event: Event) -> F64 {
-  window.performance.now() - (Event("now").time_stamp - event.time_stamp)
+// On a slow device, an event happens well before it's heard. This goes by its age, since a page
+// test moves the page's clock, and not the one that stamps the browser's own events.
+fn timed(event: MouseEvent) -> TimedEvent {
+  age = Event("now").time_stamp - event.time_stamp
+  TimedEvent { event, time: window.performance.now() - age }
 }
 
 fn Press.stood_at(self, event: MouseEvent) -> Bool {
@@ -89,7 +93,7 @@ fn Press.stood_at(self, event: MouseEvent) -> Bool {
 }
 
 fn Press.can_be_doubled_at(self, time: F64) -> Bool {
-  time <= end_of_double(@lifted, @drawn else return true)
+  time <= end_of_double(@click.time, @drawn else return true)
 }
 
 // A busy device may report the second half late, so the half second runs from the redraw. It's cut

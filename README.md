@@ -72,7 +72,7 @@ The owner has accepted these answers.
 - **How is time counted?** There's one rig, booked in whole hours up to 999. A recorded run spends its hours whether it passes or fails, and counts for the chosen build. Taking it back returns them, as far as 999. If they don't fit, nothing is recorded. A test that's set aside can be recorded, and stays set aside.
 - **When are two tests the same?** When they have the same number, whatever their titles. Records are refused if they give one number two lengths or two lists of modules, name a test that isn't listed, or name it twice for one requirement.
 - **Do results outlast a crash?** They're in the browser's local storage, so a browser that's killed can lose the last minute of saves.
-- **What if the saved text is damaged?** Every result, mark and set-aside test that can still be read is kept, and so are the hours. A notice shows the rest in full until it's dismissed, which erases it. A result or a set-aside test with a number that Kestrel doesn't have is damage, and the hours stay as saved. So is a top-level field with a name that no release has saved. Hours that are missing or can't be read go back to 24. Text that isn't JSON at all, or that repeats a top-level field, costs everything, with a notice. There's no notice for damage that turns one valid number into another, such as T-04 into T-05, or for a missing list of earlier notices, which the first release didn't save.
+- **What if the saved text is damaged?** Every result, mark and set-aside test that can still be read is kept, and so are the hours. A notice shows the rest in full until it's dismissed, which erases it. Damage includes a result or a set-aside test with a number that Kestrel doesn't have, and a top-level field with a name that no release has saved. A result that's left out doesn't return its hours. Hours that are missing or can't be read go back to 24. Text that isn't JSON at all, or that repeats a top-level field, costs everything, with a notice. There's no notice for damage that turns one valid number into another, such as T-04 into T-05, or for a missing list of earlier notices, which the first release didn't save.
 - **What is a character of a title?** A Unicode code point. So é or a plain emoji counts once, and a flag twice.
 - **What if a build's cost changes unseen,** as in a tab that was asleep while another saved? The build isn't added. The form shows the new cost, and can be sent again.
 - **Does a tab follow a build that another tab adds?** It lists the build, but stays on the one that it had chosen, so that a result doesn't land on the wrong one.
@@ -141,7 +141,7 @@ That the records agree about each test is a `where` on `Mission`. Kestrel's are 
 
 - **The state that feeds the rules.** planning.tests plays random sessions, keeps its own account of the added builds, the chosen one, filters, set-aside tests, marks, results and hours, and after each step compares the page with what the proved rules give for that account. It also passes whatever is proposed next, as the page plans again, and ends at the first forecast.
 - **The plan's list.** That the forecast counts each rerun once and adds up their hours is proved, but that the list shows them all is only tested. rerun_table.tests compares it with drawn plans of up to all 36 tests, in every order, on a laptop and a phone.
-- **Marks:** that the warnings show what's proved above, the hours that they give, that the curve follows the plan, and that the switch and the list fit a phone and work by keyboard. forecast.tests compares the plan, the offer and the warning's hours with trying every set of tests. It also checks that with nothing marked, ties on Kestrel's builds are broken as the search breaks them by points alone.
+- **Marks:** that the warnings name the marks that the rules give them, their reasons and hours, that the curve follows the plan, and that the switch and the list fit a phone and work by keyboard. forecast.tests compares the plan, the offer and the warning's hours with trying every set of tests. It also checks that with nothing marked, ties on Kestrel's builds are broken as the search breaks them by points alone.
 - **All that the page draws and says.** The other page tests compare it with figures that were worked out separately.
 - **Storage:** two tabs, reloads, storage that is full, which parts of damaged text are kept, and that the rest are named and shown in the notice.
 - **Added builds:** the form's limits and messages, that it sends the cost that it shows, the date, that a yes or a result is sent for the build that was on the screen, and where a tab goes when its build is withdrawn.
@@ -159,7 +159,7 @@ The search is exact, so its time can grow steeply if many tests are shared betwe
 
 - **The rules** have no vars or views. They're the files above, with mission.stet for the types and layers.stet for the map's layout. kestrel.stet has the made-up records, and proofs/ has the longer proofs.
 - **The state** is in review.stet (the chosen build and the filter), logbook.stet (what's saved) and planning.stet.
-- **The views** start from app.stet, and most have a style sheet beside them.
+- **The views** start from app.stet, and most have a style sheet beside them. presses.stet guards all their buttons against double presses.
 
 The page uses Stet's look, data_table, tabs, dialog, combobox, toasts, tooltips and icons. It leaves these parts:
 

@@ -42,7 +42,7 @@ def tap(browser, point, at):
       tell((performance.now() - event.timeStamp) / 1000)
     }}, {{ once: true }})))""")
     time.sleep(max(0, at - time.time()))
-    browser.call("Input.dispatchTouchEvent", type="touchStart", touchPoints=[point], timestamp=at)
+    browser.send("Input.dispatchTouchEvent", type="touchStart", touchPoints=[point], timestamp=at)
     browser.call("Input.dispatchTouchEvent", type="touchEnd", touchPoints=[], timestamp=at + 0.01)
     return browser.run("busy")
 

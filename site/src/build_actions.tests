@@ -1,4 +1,3 @@
-import json
 import test_tabs { BrowserTab, css, open_tab }
 import ./pages { add_build, build_count, hours, open_with, press, rig_with, saved_in, standing }
 
@@ -76,7 +75,7 @@ test "a yes does nothing if another tab has overtaken the question" {
 test "a yes does nothing to a build's twin that this tab hasn't heard of" {
   tab = open_with(rig_with([["radio"]]))
   twin = rig_with([["radio"]], stamp: "second")
-  tab.store(:local, "rig", json.encode(twin), is_heard: false)
+  pages.store(tab, twin, is_heard: false)
   for label in ["Withdraw build 13", "Withdraw it"] { press(tab, label) }
   expect saved_in(tab) == twin
 }

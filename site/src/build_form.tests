@@ -1,4 +1,3 @@
-import json
 import test_tabs { BrowserTab, css, open_blank_tab, open_tab, role, wait }
 import ./pages {
   add_build, build_count, enter_change, hours, open_with, press, rig_with, saved_in, standing,
@@ -64,7 +63,7 @@ test "a bad entry adds nothing, says what's wrong and keeps what was typed" {
   press(tab, "Add the build")
   expect faults(tab) == [fault] and tab.is_focused("{field} of change 2")
   expect tab.value("Title of change 1") == "First" and tab.value("Title of change 2") == title
-  expect tab.count(css(".chip")) == 1 + module_count and tab.stored(:local, "rig") is none
+  expect tab.count(css(".chip")) == 1 + module_count and not pages.has_saved(tab)
 }
 
 test "a module that's typed but not picked isn't quietly left out" {
@@ -90,7 +89,7 @@ test "cancelling saves nothing, and the next form is empty" {
   tab = open_form()
   enter_change(tab, 1, "Fix", ["drill"])
   if each(false, true) { tab.click("Cancel") } else { tab.press("escape") }
-  expect tab.stored(:local, "rig") is none and tab.is_focused("Add a build")
+  expect not pages.has_saved(tab) and tab.is_focused("Add a build")
   wait(1s)
   press(tab, "Add a build")
   expect tab.value("Title of change 1") == "" and tab.count(css(".chip")) == 0
@@ -129,7 +128,7 @@ test "a build isn't added at a cost that the form didn't show" {
   (theirs, changes_cost) = each(("radio", true), ("drill", false))
   tab = open_form()
   enter_change(tab, 1, "Mine", ["commands", "files"])
-  tab.store(:local, "rig", json.encode(rig_with([[theirs]])), is_heard: false)
+  pages.store(tab, rig_with([[theirs]]), is_heard: false)
   press(tab, "Add the build")
   if changes_cost {
     expect faults(tab)
@@ -145,7 +144,7 @@ test "a form that's open when another tab adds build 40 says that there's no roo
   tab = open_form()
   enter_change(tab, 1, "Mine", ["radio"])
   full = rig_with(List.filled(28, List<Text>() + ["drill"]))
-  tab.store(:local, "rig", json.encode(full), is_heard: each(false, true))
+  pages.store(tab, full, is_heard: each(false, true))
   press(tab, "Add the build")
   expect faults(tab) == [no_room] and tab.value("Title of change 1") == "Mine"
   expect saved_in(tab) == full
@@ -180,10 +179,7 @@ test "the keyboard alone can add a build" {
 
 test "on a phone, the cost and the buttons stay in sight however many changes there are" {
   set_time_limit(2m)
-  tab = open_blank_tab()
-  tab.add_touch_screen()
-  tab.resize(360, 740)
-  tab.visit("/")
+  tab = pages.open_phone(width: 360, height: 740)
   tab.tap("Add a build")
   for place in 1..=10 {
     wait(1s)

@@ -1,8 +1,7 @@
-import json
 import random
 import test_tabs { BrowserTab, css, open_blank_tab, open_tab, wait }
 import ./builds { NewChange }
-import ./pages
+import ./pages { open_phone }
 import ./rig { Rig }
 import ./samples
 
@@ -110,16 +109,6 @@ fn drawn_builds(seed: Int, count: Int, choices: [Text]) -> Rig {
   }
 
   saved
-}
-
-fn open_phone(saved: Rig) -> BrowserTab {
-  tab = open_blank_tab()
-  tab.add_touch_screen()
-  tab.resize(390, 800)
-  tab.store(:local, "rig", json.encode(saved))
-  tab.visit("/")
-  expect pages.build_count(tab) == 12 + saved.builds.size
-  tab
 }
 
 // The last is the tallest that a saved title can be.

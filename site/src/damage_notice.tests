@@ -1,7 +1,7 @@
 import json
 import test_tabs { BrowserTab, css, open_tab }
 import ./mission { Run }
-import ./pages { add_build, hours, press, standing }
+import ./pages { add_build, hours, open_on, press, saved_text, standing, store_text }
 import ./rig { Result, Rig }
 import ./samples
 
@@ -17,8 +17,8 @@ fn open_damaged() -> BrowserTab {
   }
 
   expect tab.count(css(".damage")) == 0
-  saved = tab.stored(:local, "rig") else panic("the results were saved")
-  tab.store(:local, "rig", saved.replace("failed", "faild"))
+  saved = saved_text(tab)
+  store_text(tab, saved.replace("failed", "faild"))
   tab.reload()
   tab
 }
@@ -58,7 +58,7 @@ test "the board is told when the hours, a mark or everything can't be read" {
     ("\{", "Your builds, results, marks, hours and the tests that you set aside are all left out."),
   )
   tab = open_tab("/")
-  tab.store(:local, "rig", text)
+  store_text(tab, text)
   expect tab.texts(css(".damage li span")) == [words]
   tab.click("Dismiss this notice")
   tab.reload()
@@ -75,8 +75,8 @@ test "the board is told when a result can't be saved" {
 test "a failure doesn't vanish without a word when the name of its list is damaged" {
   tab = open_tab("/")
   tab.click("T-03 failed")
-  saved = tab.stored(:local, "rig") else panic("the result was saved")
-  tab.store(:local, "rig", saved.replace("results", "resalts"))
+  saved = saved_text(tab)
+  store_text(tab, saved.replace("results", "resalts"))
   tab.reload()
   expect tab.texts(css(".damage li span")) == [
     "A part with an unknown name is left out. It may have held results, builds or marks.",
@@ -90,8 +90,8 @@ test "when the text is cut short, the notice still shows the last result" {
   tab = open_tab("/")
   for id in ["T-01", "T-03", "T-11", "T-15", "T-17"] { press(tab, "{id} passed") }
   tab.click("T-27 failed")
-  saved = tab.stored(:local, "rig") else panic("the results were saved")
-  tab.store(:local, "rig", saved[..saved.size - 1])
+  saved = saved_text(tab)
+  store_text(tab, saved[..saved.size - 1])
   expect tab.has_text(css(".damage code"), `{"test":27,"build":12,"outcome":"failed"}`)
 }
 
@@ -103,7 +103,7 @@ test "however many results there are, each is still listed or can be read in the
   // Each of these leaves the results' own text as it was.
   (sound, damaged) = each(("hours_left", "x"), ("results", "x"), ("results\"", "x"), ("[]}", ""))
   tab = open_tab("/")
-  tab.store(:local, "rig", json.encode(Rig { results }).replace(sound, damaged))
+  store_text(tab, json.encode(Rig { results }).replace(sound, damaged))
   (listed, notice) = (tab.texts(css(".entry")), tab.texts(css(".damage code")).join(""))
   for result in results {
     expect listed.has("{mission.test_id(result.run.test)} failed on build {result.run.build}")
@@ -115,11 +115,7 @@ test "a build that's left out is named, and so is a result that goes with it" {
   added = [13, 14, 15].map(number => samples.added(number, [samples.touching(["radio"])]))
   result = Result { run: Run { test: 24, build: 15, outcome: :passed }, hours: 2, stamp: "first" }
   tab = open_tab("/")
-  tab.store(
-    :local,
-    "rig",
-    json.encode(Rig { builds: added, results: [result] }).replace(":14", ":[]"),
-  )
+  store_text(tab, json.encode(Rig { builds: added, results: [result] }).replace(":14", ":[]"))
   expect tab.texts(css(".damage li span")) == [
     "An added build is left out, and so is every later one.",
     "Build 15 is left out, since it or an earlier one is damaged.",
@@ -135,8 +131,8 @@ test "a result that went with a damaged build doesn't come back on a new one wit
   for label in ["CHG-121 Fix", "T-16 passed"] { press(tab, label) }
   for module in ["radio", "gyros"] { add_build(tab, [module]) }
   for label in ["CHG-122 Fix", "T-24 passed"] { press(tab, label) }
-  saved = tab.stored(:local, "rig") else panic("the builds were saved")
-  tab.store(:local, "rig", saved.replace("radio", "radi0"))
+  saved = saved_text(tab)
+  store_text(tab, saved.replace("radio", "radi0"))
   tab.reload()
   notice: List<Text> = [
     "Build 14 is left out, since it or an earlier one is damaged.",
@@ -152,13 +148,6 @@ test "a result that went with a damaged build doesn't come back on a new one wit
     expect tab.texts(css(".damage li span")) == notice
     tab.reload()
   }
-}
-
-fn open_on(text: Str) -> BrowserTab {
-  tab = open_tab("/")
-  tab.store(:local, "rig", text)
-  tab.reload()
-  tab
 }
 
 test "a result and a set-aside test that Kestrel doesn't have are left out, and shown" {

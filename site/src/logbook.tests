@@ -1,12 +1,9 @@
-import json
 import test_tabs { BrowserTab, css, open_tab }
 import ./mission { Run }
 import ./pages
 import ./samples { added, touching }
 
 with test_tabs
-
-fn saved_text(tab: BrowserTab) -> Text { tab.stored(:local, "rig") else panic("the rig was saved") }
 
 test "bringing a test back keeps the notice, and dismissing that keeps everything else" {
   tab = open_tab("/")
@@ -15,7 +12,7 @@ test "bringing a test back keeps the notice, and dismissing that keeps everythin
     test_tabs.wait(1s)
   }
 
-  tab.store(:local, "rig", saved_text(tab).replace("failed", "faild"))
+  pages.store_text(tab, pages.saved_text(tab).replace("failed", "faild"))
   tab.reload()
   tab.click("Bring back T-11")
   expect tab.count(css(".damage")) == 1
@@ -63,7 +60,7 @@ test "each command saves a change to just what it's about" {
     ("Start over", full),         // It has only asked.
   )
   tab = open_tab("/")
-  tab.store(:local, "rig", json.encode(full))
+  pages.store(tab, full)
   expect tab.value("Build") == "12"
   if command.contains("left") {
     tab.type(command, "5")
@@ -72,7 +69,7 @@ test "each command saves a change to just what it's about" {
     tab.click(command)
   }
 
-  expect json.decode<Rig>(saved_text(tab)) == expected
+  expect pages.saved_in(tab) == expected
 }
 
 test "marking a requirement saves a change to just the marks" {
@@ -93,13 +90,8 @@ test "adding a build and withdrawing one each save a change to just the builds" 
 test "dismissing keeps a notice that another tab has added, and this one hasn't shown" {
   unseen = Unread { part: :hours, text: "-5" }
   tab = open_tab("/")
-  tab.store(:local, "rig", json.encode(full))
-  tab.store(
-    :local,
-    "rig",
-    json.encode(Rig { ..full, unread: full.unread + [unseen] }),
-    is_heard: false,
-  )
+  pages.store(tab, full)
+  pages.store(tab, Rig { ..full, unread: full.unread + [unseen] }, is_heard: false)
   tab.click("Dismiss this notice")
-  expect json.decode<Rig>(saved_text(tab)) == Rig { ..full, unread: [unseen] }
+  expect pages.saved_in(tab) == Rig { ..full, unread: [unseen] }
 }

@@ -1,4 +1,3 @@
-import json
 import test_tabs { BrowserTab, css, open_tab, role, wait }
 import ./kestrel
 import ./pages { hours, mark, press, standing }
@@ -107,22 +106,16 @@ test "a sheet's switch shows its own requirement's mark, follows another tab, an
 
 test "a tab that hasn't heard of another's marks keeps them when it saves its own" {
   tab = pages.open_with(Rig { marked: ["PLD-02"] })
-  tab.store(:local, "rig", json.encode(Rig { marked: ["GNC-03", "PLD-02"] }), is_heard: false)
+  pages.store(tab, Rig { marked: ["GNC-03", "PLD-02"] }, is_heard: false)
   press(tab, "Remove the mark from PLD-02")
   expect pages.saved_in(tab) == Rig { marked: ["GNC-03"] }
-  tab.store(:local, "rig", json.encode(Rig { marked: ["GNC-03", "PWR-01"] }), is_heard: false)
+  pages.store(tab, Rig { marked: ["GNC-03", "PWR-01"] }, is_heard: false)
   mark(tab, "THM-06")
   expect pages.saved_in(tab) == Rig { marked: ["GNC-03", "PWR-01", "THM-06"] }
 }
 
-test "what the last release saved opens with no marks and no notice" {
-  tab = open_tab("/")
-  tab.store(
-    :local,
-    "rig",
-    `{"hours_left":24,"set_aside":[36],"results":[],"unread":[],"builds":[]}`,
-  )
-  tab.reload()
+test "text that was saved before there were marks opens with none, and with no notice" {
+  tab = pages.open_on(`{"hours_left":24,"set_aside":[36],"results":[],"unread":[],"builds":[]}`)
   expect plan(tab) == usual and marked(tab) == "" and tab.is_visible("Bring back T-36")
   expect tab.count(css(".damage")) == 0
 }

@@ -4,6 +4,8 @@ import test_tabs { BrowserTab, css, open_blank_tab, wait }
 import ./rig { Rig }
 import ./samples
 
+const slot = "rig"
+
 // A rig with a build for each list of modules, which its one change touches.
 pub fn rig_with(touched: [List<Text>], stamp: Str = "first") -> Rig {
   builds = List.filled_by(touched.size, at => {
@@ -13,24 +15,42 @@ pub fn rig_with(touched: [List<Text>], stamp: Str = "first") -> Rig {
   Rig { builds }
 }
 
-pub fn open_with(saved: Rig) -> BrowserTab {
-  tab = open_blank_tab()
-  tab.store(:local, "rig", json.encode(saved))
-  tab.visit("/")
-  tab
+// The page hears this as another tab's save, unless `is_heard` is false.
+pub fn store_text(tab: BrowserTab, text: Str, is_heard: Bool = true) {
+  tab.store(:local, slot, text, is_heard: is_heard)
 }
 
-pub fn open_phone(saved: Rig = Rig {}) -> BrowserTab {
-  tab = open_blank_tab()
-  tab.add_touch_screen()
-  tab.resize(390, 800)
-  tab.store(:local, "rig", json.encode(saved))
-  tab.visit("/")
-  tab
+pub fn store(tab: BrowserTab, saved: Rig, is_heard: Bool = true) {
+  store_text(tab, json.encode(saved), is_heard: is_heard)
+}
+
+pub fn has_saved(tab: BrowserTab) -> Bool { tab.stored(:local, slot) is not none }
+
+pub fn saved_text(tab: BrowserTab) -> Text {
+  tab.stored(:local, slot) else panic("something has been saved")
 }
 
 pub fn saved_in(tab: BrowserTab) -> Rig {
-  json.decode<Rig>(tab.stored(:local, "rig") else return Rig {})
+  if has_saved(tab) { json.decode<Rig>(saved_text(tab)) } else { Rig {} }
+}
+
+pub fn open_on(text: Str) -> BrowserTab {
+  tab = open_blank_tab()
+  store_text(tab, text)
+  tab.visit("/")
+  tab
+}
+
+pub fn open_with(saved: Rig) -> BrowserTab { open_on(json.encode(saved)) }
+
+pub fn open_phone(saved: Rig? = none, width: Int = 390, height: Int = 800) -> BrowserTab {
+  tab = open_blank_tab()
+  tab.add_touch_screen()
+  tab.resize(width, height)
+  if saved is some(it) { store(tab, it) }
+  tab.visit("/")
+  expect build_count(tab) == 12 + (saved?.builds.size else 0)
+  tab
 }
 
 // The wait keeps the next click from being taken for half of a double click.

@@ -161,14 +161,14 @@ test "when a row goes, in this tab or another, the focus never passes to a diffe
   }
 
   for id in ["GNC-04", "PLD-02"] { pages.mark(tab, id) }
-  saved = tab.stored(:local, "rig") else panic("the results were saved")
+  saved = pages.saved_text(tab)
   commands = commands_on(tab)
   for at, chosen in commands {
     for (presser, pressed) in [(tab, chosen), (other, commands[max(at - 1, 0)])] {
       tab.focus(chosen)
       presser.press_in(pressed, "enter")
       expect (focused_command(tab) else chosen) == chosen
-      tab.store(:local, "rig", saved)
+      pages.store_text(tab, saved)
       wait(1s)
     }
   }

@@ -1,4 +1,3 @@
-import json
 import random
 import test_tabs { BoundingBox, BrowserTab, css, role, wait }
 import ./builds { BuildId }
@@ -81,7 +80,7 @@ fn effect_on(tab: BrowserTab) -> Effect {
 // Follows the labels on a busy page, and presses the last one's place at each of the points, which
 // are shares of its width and height.
 fn Device.try_presses(self, tab: BrowserTab, labels: [Text], points: [(F64, F64)]) -> Effect {
-  tab.store(:local, "rig", json.encode(busy))
+  pages.store(tab, busy)
   tab.reload()
   for label in labels[..labels.size - 1] { pages.press(tab, label) }
   (place, before) = (place_of(tab, labels[labels.size - 1]), effect_on(tab))
@@ -190,7 +189,7 @@ test "whatever hours are typed, they count first, and then the button that was p
     if typed.to_int() is some(count) { expect expected.apply(:set_hours(count)) }
     is_refused = command is some(it) and not expected.apply(it)
 
-    tab.store(:local, "rig", json.encode(busy))
+    pages.store(tab, busy)
     tab.reload()
     device.type_and_press(tab, typed, label)
     expect pages.saved_in(tab) == expected

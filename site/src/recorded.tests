@@ -50,7 +50,7 @@ test "of two equal results, the one that was clicked goes" {
     json.fill(`{"run":{"test":3,"build":12,"outcome":?},"hours":3}`, outcome)
   })
 
-  tab.store(:local, "rig", "\{\"results\":[{results.join(",")}]}")
+  pages.store_text(tab, "\{\"results\":[{results.join(",")}]}")
   tab.click(css(".recorded li:first-child button"))
   expect tab.texts(css(".entry")) == ["T-03 passed on build 12", "T-03 failed on build 12"]
   expect tab.is_visible("GNC-04, failed")
@@ -113,18 +113,12 @@ test "a pass on an earlier build answers nothing" {
   expect totals(tab) == "28 14 3 3" and totals_on(tab, 12) == "20 19 6 3"
 }
 
-test "results that an earlier release saved are judged in the order that they were entered" {
+test "results that were saved before there were notices are judged in the order that they were entered" {
   results = [(12, "passed"), (11, "failed"), (10, "failed")].map(((build, outcome)) => {
     json.fill(`{"run":{"test":3,"build":?,"outcome":?},"hours":3}`, build, outcome)
   })
 
-  tab = open_tab("/")
-  tab.store(
-    :local,
-    "rig",
-    "\{\"hours_left\":15,\"set_aside\":[],\"results\":[{results.join(",")}]}",
-  )
-  tab.reload()
+  tab = pages.open_on("\{\"hours_left\":15,\"set_aside\":[],\"results\":[{results.join(",")}]}")
   expect totals(tab) == "20 19 6 3" and tab.count(css(".damage")) == 0
 
   // Both failures stand on build 11, and the page goes by the higher, though it was made first.
@@ -190,10 +184,8 @@ test "builds can be added up to 40, and starting over forgets them all" {
 }
 
 test "saved text that is damaged or strange doesn't break the page" {
-  tab = open_tab("/")
   unknown_test = `{"results":[{"run":{"test":99,"build":-4,"outcome":"passed"},"hours":2}]}`
-  tab.store(:local, "rig", each("\{", `{"hours_left":-5}`, unknown_test))
-  tab.reload()
+  tab = pages.open_on(each("\{", `{"hours_left":-5}`, unknown_test))
   expect totals(tab) == "20 22 3 3" and tab.value("Hours left on the rig") == "24"
 }
 

@@ -1,4 +1,3 @@
-import json
 import test_tabs { css, role }
 import ./pages { build_count, hours, open_with, press, rig_with, saved_in, standing }
 
@@ -53,12 +52,12 @@ test "a pass on an added build answers a later failure only if it saw a change" 
 test "a tab moves to the latest build when its own goes, but not when another is added" {
   tab = open_with(rig_with([["solar_array"], ["radio"]]))
   for label in ["Communications", "CHG-122 Fix"] { press(tab, label) }
-  tab.store(:local, "rig", json.encode(rig_with([["solar_array"]])))
+  pages.store(tab, rig_with([["solar_array"]]))
   expect tab.value("Build") == "13" and tab.texts(css(".chips button")) == ["Communications"]
 
   var again = rig_with([["solar_array"], ["radio"]])
   again.builds[1].stamp = "second"
-  tab.store(:local, "rig", json.encode(again))
+  pages.store(tab, again)
   expect tab.value("Build") == "13" and build_count(tab) == 14
   expect tab.texts(css(".chips button")) == ["Communications"]
 }
@@ -67,7 +66,7 @@ test "a result or a filter that was meant for a withdrawn build doesn't pass to 
   tab = open_with(rig_with([["radio"]]))
   press(tab, "CHG-121 Fix")
   twin = rig_with([["radio"]], stamp: "second")
-  tab.store(:local, "rig", json.encode(twin), is_heard: false)
+  pages.store(tab, twin, is_heard: false)
   tab.click("T-24 passed")
   expect tab.is_visible("T-24 wasn't recorded, since the build 13 that it was for has gone.")
   expect saved_in(tab) == twin and tab.count(css(".chips button")) == 0

@@ -166,7 +166,7 @@ test "just the fields that are gone get a notice, and the others are kept" (
   expect_kept_or_told(saved, text)
 }
 
-test "what the last release saved loads as it is" {
+test "text that was saved before there were added builds loads as it is" {
   found = read_rig("\{\"hours_left\":5,\"set_aside\":[3],\"results\":[{sound}],\"unread\":[]}")
   expect found == Rig { hours_left: 5, set_aside: [3], results: [json.decode<Result>(sound)] }
 }

@@ -1,7 +1,7 @@
-import json
 import test_tabs { BrowserTab, css, open_blank_tab, open_tab, role, wait }
 import ./kestrel
 import ./mission { Outcome, Run }
+import ./pages
 import ./rig { Result, Rig }
 
 with test_tabs
@@ -103,16 +103,13 @@ test "a test that's set aside is recorded once its hours fit, and stays set asid
 
 test "a refusal gives the hours that are really left, when another tab has spent them unheard" {
   tab = open_tests()
-  tab.store(:local, "rig", json.encode(Rig { hours_left: 1 }), is_heard: false)
+  pages.store(tab, Rig { hours_left: 1 }, is_heard: false)
   tab.click("T-01 passed")
   expect tab.is_visible("T-01 needs 8 h, but the rig has 1 h left.") and entries(tab).is_empty()
 }
 
 test "a phone shows a test's name, history and buttons together, and a double tap records once" {
-  tab = open_blank_tab()
-  tab.add_touch_screen()
-  tab.resize(360, 740)
-  tab.visit("/")
+  tab = pages.open_phone(width: 360, height: 740)
   show(tab, "Tests")
   expect not tab.overflows_horizontally(css(".tests"))
   for _ in 0..2 { tab.tap("T-02 failed") }
@@ -159,7 +156,7 @@ test "the keyboard reaches every test, and records it exactly when its hours fit
 }
 
 fn after_enter(tab: BrowserTab, before: Rig) -> Rig {
-  tab.store(:local, "rig", json.encode(before))
+  pages.store(tab, before)
   tab.press("enter")
-  json.decode<Rig>(tab.stored(:local, "rig") else panic("it was stored above"))
+  pages.saved_in(tab)
 }

@@ -1,5 +1,6 @@
 // The figures in the page tests were worked out apart from this program, from Kestrel's records.
 import test_tabs { css, open_tab, role }
+import ./pages { totals }
 
 with test_tabs
 
@@ -8,7 +9,7 @@ test "the first screen sets the passes on paper against the proof" {
   expect tab.texts(css(".summary h2"))
     == ["On paper, 42 of 48 requirements passed. Build 12 has proof for 20."]
   expect tab.texts(css(".totals dt")) == ["Proven", "Stale", "Failed", "Untested"]
-  expect tab.texts(css(".total")) == ["20", "22", "3", "3"]
+  expect totals(tab) == "20 22 3 3"
   expect tab.attribute(css(".summary .fill[style][data-status=failed]"), "style") == "width: 6.25%;"
 }
 

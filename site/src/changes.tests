@@ -1,7 +1,7 @@
 import random
 import test_tabs { BrowserTab, css, open_blank_tab, open_tab, wait }
 import ./builds { NewChange }
-import ./pages { open_phone }
+import ./pages { open_phone, totals }
 import ./rig { Rig }
 import ./samples
 
@@ -12,25 +12,25 @@ const clock_fix = "CHG-117 One-line fix for clock rollover"
 test "a change filters every chart, and a second click undoes that" {
   tab = open_tab("/")
   tab.click(clock_fix)
-  expect tab.texts(css(".total")) == ["3", "13", "0", "0"]
+  expect totals(tab) == "3 13 0 0"
   expect tab.count(css(".tile:not(.faded)")) == 16
   expect tab.texts(css(".score")) == ["2 of 7", "0 of 1", "0 of 1", "0 of 1", "1 of 4", "0 of 2"]
   expect tab.texts(css(".proven-count")).last() == "3"
 
   tab.click(clock_fix)
-  expect tab.texts(css(".total")) == ["20", "22", "3", "3"] and tab.count(css(".faded")) == 0
+  expect totals(tab) == "20 22 3 3" and tab.count(css(".faded")) == 0
 }
 
 test "a subsystem and a change combine, and each can be removed alone" {
   tab = open_tab("/")
   tab.click("Power")
-  expect tab.texts(css(".total")) == ["2", "4", "2", "0"]
+  expect totals(tab) == "2 4 2 0"
   tab.click(clock_fix)
   expect tab.texts(css(".summary h2"))
     == ["On paper, 1 of 1 requirement passed. Build 12 has proof for 0."]
   expect tab.texts(css(".scope")) == ["Requirements of Power that CHG-117 reaches"]
   pages.press(tab, "Remove the filter Power")
-  expect tab.texts(css(".total")) == ["3", "13", "0", "0"]
+  expect totals(tab) == "3 13 0 0"
   tab.click("Remove the filter CHG-117")
   expect tab.texts(css(".scope")) == ["All requirements"]
 }
@@ -40,10 +40,10 @@ test "filters that leave nothing say so, and offer a way back" {
   tab.click("Thermal")
   tab.click("CHG-118 Follow a lower Sun")
   expect tab.texts(css(".summary h2")) == ["No requirement matches these filters."]
-  expect tab.texts(css(".total")) == ["0", "0", "0", "0"]
+  expect totals(tab) == "0 0 0 0"
   expect tab.texts(css(".score")) == ["none", "none", "0 of 2", "none", "none", "none"]
   tab.click("Show everything")
-  expect tab.texts(css(".total")) == ["20", "22", "3", "3"]
+  expect totals(tab) == "20 22 3 3"
 }
 
 test "a change is blamed only for requirements whose tests haven't seen it" {
@@ -67,7 +67,7 @@ test "stepping back past the chosen change keeps the filter, and says so" {
   tab = open_tab("/")
   tab.click(clock_fix)
   tab.click("Build 8")
-  expect tab.texts(css(".total")) == ["16", "0", "0", "0"]
+  expect totals(tab) == "16 0 0 0"
   expect tab.texts(css(".scope")) == ["Requirements that CHG-117 will reach in build 11"]
   expect tab.is_visible("Not in this build: 8 later changes") and not tab.is_visible(clock_fix)
 }

@@ -1,4 +1,5 @@
 import test_tabs { BrowserTab, css, open_tab, role }
+import ./pages { totals }
 
 with test_tabs
 
@@ -24,7 +25,7 @@ test "a module takes the place of a change in the filter, and is given a price" 
   tab.click("CHG-117 One-line fix for clock rollover")
   tab.click("Module data_bus")
   expect tab.texts(css(".scope")) == ["Requirements that depend on data_bus"]
-  expect tab.texts(css(".total")) == ["12", "19", "1", "2"]
+  expect totals(tab) == "12 19 1 2"
   expect tab.texts(css(".map-caption")) == [
     "Changing data_bus now would turn 12 proven requirements stale, and take 25 h of reruns to make good.",
   ]

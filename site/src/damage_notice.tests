@@ -1,7 +1,7 @@
 import json
 import test_tabs { BrowserTab, css, open_tab }
 import ./mission { Run }
-import ./pages { add_build, hours, open_on, press, saved_text, standing, store_text }
+import ./pages { add_build, hours, open_on, press, saved_text, standing, store_text, totals }
 import ./rig { Result, Rig }
 import ./samples
 
@@ -26,8 +26,8 @@ fn open_damaged() -> BrowserTab {
 test "one unreadable result costs no other, nor the hours, and the board is told" {
   tab = open_damaged()
   expect tab.texts(css(".entry")) == ["T-01 passed on build 12", "T-11 passed on build 12"]
-  expect tab.value("Hours left on the rig") == "9" and tab.is_visible("Bring back T-15")
-  expect tab.texts(css(".total")) == ["22", "20", "3", "3"]
+  expect hours(tab) == "9" and tab.is_visible("Bring back T-15")
+  expect totals(tab) == "22 20 3 3"
   expect tab.texts(css("[role=alert] li span"))
     == ["A result is left out. If it was a failure, the statuses may look too good."]
   expect tab.texts(css("[role=alert] li code")) == [misspelled]
@@ -83,7 +83,7 @@ test "a failure doesn't vanish without a word when the name of its list is damag
     "A result is left out. If it was a failure, the statuses may look too good.",
   ]
   expect tab.has_text(css(".damage code"), `{"test":3,"build":12,"outcome":"failed"}`)
-  expect tab.value("Hours left on the rig") == "21"
+  expect hours(tab) == "21"
 }
 
 test "when the text is cut short, the notice still shows the last result" {

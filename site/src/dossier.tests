@@ -2,7 +2,7 @@ import test_tabs { BrowserTab, css, open_tab }
 import ./evidence
 import ./kestrel
 import ./mission { Mission }
-import ./pages
+import ./pages { slide_hours }
 import ./samples
 
 with test_tabs
@@ -97,7 +97,7 @@ test "a sixth missed change is the first to be counted, in the sheet, its strip 
 
   pages.add_build(tab, ["radio"])
   six = "{five} and 1 more"
-  tab.type("Slide the hours left", "120")
+  slide_hours(tab, 120)
   expect tab.texts(css("tr:has([aria-label='T-24 passed']) .rerun small")) == [six]
   tab.click("COM-01, stale")
   expect tab.texts(css(".history")) == [six]

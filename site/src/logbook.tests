@@ -1,6 +1,6 @@
 import test_tabs { BrowserTab, css, open_tab }
 import ./mission { Run }
-import ./pages
+import ./pages { hours, hours_field, hours_slider }
 import ./samples { added, touching }
 
 with test_tabs
@@ -23,7 +23,7 @@ test "bringing a test back keeps the notice, and dismissing that keeps everythin
   expect tab.count(css(".damage")) == 0
   expect tab.texts(css(".set-aside button")) == ["T-15 Load shedding ladder"]
   expect tab.texts(css(".entry")) == ["T-01 passed on build 12"]
-  expect tab.value("Hours left on the rig") == "13"
+  expect hours(tab) == "13"
 }
 
 fn result_of(test: Int, outcome: Outcome, hours: mission.RigHours) -> Result {
@@ -42,8 +42,8 @@ const full = Rig {
 
 test "each command saves a change to just what it's about" {
   (command, expected) = each(
-    ("Slide the hours left", Rig { ..full, hours_left: 5 }),
-    ("Hours left on the rig", Rig { ..full, hours_left: 5 }),
+    (hours_slider, Rig { ..full, hours_left: 5 }),
+    (hours_field, Rig { ..full, hours_left: 5 }),
     ("Plan without T-14", Rig { ..full, set_aside: [11, 15, 14] }),
     ("Bring back T-11", Rig { ..full, set_aside: [15] }),
     ("Remove the mark from GNC-05", Rig { ..full, marked: ["THM-06"] }),

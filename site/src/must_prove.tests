@@ -1,6 +1,6 @@
 import test_tabs { BrowserTab, css, open_tab, role, wait }
 import ./kestrel
-import ./pages { hours, mark, press, standing }
+import ./pages { forecast_line, hours, mark, marked, planned, press, slide_hours, standing }
 import ./rig { Rig }
 
 with test_tabs
@@ -9,15 +9,8 @@ const usual = "T-01 T-03 T-11 T-15 T-17 T-27, 41% to 68%"
 const for_the_drill = "T-01 T-03 T-11 T-12 T-13 T-27 T-31, 41% to 67%"
 
 fn plan(tab: BrowserTab) -> Text {
-  tests = tab.texts(css(".rerun b")).map(it => Text(it[..4]))
-  "{tests.join(" ")}, {tab.texts(css(".confidence b")).join(" to ")}"
+  "{planned(tab)}, {tab.texts(css(".confidence b")).join(" to ")}"
 }
-
-fn marked(tab: BrowserTab) -> Text {
-  tab.texts(css(".marked button")).map(it => Text(it[..6])).join(" ")
-}
-
-fn forecasts(tab: BrowserTab, words: Str) -> Bool { tab.has_text(css(".forecast"), words) }
 
 // Why the requirement is listed as still unproven.
 fn reason_for(tab: BrowserTab, id: Str) -> Text? {
@@ -25,13 +18,11 @@ fn reason_for(tab: BrowserTab, id: Str) -> Text? {
   tab.texts(css(".left-over dt"))[at]
 }
 
-fn set_hours(tab: BrowserTab, count: Int) { tab.type("Slide the hours left", "{count}") }
-
 test "a mark puts its reruns in the plan, and removing it brings back the usual one" {
   tab = open_tab("/")
   mark(tab, "PLD-02")
   expect standing(tab) == "12: 20 22 3 3" and plan(tab) == for_the_drill
-  expect forecasts(tab, "would prove 11 requirements, in 24 of the 24 h left.")
+  expect forecast_line(tab).contains("would prove 11 requirements, in 24 of the 24 h left.")
   expect tab.texts(css(".next-step")) == ["2 more hours would reach 69%."]
   expect tab.texts(css(".marked button")) == ["PLD-02 Free a jammed drill"]
   expect tab.has_text(css(".plan > .note"), "put the marked requirements first")
@@ -44,14 +35,15 @@ test "marks outlast a reload, reach a second tab, and go when the board starts o
   tab = open_tab("/")
   for id in ["PWR-01", "GNC-03"] { mark(tab, id) }
   both = "T-02 T-03 T-07 T-14 T-15 T-17, 41% to 60%"
-  expect plan(tab) == both and forecasts(tab, "would prove 8 requirements, in 24 of the 24 h left.")
+  expect plan(tab) == both
+    and forecast_line(tab).contains("would prove 8 requirements, in 24 of the 24 h left.")
   tab.reload()
   other = open_tab("/")
   for it in [tab, other] { expect plan(it) == both and marked(it) == "GNC-03 PWR-01" }
 
-  set_hours(tab, 40)
+  slide_hours(tab, 40)
   expect plan(tab) == "T-01 T-02 T-03 T-07 T-11 T-13 T-14 T-15 T-17 T-27, 41% to 77%"
-  expect forecasts(tab, "would prove 14 requirements")
+  expect forecast_line(tab).contains("would prove 14 requirements")
   for label in ["Start over", "Forget them"] { press(tab, label) }
   for it in [tab, other] { expect plan(it) == usual and marked(it) == "" }
 }
@@ -77,7 +69,7 @@ test "a mark that asks for nothing stays, and counts once its requirement goes s
   pages.add_build(tab, ["drill"])
   expect standing(tab) == "13: 19 23 3 3"
   expect plan(tab) == "T-03 T-11 T-13 T-15 T-17 T-27 T-30, 39% to 62%"
-  expect forecasts(tab, "in 23 of the 24 h left.")
+  expect forecast_line(tab).contains("in 23 of the 24 h left.")
   press(tab, "Build 12")
   expect plan(tab) == usual
 }
@@ -87,7 +79,7 @@ test "a mark has no effect while it's filtered out, or its test is set aside" {
   mark(tab, "PLD-02")
   press(tab, "Guidance")
   expect plan(tab) == "T-01 T-02 T-03 T-07, 35% to 100%" and marked(tab) == "PLD-02"
-  expect forecasts(tab, "in 21 of the 24 h left.")
+  expect forecast_line(tab).contains("in 21 of the 24 h left.")
   for label in ["Guidance", "Plan without T-31"] { press(tab, label) }
   expect plan(tab) == usual and marked(tab) == "PLD-02"
   expect reason_for(tab, "PLD-02") == "T-31 is set aside"
@@ -139,7 +131,7 @@ test "marks that don't all fit never overbook the rig, and a warning names those
     (3, "T-03, 41% to 45%", "GNC-03, GNC-08 and PWR-01"),
     (0, ", 41%", "GNC-03, GNC-08 and PWR-01"),
   ] {
-    set_hours(tab, count)
+    slide_hours(tab, count)
     expect plan(tab) == reruns and reason_for(tab, "GNC-03") == "More hours are needed"
     expect shortfall(tab)
       == "The other marked requirements need 15 h of reruns, but the rig has "
@@ -156,9 +148,9 @@ test "a marked requirement whose test fails gets a warning, whatever the hours" 
   tab = open_tab("/")
   mark(tab, "GNC-03")
   press(tab, "T-07 failed")
-  expect hours(tab) == "20" and pages.planned(tab) == "T-01 T-03 T-11 T-12 T-27"
+  expect hours(tab) == "20" and planned(tab) == "T-01 T-03 T-11 T-12 T-27"
   for count in [20, 0] {
-    set_hours(tab, count)
+    slide_hours(tab, count)
     expect blocked(tab) == ["GNC-03: T-07 failed, and has no fix yet"] and shortfall(tab) == ""
     expect tab.is_visible("No number of hours would prove this marked requirement.")
   }
@@ -171,12 +163,12 @@ test "a marked requirement whose test fails gets a warning, whatever the hours" 
 test "beside a mark that reruns can't prove, the hours are said to be for the others" {
   tab = pages.open_with(Rig { hours_left: 9, marked: ["GNC-03", "PWR-03"] })
   warning: List<Text> = ["PWR-03: T-16 failed, and has no fix yet"]
-  expect pages.planned(tab) == "T-03 T-15 T-17" and blocked(tab) == warning
+  expect planned(tab) == "T-03 T-15 T-17" and blocked(tab) == warning
   expect shortfall(tab)
     == "The other marked requirements need 10 h of reruns, but the rig has 9 h left. "
       + "This plan leaves out GNC-03."
-  set_hours(tab, 10)
-  expect pages.planned(tab) == "T-02 T-07" and blocked(tab) == warning and shortfall(tab) == ""
+  slide_hours(tab, 10)
+  expect planned(tab) == "T-02 T-07" and blocked(tab) == warning and shortfall(tab) == ""
 }
 
 test "the warning gives each mark's reason, and leaves out those that are proven or out of view" {

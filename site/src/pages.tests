@@ -6,6 +6,9 @@ import ./samples
 
 const slot = "rig"
 
+pub const hours_field = "Hours left on the rig"
+pub const hours_slider = "Slide the hours left"
+
 // A rig with a build for each list of modules, which its one change touches.
 pub fn rig_with(touched: [List<Text>], stamp: Str = "first") -> Rig {
   builds = List.filled_by(touched.size, at => {
@@ -59,15 +62,38 @@ pub fn press(tab: BrowserTab, label: Str) {
   wait(1s)
 }
 
-// The chosen build, and how many are proven, stale, failed and untested.
-pub fn standing(tab: BrowserTab) -> Text {
-  "{tab.value("Build")}: {tab.texts(css(".total")).join(" ")}"
+// How many requirements are proven, stale, failed and untested.
+pub fn totals(tab: BrowserTab) -> Text { tab.texts(css(".total")).join(" ") }
+
+// It leaves that build chosen.
+pub fn totals_on(tab: BrowserTab, build: Int) -> Text {
+  tab.click("Build {build}")
+  totals(tab)
 }
 
-pub fn hours(tab: BrowserTab) -> Text { tab.value("Hours left on the rig") }
+// The chosen build, and its totals.
+pub fn standing(tab: BrowserTab) -> Text { "{tab.value("Build")}: {totals(tab)}" }
 
+pub fn hours(tab: BrowserTab) -> Text { tab.value(hours_field) }
+
+pub fn type_hours(tab: BrowserTab, typed: Str) {
+  tab.type(hours_field, typed)
+  tab.press("enter")
+}
+
+pub fn slide_hours(tab: BrowserTab, count: Int) { tab.type(hours_slider, "{count}") }
+
+// The ids of the proposed reruns.
 pub fn planned(tab: BrowserTab) -> Text {
   tab.texts(css(".rerun b")).map(it => Text(it[..4])).join(" ")
+}
+
+// The line that says what the plan would prove.
+pub fn forecast_line(tab: BrowserTab) -> Text { tab.texts(css(".forecast")).join("") }
+
+// The ids of the marked requirements.
+pub fn marked(tab: BrowserTab) -> Text {
+  tab.texts(css(".marked button")).map(it => Text(it[..6])).join(" ")
 }
 
 // Scrolls the page until the control is this far down the window, or as near as it can be.

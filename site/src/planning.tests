@@ -74,7 +74,7 @@ fn Account.take_step(edit self, tab: BrowserTab, step: Step) {
       @focus.source = if @focus.source == some(:change(change)) { none } else { :change(change) }
     }
     :set_hours(hours) => {
-      tab.type("Slide the hours left", "{hours}")
+      pages.slide_hours(tab, hours)
       @hours = hours
     }
     :set_aside(at) => {
@@ -169,19 +169,20 @@ fn Account.expect_on(self, tab: BrowserTab) {
   expect tab.value("Build") == "{@build}" and pages.build_count(tab) == @latest
   records = @question().mission
   statuses = @in_view().map(requirement => evidence.status(records, requirement, @build))
-  expect tab.texts(css(".total"))
-    == Status.all.map(status => "{statuses.count(it => it == status)}")
+  expect pages.totals(tab)
+    == Status.all.map(status => "{statuses.count(it => it == status)}").join(" ")
 
   due = @forecast()
   tests = due.proposal.tests.sorted_by(test => test.number)
   percents: List<Text> = ["{due.now.percent()}%", "{due.after.percent()}%"]
-  expect tab.value("Hours left on the rig") == "{@hours}"
+  expect pages.hours(tab) == "{@hours}"
   expect tab.texts(css(".rerun b")) == tests.map(test => "{test.id()} {test.title}")
   expect tab.texts(css(".confidence b")) == percents[..if tests.is_empty() { 1 } else { 2 }]
   expect tab.texts(css(".left-over .requirement-link")).sorted()
     == due.left_over.map(it => it.requirement.id).sorted()
 
-  expect tab.texts(css(".marked button")).map(it => Text(it[..6])).sorted() == @marked.sorted()
+  expect pages.marked(tab)
+    == records.requirements.map(it => it.id).filter(id => @marked.has(id)).join(" ")
   missed = due.left_over.filter(it => @marked.has(it.requirement.id))
   for (selector, lacks_hours) in [(".shortfall", true), (".blocked", false)] {
     warning = tab.texts(css(selector)).join("")
@@ -272,7 +273,7 @@ test "passing whatever is proposed next ends at the confidence that was first fo
   (build, hours) = each((12, 40), (5, 17), (3, 9))
   tab = pages.open_with(rig.Rig { marked: each([], ["GNC-03", "PWR-06", "PLD-04"]) })
   tab.click("Build {build}")
-  tab.type("Slide the hours left", "{hours}")
+  pages.slide_hours(tab, hours)
   promised = tab.texts(css(".confidence b"))[1]
   while tab.texts(css(".rerun b")).last() is some(name) {
     tab.click("{name[..4]} passed")

@@ -3,7 +3,7 @@ import test_tabs { BoundingBox, BrowserTab, css, role, wait }
 import ./builds { BuildId }
 import ./kestrel
 import ./mission { Run, Test }
-import ./pages { hours, open_phone, planned, standing }
+import ./pages { hours, hours_field, open_phone, planned, standing }
 import ./rig { Command, Result, Rig }
 
 with test_tabs
@@ -126,11 +126,9 @@ test "a quick press on another button, or on a filter that's still there, acts a
   expect standing(tab) == "12: 21 21 3 3"
 }
 
-const field = "Hours left on the rig"
-
 // Presses the button where it stands once the hours are typed, with no Enter.
 fn Device.type_and_press(self, tab: BrowserTab, typed: Str, label: Str) {
-  tab.type(field, typed)
+  tab.type(hours_field, typed)
   place = place_of(tab, label)
   @press_at(tab, place.x + place.width / 2.0, place.y + place.height / 2.0)
 }

@@ -1,17 +1,15 @@
 import json
 import test_tabs { BrowserTab, css, open_tab, role }
-import ./pages { build_count, press, standing }
+import ./pages { build_count, hours, press, standing, totals, totals_on }
 import ./rig { Rig, Unread }
 
 with test_tabs
-
-fn totals(tab: BrowserTab) -> Text { tab.texts(css(".total")).join(" ") }
 
 test "passing the whole plan gives just what it promised" {
   tab = open_tab("/")
   for id in ["T-01", "T-03", "T-11", "T-15", "T-17", "T-27"] { press(tab, "{id} passed") }
   expect totals(tab) == "30 12 3 3" and tab.texts(css(".confidence b")) == ["68%"]
-  expect tab.value("Hours left on the rig") == "0"
+  expect hours(tab) == "0"
   expect tab.is_visible("Your results, from 24 h on the rig")
   expect tab.texts(css(".proven-count"))[10..] == ["26", "30"]
 }
@@ -28,11 +26,11 @@ test "a requirement with two stale tests waits for both" {
 test "a failure spends its hours, and isn't proposed again" {
   tab = open_tab("/")
   tab.click("T-03 failed")
-  expect totals(tab) == "20 19 6 3" and tab.value("Hours left on the rig") == "21"
+  expect totals(tab) == "20 19 6 3" and hours(tab) == "21"
   expect not tab.is_visible(role(:button, "T-03 failed"))
     and tab.is_visible("T-03 failed, and has no fix yet")
   tab.click("Take back T-03 failed on build 12")
-  expect totals(tab) == "20 22 3 3" and tab.value("Hours left on the rig") == "24"
+  expect totals(tab) == "20 22 3 3" and hours(tab) == "24"
   expect tab.is_visible(role(:button, "T-03 failed"))
 }
 
@@ -41,7 +39,7 @@ test "taking back one of several results removes just that one, and returns just
   for label in ["T-01 passed", "T-11 passed", "T-27 failed"] { press(tab, label) }
   tab.click("Take back T-11 passed on build 12")
   expect tab.texts(css(".entry")) == ["T-01 passed on build 12", "T-27 failed on build 12"]
-  expect tab.value("Hours left on the rig") == "13" and tab.is_visible("PRP-04, stale")
+  expect hours(tab) == "13" and tab.is_visible("PRP-04, stale")
 }
 
 test "of two equal results, the one that was clicked goes" {
@@ -72,11 +70,6 @@ test "a result on an old build goes stale at the next change" {
   expect tab.is_visible("GNC-01, stale")
 }
 
-fn totals_on(tab: BrowserTab, build: Int) -> Text {
-  tab.click("Build {build}")
-  totals(tab)
-}
-
 // Build 12 changed nothing that T-03 depends on.
 test "a failure on an old build overrules an earlier pass of the same code on a later build" {
   tab = open_tab("/")
@@ -89,7 +82,7 @@ test "a failure on an old build overrules an earlier pass of the same code on a 
   for id in ["GNC-01", "GNC-04", "GNC-09"] { expect tab.is_visible("{id}, failed") }
   expect tab.attribute("Build 12", "data-tip")
     == "Build 12, Jan 4: 20 proven, 19 stale, 6 failed, 3 untested"
-  expect tab.value("Hours left on the rig") == "18"
+  expect hours(tab) == "18"
   expect not tab.is_visible(role(:button, "T-03 passed"))
     and tab.is_visible("T-03 failed, and has no fix yet")
 
@@ -102,7 +95,7 @@ test "a failure on an old build overrules an earlier pass of the same code on a 
 
   tab.click("Close")
   tab.click("Take back T-03 failed on build 11")
-  expect totals(tab) == "22 20 3 3" and tab.value("Hours left on the rig") == "21"
+  expect totals(tab) == "22 20 3 3" and hours(tab) == "21"
 }
 
 test "a pass on an earlier build answers nothing" {
@@ -133,9 +126,7 @@ test "two tabs spend the same hours, and a reload keeps the results" {
   first.click("T-01 passed")
   second.click("T-03 passed")
   first.reload()
-  for tab in [first, second] {
-    expect tab.value("Hours left on the rig") == "13" and totals(tab) == "24 18 3 3"
-  }
+  for tab in [first, second] { expect hours(tab) == "13" and totals(tab) == "24 18 3 3" }
 }
 
 test "starting over asks first" {
@@ -146,7 +137,7 @@ test "starting over asks first" {
   expect totals(tab) == "21 21 3 3"
   tab.click("Start over")
   tab.click("Forget them")
-  expect totals(tab) == "20 22 3 3" and tab.value("Hours left on the rig") == "24"
+  expect totals(tab) == "20 22 3 3" and hours(tab) == "24"
 }
 
 test "starting over is offered whenever there's anything to forget, and only then" {
@@ -186,7 +177,7 @@ test "builds can be added up to 40, and starting over forgets them all" {
 test "saved text that is damaged or strange doesn't break the page" {
   unknown_test = `{"results":[{"run":{"test":99,"build":-4,"outcome":"passed"},"hours":2}]}`
   tab = pages.open_on(each("\{", `{"hours_left":-5}`, unknown_test))
-  expect totals(tab) == "20 22 3 3" and tab.value("Hours left on the rig") == "24"
+  expect totals(tab) == "20 22 3 3" and hours(tab) == "24"
 }
 
 test "a double click on one result doesn't take back the next as well" {

@@ -3,7 +3,7 @@ import test_tabs { BrowserTab, css, open_tab }
 import ./focus { Focus }
 import ./forecast { Forecaster, Question }
 import ./kestrel
-import ./pages { add_build, press, standing }
+import ./pages { add_build, forecast_line, press, slide_hours, standing }
 import ./reruns { Proposal }
 import ./rig
 
@@ -19,19 +19,18 @@ fn hours_of_rows(tab: BrowserTab) -> List<Int> {
 
 fn listed_hours(tab: BrowserTab) -> Int { hours_of_rows(tab).sum() }
 
-fn promise(tab: BrowserTab) -> Text { tab.texts(css(".forecast")).join("") }
-
 fn plan_after_adding(modules: [Str]) -> BrowserTab {
   tab = open_tab("/")
   add_build(tab, modules)
-  tab.type("Slide the hours left", "120")
+  slide_hours(tab, 120)
   tab
 }
 
 test "all 27 reruns of a plan are listed, by number or by hours" {
   tab = plan_after_adding(["data_bus"])
   expect standing(tab) == "13: 8 34 3 3" and tab.texts(css(".confidence b")) == ["12%", "96%"]
-  expect promise(tab).starts_with("27 reruns would prove 37 requirements, in 101 of the 120 h")
+  expect forecast_line(tab)
+    .starts_with("27 reruns would prove 37 requirements, in 101 of the 120 h")
   due = List.filled_by(15, at => at + 1) + [17, 19, 20, 21, 22, 23, 26, 27, 30, 31, 33, 36]
   expect listed(tab) == due and listed_hours(tab) == 101
   tab.click("Hours")
@@ -51,7 +50,8 @@ test "a plan of every test is listed whole, on a laptop and a phone" {
   tab = plan_after_adding(["math", "data_bus", "clock", "radio", "flash"])
   for (width, height) in [(1366, 768), (390, 800)] {
     tab.resize(width, height)
-    expect promise(tab).starts_with("36 reruns would prove 47 requirements, in 118 of the 120 h")
+    expect forecast_line(tab)
+      .starts_with("36 reruns would prove 47 requirements, in 118 of the 120 h")
     expect listed(tab) == List.filled_by(36, at => at + 1) and listed_hours(tab) == 118
   }
 }
@@ -60,8 +60,8 @@ test "a plan of every test is listed whole, on a laptop and a phone" {
 fn expect_listed(tab: BrowserTab, plan: Proposal) {
   numbers = listed(tab)
   expect numbers.sorted() == plan.tests.map(test => test.number).sorted()
-  expect promise(tab).starts_with("{numbers.size} rerun")
-  expect promise(tab).contains(" in {listed_hours(tab)} of the ")
+  expect forecast_line(tab).starts_with("{numbers.size} rerun")
+  expect forecast_line(tab).contains(" in {listed_hours(tab)} of the ")
 
   rows = numbers.flat_map(number => plan.tests.filter(test => test.number == number))
   expect tab.texts(css(".rerun-hours")) == rows.map(test => "{test.hours}")
@@ -98,7 +98,7 @@ test "a plan of any length is listed whole, in every order, on a laptop and a ph
 
     // The plan grows and shrinks while it's in each order.
     for hours in [Size(120), Size(10 + dice.below(110))] {
-      tab.type("Slide the hours left", "{hours}")
+      slide_hours(tab, hours)
       expect_listed(tab, forecaster.forecast(hours).proposal)
       expect_in_order(tab, column == "Hours", direction == "descending")
     }

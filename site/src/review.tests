@@ -1,5 +1,5 @@
 import test_tabs { css, role }
-import ./pages { build_count, hours, open_with, press, rig_with, saved_in, standing }
+import ./pages { build_count, forecast_line, hours, open_with, press, rig_with, saved_in, standing }
 
 with test_tabs
 
@@ -17,7 +17,7 @@ test "an added build is in the picker, the chart, the evidence, the plan and the
 
   press(tab, "CHG-121 Fix")
   expect tab.texts(css(".rerun b")) == ["T-14 Battery charge cycle", "T-16 Sun tracking"]
-  expect tab.has_text(css(".forecast"), "in 7 of the 24 h left")
+  expect forecast_line(tab).contains("in 7 of the 24 h left")
   tab.click(role(:tab, "Modules"))
   expect tab.texts(css(".touched small")) == ["13"]
 

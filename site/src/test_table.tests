@@ -1,19 +1,12 @@
 import test_tabs { BrowserTab, css, open_blank_tab, open_tab, role, wait }
 import ./kestrel
 import ./mission { Outcome, Run }
-import ./pages
+import ./pages { hours, slide_hours, totals, totals_on }
 import ./rig { Result, Rig }
 
 with test_tabs
 
-fn totals(tab: BrowserTab) -> Text { tab.texts(css(".total")).join(" ") }
-
 fn show(tab: BrowserTab, name: Str) { tab.click(role(:tab, name)) }
-
-fn totals_on(tab: BrowserTab, build: Int) -> Text {
-  tab.click("Build {build}")
-  totals(tab)
-}
 
 fn record_on(tab: BrowserTab, build: Int, label: Str) {
   tab.click("Build {build}")
@@ -45,10 +38,10 @@ test "a test that has left the plan can still be recorded, and so can a proven o
   tab.click("T-16 passed")
   expect entries(tab)
     == ["T-03 failed", "T-01 passed", "T-04 failed", "T-16 passed"].map(it => "{it} on build 12")
-  expect totals(tab) == "20 19 6 3" and tab.value("Hours left on the rig") == "9"
+  expect totals(tab) == "20 19 6 3" and hours(tab) == "9"
   for tile in ["GNC-05, failed", "PWR-03, proven", "PWR-07, stale"] { expect tab.is_visible(tile) }
   tab.click("Take back T-04 failed on build 12")
-  expect totals(tab) == "22 19 4 3" and tab.value("Hours left on the rig") == "11"
+  expect totals(tab) == "22 19 4 3" and hours(tab) == "11"
 }
 
 test "a retest answers a failure from its own build on" {
@@ -88,16 +81,16 @@ test "a failure overrules Kestrel's own pass of the same code, and outlasts a la
 test "a test that's set aside is recorded once its hours fit, and stays set aside" {
   tab = open_tab("/")
   tab.click("Plan without T-01")
-  tab.type("Slide the hours left", "7")
+  slide_hours(tab, 7)
   show(tab, "Tests")
   tab.click("T-01 passed")
   expect tab.is_visible("T-01 needs 8 h, but the rig has 7 h left.")
-  expect entries(tab).is_empty() and tab.value("Hours left on the rig") == "7"
+  expect entries(tab).is_empty() and hours(tab) == "7"
 
-  tab.type("Slide the hours left", "8")
+  slide_hours(tab, 8)
   show(tab, "Tests")
   tab.click("T-01 passed")
-  expect entries(tab) == ["T-01 passed on build 12"] and tab.value("Hours left on the rig") == "0"
+  expect entries(tab) == ["T-01 passed on build 12"] and hours(tab) == "0"
   expect tab.is_visible("GNC-02, proven") and tab.is_visible("Bring back T-01")
 }
 

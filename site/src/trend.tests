@@ -1,4 +1,5 @@
 import test_tabs { css, open_tab }
+import ./pages { totals }
 
 with test_tabs
 
@@ -17,14 +18,14 @@ test "a column, the arrows and the list all choose the same build" {
   tab = open_tab("/")
   expect tab.is_disabled("Later build")
   tab.click("Build 8")
-  expect tab.texts(css(".total")) == ["45", "0", "0", "3"] and tab.value("Build") == "8"
+  expect totals(tab) == "45 0 0 3" and tab.value("Build") == "8"
   expect tab.is_visible("GNC-04, proven")
 
   tab.click("Later build")
-  expect tab.texts(css(".total")) == ["35", "9", "1", "3"]
+  expect totals(tab) == "35 9 1 3"
   expect tab.texts(css("[aria-pressed=true] .build-number")) == ["9"]
 
   tab.type("Build", "Build 2 · Oct 26")
   tab.click("Earlier build")
-  expect tab.texts(css(".total")) == ["12", "0", "2", "34"] and tab.is_disabled("Earlier build")
+  expect totals(tab) == "12 0 2 34" and tab.is_disabled("Earlier build")
 }

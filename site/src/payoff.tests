@@ -7,17 +7,30 @@ with test_tabs
 
 // Scrolls the control to the middle of the screen, and slides a finger from this far along it.
 // Returns how far the page moved, and leaves the finger down.
-fn slide_from(tab: BrowserTab, control: Str, along: F64, right: F64, down: F64) -> F64 {
+fn slide_from(
+  tab: BrowserTab,
+  control: Str,
+  along: F64,
+  right: F64,
+  down: F64,
+  legs: Int = 1,
+) -> F64 {
   pages.scroll_to(tab, control, 400.0)
   box = tab.bounding_box(control)
   (x, y) = (along * box.width, box.height / 2.0)
   tab.finger_down(control, x, y)
-  tab.finger_move(control, x + right, y + down)
+  for leg in 1..=legs {
+    (done, scrolled) = (F64(leg) / F64(legs), tab.bounding_box(control).y - box.y)
+    tab.finger_move(control, x + done * right, y + done * down - scrolled)
+  }
+
   tab.bounding_box(control).y - box.y
 }
 
+// On a busy machine, Chromium's scroll can end a whole move or so away from the finger. So a swipe
+// whose distance is checked goes in short moves.
 fn swipe(tab: BrowserTab, along: F64, right: F64, down: F64) -> F64 {
-  scrolled = slide_from(tab, hours_slider, along, right, down)
+  scrolled = slide_from(tab, hours_slider, along, right, down, legs: 4)
   tab.finger_up()
   wait(1s)
   scrolled

@@ -66,6 +66,14 @@ test "a bad entry adds nothing, says what's wrong and keeps what was typed" {
   expect tab.count(css(".chip")) == 1 + module_count and not pages.has_saved(tab)
 }
 
+test "a module is found by its words, whatever their case and spaces" {
+  tab = open_form()
+  tab.type("Modules of change 1", " Solar Array")
+  expect tab.texts(css("dialog [role=option]")) == ["solar_array"]
+  tab.press("enter")
+  expect cost_on(tab) == "Nothing would turn stale. T-16 would no longer await a fix."
+}
+
 test "a module that's typed but not picked isn't quietly left out" {
   tab = open_form()
   enter_change(tab, 1, "Fix", ["clock"])

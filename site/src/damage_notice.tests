@@ -174,3 +174,24 @@ test "marks under a damaged name are shown in a notice, and text without them ge
   expect hours(tab) == "30" and tab.count(css(".marked")) == 0
   expect tab.texts(css(".damage code")) == if has_field { ["\{{field}}"] } else { [] }
 }
+
+test "a list of marks under a damaged name is shown as an unknown part, and named as lost" {
+  text = `{"hours_left":30,"set_aside":[],"results":[],"markd":["GNC-03"]}`
+  tab = open_on(text)
+  expect hours(tab) == "30" and pages.marked(tab) == ""
+  expect tab.texts(css(".damage li span")) == [
+    "A part with an unknown name is left out. It may have held results, builds or marks.",
+    "A “Must prove” mark is left out, so the plan may pass over its requirement.",
+  ]
+  expect tab.texts(css(".damage code")) == [`{"markd":["GNC-03"]}`, text]
+}
+
+test "text that repeats a field costs everything, and is shown whole" {
+  result = `{"run":{"test":4,"build":12,"outcome":"failed"},"hours":2}`
+  text = "\{\"hours_left\":22,\"set_aside\":[],\"results\":[{result}],\"hours_left\":22}"
+  tab = open_on(text)
+  expect hours(tab) == "24" and totals(tab) == "20 22 3 3" and tab.count(css(".entry")) == 0
+  expect tab.texts(css(".damage li span"))
+    == ["Your builds, results, marks, hours and the tests that you set aside are all left out."]
+  expect tab.texts(css(".damage code")) == [text]
+}

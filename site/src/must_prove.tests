@@ -181,6 +181,24 @@ test "the warning gives each mark's reason, and leaves out those that are proven
   expect tab.count(css(".blocked, .shortfall")) == 0
 }
 
+test "the warning gives a failure as the reason, in place of a test that's set aside" {
+  tab = open_tab("/")
+  mark(tab, "GNC-01")
+  press(tab, "Plan without T-01")
+  expect blocked(tab) == ["GNC-01: T-01 is set aside"]
+  for label in [role(:tab, "Tests"), "T-03 failed", role(:tab, "Reruns")] { press(tab, label) }
+  expect blocked(tab) == ["GNC-01: T-03 failed, and has no fix yet"] and shortfall(tab) == ""
+  expect hours(tab) == "21" and standing(tab) == "12: 20 19 6 3"
+}
+
+test "the warning follows the chosen build" {
+  tab = open_tab("/")
+  mark(tab, "GNC-04")
+  expect pages.totals_on(tab, 5) == "18 20 3 7"
+  expect blocked(tab) == ["GNC-04: T-03 failed, and has no fix yet"]
+  expect pages.totals_on(tab, 6) == "30 11 0 7" and tab.count(css(".blocked, .shortfall")) == 0
+}
+
 // Payload holds 8 of 18 points. PLD-02 and PLD-06 each win 3 in 3 hours, PLD-04 wins 3 in 7, and
 // PLD-08 then wins 1 in 5.
 test "the curve steps down where a mark first fits, and the offer looks past that" {

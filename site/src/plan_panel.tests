@@ -26,6 +26,13 @@ test "the field and the slider both set the hours, which outlast a reload" {
   expect planned(tab) == "T-01 T-03 T-11 T-12 T-27" and hours(tab) == "20"
 }
 
+test "hours may be typed with spaces and a leading zero" {
+  tab = open_tab("/")
+  type_hours(tab, " 030 ")
+  expect hours(tab) == "30" and planned(tab) == "T-01 T-03 T-11 T-12 T-13 T-15 T-17 T-27 T-36"
+  expect tab.texts(css(".confidence b")) == ["41%", "74%"]
+}
+
 test "hours that make no sense leave the plan as it was" {
   tab = open_tab("/")
   type_hours(tab, each("-3", "soon", "7.5", "1000", ""))

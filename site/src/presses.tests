@@ -1,5 +1,5 @@
 import random
-import test_tabs { BoundingBox, BrowserTab, css, role, wait }
+import test_tabs { BoundingBox, BrowserTab, css, open_tab, role, wait }
 import ./builds { BuildId }
 import ./kestrel
 import ./mission { Run, Test }
@@ -196,4 +196,23 @@ test "whatever hours are typed, they count first, and then the button that was p
     expect tab.has_text(css("body"), "Enter whole hours") == (typed == "soon")
     if opened != "Tests" { expect hours(tab) == "{expected.hours_left}" }
   }
+}
+
+test "two quick clicks on Earlier build both count" {
+  tab = open_tab("/")
+  tab.click("Earlier build")
+  wait(250ms)
+  tab.click("Earlier build")
+  expect standing(tab) == "10: 34 10 1 3"
+}
+
+test "a test's Passed and then its Failed are both recorded, however quick" {
+  tab = open_tab("/")
+  pages.press(tab, role(:tab, "Tests"))
+  tab.click("T-04 passed")
+  wait(200ms)
+  pages.press(tab, "T-04 failed")
+  tab.click(role(:tab, "Reruns"))
+  expect tab.texts(css(".entry")) == ["T-04 passed on build 12", "T-04 failed on build 12"]
+  expect hours(tab) == "20" and standing(tab) == "12: 18 22 5 3"
 }

@@ -147,7 +147,7 @@ That the records agree about each test is a `where` on `Mission`. Kestrel's are 
 - **Added builds:** the form's limits and messages, that it sends the cost that it shows, the date, that a yes or a result is sent for the build that was on the screen, and where a tab goes when its build is withdrawn.
 - **Size:** that the form fits a phone and works by keyboard, that the chosen one of 40 builds is in view, that no figure in the chart or a strip shows cut, and that a phone's Changes panel keeps to its height and can be swiped and tabbed through. site/test/largest.py times the built page with 280 added changes, nothing proven and up to all 48 requirements marked. Choosing a build, recording a result or flipping a mark takes at most about a quarter of a second, and has to take under one.
 - **Recording:** that the keyboard reaches Passed and Failed for every test, and that they fit a phone.
-- **Double presses:** presses.tests compares two presses, at far and drawn points of each kind of button, with one. site/test/slow_phone.py tries them with the processor slowed, and with the page frozen. Touch is emulated in both.
+- **Double presses:** presses.tests compares two presses, at far and drawn points of each kind of button, with one. site/test/slow_presses.py tries them with the processor slowed, and with the page frozen. Touch is emulated in both.
 - **A press after typing the hours:** presses.tests compares what each kind of button then saves with the proved commands.
 - **Swipes:** payoff.tests starts slanted ones along the slider and on the plan's other controls, and checks that nothing is saved, even while the finger is down.
 - **The keyboard's focus,** which never passes from one of the plan's commands to another when a row goes. site/test/focus_ring.py checks in pictures that its ring is clear on each kind of button under the top bar, faded or not.

@@ -82,11 +82,11 @@ test "a module that's typed but not picked isn't quietly left out" {
   expect faults(tab) == ["Pick “radio” from the list, or delete it."] and build_count(tab) == 12
 }
 
-test "a double click adds one build, whose title shows as it was typed" {
+test "a change's title shows as it was typed" {
   title = `<b>Fix "é"</b>`
   tab = open_form()
   enter_change(tab, 1, title, ["drill"])
-  tab.double_click("Add the build")
+  tab.click("Add the build")
   for _ in 0..2 {
     expect build_count(tab) == 13 and tab.texts(css(".change > b"))[0] == title
     tab.reload()

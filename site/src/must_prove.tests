@@ -261,15 +261,3 @@ test "with every requirement marked, a phone shows each mark's button whole" {
       and is_whole(tab, "Remove the mark from {id}")
   }
 }
-
-test "a double click or a second Enter doesn't remove the next mark as well" {
-  tab = pages.open_with(Rig { marked: ["GNC-01", "GNC-03", "PWR-01"] })
-  if each(true, false) {
-    tab.double_click("Remove the mark from GNC-01")
-  } else {
-    tab.press_in("Remove the mark from GNC-01", "enter")
-    tab.press("enter")
-  }
-
-  expect marked(tab) == "GNC-03 PWR-01"
-}

@@ -1,6 +1,6 @@
 // Steps that the page tests share.
 import json
-import test_tabs { BrowserTab, css, open_blank_tab, wait }
+import test_tabs { BrowserTab, css, open_blank_tab, open_tab, role, wait }
 import ./rig { Rig }
 import ./samples
 
@@ -94,6 +94,21 @@ pub fn forecast_line(tab: BrowserTab) -> Text { tab.texts(css(".forecast")).join
 // The ids of the marked requirements.
 pub fn marked(tab: BrowserTab) -> Text {
   tab.texts(css(".marked button")).map(it => Text(it[..6])).join(" ")
+}
+
+// Shows Reruns, Requirements, Tests or Modules.
+pub fn show(tab: BrowserTab, name: Str) { tab.click(role(:tab, name)) }
+
+pub fn open_tests() -> BrowserTab {
+  tab = open_tab("/")
+  show(tab, "Tests")
+  tab
+}
+
+// The recorded results. It leaves Reruns showing.
+pub fn entries(tab: BrowserTab) -> List<Text> {
+  show(tab, "Reruns")
+  tab.texts(css(".entry"))
 }
 
 // Scrolls the page until the control is this far down the window, or as near as it can be.

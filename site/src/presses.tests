@@ -3,7 +3,9 @@ import test_tabs { BoundingBox, BrowserTab, css, open_tab, role, wait }
 import ./builds { BuildId }
 import ./kestrel
 import ./mission { Run, Test }
-import ./pages { hours, hours_field, open_phone, planned, standing }
+import ./pages {
+  entries, hours, hours_field, marked, open_phone, open_tests, planned, press, show, standing,
+}
 import ./rig { Command, Result, Rig }
 
 with test_tabs
@@ -82,7 +84,7 @@ fn effect_on(tab: BrowserTab) -> Effect {
 fn Device.try_presses(self, tab: BrowserTab, labels: [Text], points: [(F64, F64)]) -> Effect {
   pages.store(tab, busy)
   tab.reload()
-  for label in labels[..labels.size - 1] { pages.press(tab, label) }
+  for label in labels[..labels.size - 1] { press(tab, label) }
   (place, before) = (place_of(tab, labels[labels.size - 1]), effect_on(tab))
   for (across, down) in points {
     @press_at(tab, place.x + across * place.width, place.y + down * place.height)
@@ -124,6 +126,125 @@ test "a quick press on another button, or on a filter that's still there, acts a
   wait(1s)
   tap_twice(tab, "Guidance", 30.0)
   expect standing(tab) == "12: 21 21 3 3"
+}
+
+test "two quick clicks on Earlier build both count" {
+  tab = open_tab("/")
+  tab.click("Earlier build")
+  wait(250ms)
+  tab.click("Earlier build")
+  expect standing(tab) == "10: 34 10 1 3"
+}
+
+test "a test's Passed and then its Failed are both recorded, however quick" {
+  tab = open_tests()
+  tab.click("T-04 passed")
+  wait(200ms)
+  press(tab, "T-04 failed")
+  expect entries(tab) == ["T-04 passed on build 12", "T-04 failed on build 12"]
+  expect hours(tab) == "20" and standing(tab) == "12: 18 22 5 3"
+}
+
+test "a double click doesn't record the row that slides under the pointer" {
+  tab = open_tab("/")
+  tab.double_click("T-01 passed")
+  expect tab.texts(css(".entry")) == ["T-01 passed on build 12"]
+}
+
+test "a double click on one result doesn't take back the next as well" {
+  tab = open_tab("/")
+  for label in ["T-01 passed", "T-11 passed"] { press(tab, label) }
+  tab.double_click("Take back T-01 passed on build 12")
+  expect tab.texts(css(".entry")) == ["T-11 passed on build 12"]
+}
+
+test "pressing Enter twice on one result doesn't take back the next as well" {
+  tab = open_tab("/")
+  for label in ["T-01 passed", "T-03 failed"] { press(tab, label) }
+  tab.press_in("Take back T-01 passed on build 12", "enter")
+  tab.press("enter")
+  expect tab.texts(css(".entry")) == ["T-03 failed on build 12"]
+  expect tab.is_focused(css(".recorded"))
+}
+
+test "a double click or a second Enter doesn't remove the next mark as well" {
+  tab = pages.open_with(Rig { marked: ["GNC-01", "GNC-03", "PWR-01"] })
+  if each(true, false) {
+    tab.double_click("Remove the mark from GNC-01")
+  } else {
+    tab.press_in("Remove the mark from GNC-01", "enter")
+    tab.press("enter")
+  }
+
+  expect marked(tab) == "GNC-03 PWR-01"
+}
+
+test "a double click adds one build" {
+  tab = open_tab("/")
+  press(tab, "Add a build")
+  pages.enter_change(tab, 1, "Fix", ["drill"])
+  tab.double_click("Add the build")
+  expect pages.build_count(tab) == 13 and pages.saved_in(tab).builds.size == 1
+}
+
+test "under Tests, where the button stays put, a double click records once" {
+  tab = open_tests()
+  tab.double_click("T-04 failed")
+  expect entries(tab) == ["T-04 failed on build 12"]
+}
+
+test "under Tests, a double tap records once" {
+  tab = open_phone(width: 360, height: 740)
+  show(tab, "Tests")
+  for _ in 0..2 { tab.tap("T-02 failed") }
+  wait(5s)  // The toast goes.
+  expect entries(tab) == ["T-02 failed on build 12"]
+}
+
+test "Enter twice records once, even if that moves the row, and a later press records again" {
+  tab = open_tests()
+  if each(false, true) { tab.click("Status") }
+  tab.press_in("T-04 failed", "enter")
+  tab.press("enter")
+  wait(1s)
+  expect tab.is_focused("T-04 failed")
+  tab.press("enter")
+  expect entries(tab) == ["T-04 failed on build 12", "T-04 failed on build 12"]
+}
+
+test "a click and a key record once, in either order" {
+  tab = open_tests()
+  for is_key in each([true, false], [false, true]) {
+    if is_key { tab.press_in("T-04 failed", "enter") } else { tab.click("T-04 failed") }
+    wait(200ms)
+  }
+
+  expect entries(tab) == ["T-04 failed on build 12"]
+}
+
+test "a quick key is dropped only if it repeats the last result that its row recorded" {
+  tab = open_tests()
+  for label in ["T-04 failed", "T-04 passed", "T-04 failed", "T-05 failed", "T-04 failed"] {
+    tab.press_in(label, "enter")
+  }
+
+  for label in ["Earlier build", "T-04 failed"] { tab.press_in(label, "enter") }
+  expect entries(tab) == [
+    "T-04 failed on build 12", "T-04 passed on build 12", "T-04 failed on build 12",
+    "T-05 failed on build 12", "T-04 failed on build 11",
+  ]
+}
+
+test "after a refusal, a quick key tries again, but a quick click is still half of a double" {
+  is_key = each(true, false)
+  tab = open_tests()
+  for hours_left in [1, 2] {
+    pages.store(tab, Rig { hours_left })
+    if is_key { tab.press_in("T-04 failed", "enter") } else { tab.click("T-04 failed") }
+    wait(200ms)
+  }
+
+  expect entries(tab).size == if is_key { 1 } else { 0 }
 }
 
 // Presses the button where it stands once the hours are typed, with no Enter.
@@ -196,23 +317,4 @@ test "whatever hours are typed, they count first, and then the button that was p
     expect tab.has_text(css("body"), "Enter whole hours") == (typed == "soon")
     if opened != "Tests" { expect hours(tab) == "{expected.hours_left}" }
   }
-}
-
-test "two quick clicks on Earlier build both count" {
-  tab = open_tab("/")
-  tab.click("Earlier build")
-  wait(250ms)
-  tab.click("Earlier build")
-  expect standing(tab) == "10: 34 10 1 3"
-}
-
-test "a test's Passed and then its Failed are both recorded, however quick" {
-  tab = open_tab("/")
-  pages.press(tab, role(:tab, "Tests"))
-  tab.click("T-04 passed")
-  wait(200ms)
-  pages.press(tab, "T-04 failed")
-  tab.click(role(:tab, "Reruns"))
-  expect tab.texts(css(".entry")) == ["T-04 passed on build 12", "T-04 failed on build 12"]
-  expect hours(tab) == "20" and standing(tab) == "12: 18 22 5 3"
 }

@@ -54,12 +54,6 @@ test "of two equal results, the one that was clicked goes" {
   expect tab.is_visible("GNC-04, failed")
 }
 
-test "a double click doesn't record the row that slides under the pointer" {
-  tab = open_tab("/")
-  tab.double_click("T-01 passed")
-  expect tab.texts(css(".entry")) == ["T-01 passed on build 12"]
-}
-
 test "a result on an old build goes stale at the next change" {
   tab = open_tab("/")
   tab.click("Build 9")
@@ -178,22 +172,6 @@ test "saved text that is damaged or strange doesn't break the page" {
   unknown_test = `{"results":[{"run":{"test":99,"build":-4,"outcome":"passed"},"hours":2}]}`
   tab = pages.open_on(each("\{", `{"hours_left":-5}`, unknown_test))
   expect totals(tab) == "20 22 3 3" and hours(tab) == "24"
-}
-
-test "a double click on one result doesn't take back the next as well" {
-  tab = open_tab("/")
-  for label in ["T-01 passed", "T-11 passed"] { press(tab, label) }
-  tab.double_click("Take back T-01 passed on build 12")
-  expect tab.texts(css(".entry")) == ["T-11 passed on build 12"]
-}
-
-test "pressing Enter twice on one result doesn't take back the next as well" {
-  tab = open_tab("/")
-  for label in ["T-01 passed", "T-03 failed"] { press(tab, label) }
-  tab.press_in("Take back T-01 passed on build 12", "enter")
-  tab.press("enter")
-  expect tab.texts(css(".entry")) == ["T-03 failed on build 12"]
-  expect tab.is_focused(css(".recorded"))
 }
 
 test "Enter takes back the result that was chosen, or none, after another tab has moved it" {

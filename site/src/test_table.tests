@@ -1,27 +1,14 @@
 import test_tabs { BrowserTab, css, open_blank_tab, open_tab, role, wait }
 import ./kestrel
 import ./mission { Outcome, Run }
-import ./pages { hours, slide_hours, totals, totals_on }
+import ./pages { entries, hours, open_tests, show, slide_hours, totals, totals_on }
 import ./rig { Result, Rig }
 
 with test_tabs
 
-fn show(tab: BrowserTab, name: Str) { tab.click(role(:tab, name)) }
-
 fn record_on(tab: BrowserTab, build: Int, label: Str) {
   tab.click("Build {build}")
   tab.click(label)
-}
-
-fn open_tests() -> BrowserTab {
-  tab = open_tab("/")
-  show(tab, "Tests")
-  tab
-}
-
-fn entries(tab: BrowserTab) -> List<Text> {
-  show(tab, "Reruns")
-  tab.texts(css(".entry"))
 }
 
 test "a test that has left the plan can still be recorded, and so can a proven or a failed one" {
@@ -34,7 +21,7 @@ test "a test that has left the plan can still be recorded, and so can a proven o
   expect tab.texts(css(".note"))
     == ["A result is for build 12, and can be taken back under Reruns. The rig has 13 h left."]
 
-  tab.double_click("T-04 failed")
+  tab.click("T-04 failed")
   tab.click("T-16 passed")
   expect entries(tab)
     == ["T-03 failed", "T-01 passed", "T-04 failed", "T-16 passed"].map(it => "{it} on build 12")
@@ -101,25 +88,14 @@ test "a refusal gives the hours that are really left, when another tab has spent
   expect tab.is_visible("T-01 needs 8 h, but the rig has 1 h left.") and entries(tab).is_empty()
 }
 
-test "a phone shows a test's name, history and buttons together, and a double tap records once" {
+test "a phone shows a test's name, history and buttons together, and a tap records" {
   tab = pages.open_phone(width: 360, height: 740)
   show(tab, "Tests")
   expect not tab.overflows_horizontally(css(".tests"))
-  for _ in 0..2 { tab.tap("T-02 failed") }
+  tab.tap("T-02 failed")
   wait(5s)  // The toast goes.
   tab.tap("T-36 passed")
   expect entries(tab) == ["T-02 failed on build 12", "T-36 passed on build 12"]
-}
-
-test "Enter twice records once, even if that moves the row, and a later press records again" {
-  tab = open_tests()
-  if each(false, true) { tab.click("Status") }
-  tab.press_in("T-04 failed", "enter")
-  tab.press("enter")
-  wait(1s)
-  expect tab.is_focused("T-04 failed")
-  tab.press("enter")
-  expect entries(tab) == ["T-04 failed on build 12", "T-04 failed on build 12"]
 }
 
 // Both builds have tests of all four statuses.

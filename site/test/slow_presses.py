@@ -1,6 +1,7 @@
 #!/usr/bin/env python3
-"""Checks that a double tap acts once on a slow phone, which a page test can't be. Each tap is given
-its own time, so that other work on this machine doesn't move it."""
+"""Checks the double presses that presses.tests can't make: taps on a slow phone, and clicks that the
+system counts as a double though they're slow. Each tap is given its own time, so that other work
+on this machine doesn't move it."""
 import json
 import time
 
@@ -87,4 +88,16 @@ with chromium.started() as (browser, url):
         browser.run("new Promise(done => setTimeout(done, 2000))")
         assert recorded(browser) == ([14], 19), (order, "frozen", recorded(browser))
 
-print("A double tap records once on a slow phone.")
+    # A mouse can be set to allow more than half a second for a double click.
+    browser.call("Emulation.setTouchEmulationEnabled", enabled=False)
+    for order in ["status", "name"]:
+        point = open_tests(browser, url, order)
+        for count, results in [(1, 1), (2, 1), (1, 2)]:
+            for step in ["mousePressed", "mouseReleased"]:
+                click = {**point, "type": step, "button": "left", "clickCount": count}
+                browser.call("Input.dispatchMouseEvent", **click)
+            browser.run(f"(async () => {{ {DRAWN} }})()")
+            time.sleep(1)
+            assert len(recorded(browser)[0]) == results, (order, count, recorded(browser))
+
+print("A double press records once, however slow the phone or the mouse.")

@@ -1,4 +1,13 @@
-// One press, or one double press, acts once, on the button that was pressed.
+// One press, or one double press, acts once, on the button that was pressed. Stet's own guard
+// misses a second half that lands far from the first, on a slow page, or on the same button. So
+// this file drops each of these:
+//
+// 1. A quick click or tap where a button stood, if something else is there now, or if that button
+//    acts once. `drop_second_halves` does this for the whole page.
+// 2. A click on a button that acts once, if the system counts it as a double, however slow it is.
+// 3. A quick repeat of what such a button has just done. Only this one stops a key.
+//
+// A button acts once if its handler goes through `once`, which does the last two.
 import browser
 
 const double_press_ms = 500.0
@@ -13,14 +22,17 @@ data TimedEvent { event: MouseEvent, time: F64 }
 
 // A click or a tap on a button. `place` is where that stood in the window, and `drawn` is when the
 // page first showed what it did.
-data Press { click: TimedEvent, button: Element, place: DOMRect, drawn: F64? = none }
+data Press {
+  click: TimedEvent,
+  button: Element,
+  place: DOMRect,
+  drawn: F64? = none,
+  acts_once: Bool = false,
+}
 
 var last_press: Press? = none
 var last_landing: TimedEvent? = none
 
-// Stet drops the second half of a double press only near the first, and on a page that keeps up.
-// This drops it anywhere on the button's place, whatever has moved there. A button that's still
-// there hears both halves, unless it has the attribute `data-acts-once`.
 pub fn drop_second_halves() {
   window.on_pointerdown(event => @last_landing = timed(event), capture: true)
   window.on_mousedown(event => if is_second_half(event) { drop(event) }, capture: true)
@@ -55,7 +67,30 @@ fn is_second_half(event: MouseEvent) -> Bool {
   // The browser moves a tap that just misses a button onto it, so both points count.
   first.can_be_doubled_at(start.time)
     and (first.stood_at(start.event) or first.stood_at(event))
-    and (button_of(event) != first.button or first.button.has_attribute("data-acts-once"))
+    and (button_of(event) != first.button or first.acts_once)
+}
+
+// For a group of buttons that may stay put, and must still act once for a double press.
+pub helper once<T: Equal + Copy + Owned>() {
+  var last_done: (T, F64)? = none
+
+  // `deed` says what the press asks for. `act` returns false if that's refused, and then a key can
+  // try again at once.
+  pub fn press(event: PointerEvent, deed: T, act: fn() -> Bool) {
+    click = browser.event_of(event.handle) else panic("a handler calls this before it waits")
+
+    // The page has just remembered this click, and will now drop its second half even here.
+    if edit @last_press is some(it) and button_of(click) == it.button { it.acts_once = true }
+
+    if event.click_count > 1 { return }
+
+    time = time_of(click)
+    if @last_done is some((done, then)) and done == deed and time - then < double_press_ms {
+      return
+    }
+
+    if act() { @last_done = (deed, time) }
+  }
 }
 
 // For a field whose change moves buttons. Left alone, it would lose the focus and change as the
@@ -82,10 +117,12 @@ fn button_of(event: Event) -> Element? { (try event.target?.as<Element>()).close
 
 // On a slow device, an event happens well before it's heard. This goes by its age, since a page
 // test moves the page's clock, and not the one that stamps the browser's own events.
-fn timed(event: MouseEvent) -> TimedEvent {
+fn time_of(event: Event) -> F64 {
   age = Event("now").time_stamp - event.time_stamp
-  TimedEvent { event, time: window.performance.now() - age }
+  window.performance.now() - age
 }
+
+fn timed(event: MouseEvent) -> TimedEvent { TimedEvent { event, time: time_of(event) } }
 
 fn Press.stood_at(self, event: MouseEvent) -> Bool {
   @place.left - slack <= event.client_x <= @place.right + slack

@@ -2,32 +2,19 @@
 import widgets/toasts
 import ./logbook
 import ./mission { Outcome, Run, Test }
+import ./presses
 import ./review
 
-const double_press_ms = 500.0
-
 pub view ResultButtons(test: Test) {
-  var last_recorded: (Run, F64)? = none
+  live once = presses.once<Run>()
 
-  // The button may still be there for the second half of a double click. The browser doesn't always
-  // count taps or keys as it does clicks, so this goes by the time as well.
-  fn press(outcome: Outcome, click_count: Int, now: F64) {
-    if click_count > 1 { return }
+  fn press(event: PointerEvent, outcome: Outcome) {
     run = Run { test: test.number, build: review.build, outcome }
-    if @last_recorded is some((last, then)) and last == run and now - then < double_press_ms {
-      return
-    }
-
-    if record(test, outcome) { @last_recorded = (run, now) }
+    @once.press(event, run, () => record(test, outcome))
   }
 
   for outcome in Outcome.all {
-    <button
-      class="small"
-      aria-label="{test.id()} {outcome.name}"
-      data-acts-once=""
-      on.click={press(outcome, event.click_count, event.time_stamp)}
-    >
+    <button class="small" aria-label="{test.id()} {outcome.name}" on.click={press(event, outcome)}>
       if outcome == :passed { "Passed" } else { "Failed" }
     </button>
   }

@@ -13,14 +13,19 @@ pub fn read_rig(text: Str) -> Rig {
   // test and requirement is Kestrel's.
   claim result.is_sound()
 
-  // Text can be a Rig and still have lost a field, since each has a default.
+  // Usually the text is just as this release saves it.
   whole = read_sound(text)
   if whole is some(saved) and json.encode(saved) == text { return saved }
 
-  // Text that repeats a field can't be taken apart, and so costs everything too.
-  nothing = Rig { unread: [Unread { part: :everything, text }] }
-  fields = json.try_decode<Fields>(text) else return nothing
-  read_damaged(fields, text) else whole else nothing
+  // Any other text is taken apart, since it can be a Rig and still have lost a field. That fails if
+  // it isn't a JSON object, or if it repeats a field.
+  fields = json.try_decode<Fields>(text) else return all_left_out(text)
+  remains = salvage(fields, text)
+  if remains.found_damage { return remains.kept }
+
+  // No field is damaged, as in an earlier release's text. It still goes without a notice only if it
+  // reads as a whole.
+  whole else all_left_out(text)
 }
 
 // Whatever the page saved is read back unchanged. Every command keeps a rig sound.
@@ -34,48 +39,7 @@ fn read_sound(text: Str) -> Rig? {
   if saved.is_sound() { saved } else { none }
 }
 
-// Returns none unless some of the text's fields are damaged, missing or unknown.
-fn read_damaged(fields: Fields, text: Str) -> Rig? {
-  claim if result is some(remains) { remains.is_sound() }
-
-  var unread = List<Unread>()
-  hours_left = read_hours(fields.hours_left, edit unread)
-  set_aside = read_list<Int>(fields.set_aside, :set_aside, edit unread, rig.is_test)
-  added = read_builds(fields.builds, edit unread)
-  results = read_list<Result>(
-    fields.results,
-    :results,
-    edit unread,
-    it => builds.exists(added, it.build()) and rig.is_test(it.run.test),
-  )
-  marked = read_list<Text>(fields.marked, :marks, edit unread, rig.is_requirement)
-  earlier = read_list<Unread>(fields.unread, :notices, edit unread, _ => true)
-
-  // No release has saved any other field, so one with another name may have been any of these.
-  strays = json.encode(Fields { rest: fields.rest })
-  if strays != "\{}" { unread.push(Unread { part: :unknown, text: strays }) }
-
-  // Every release has saved these three. One that's missing may be there under a damaged name, so
-  // its notice has the whole text.
-  if fields.hours_left is none { unread.push(Unread { part: :hours, text }) }
-  if fields.set_aside is none { unread.push(Unread { part: :set_aside, text }) }
-  if fields.results is none { unread.push(Unread { part: :results, text }) }
-
-  // Earlier releases saved no builds, so they're named as lost only if a change is there without
-  // their list.
-  if fields.builds is none and text.contains(`"touches":`) {
-    unread.push(Unread { part: :builds, text })
-  }
-
-  // Nor did they save marks, and no other list begins with a requirement's id.
-  if fields.marked is none
-      and kestrel.records.requirements.any(it => text.contains("[\"{it.id}\"")) {
-    unread.push(Unread { part: :marks, text })
-  }
-
-  if unread.is_empty() { return none }
-  Rig { hours_left, set_aside, results, unread: earlier + unread, builds: added, marked }
-}
+fn all_left_out(text: Str) -> Rig { Rig { unread: [Unread { part: :everything, text }] } }
 
 // A Rig's fields, whatever they hold, and any others.
 data Fields is Json {
@@ -88,23 +52,87 @@ data Fields is Json {
   rest: json.Unknown = json.Unknown.empty(),
 }
 
-fn read_hours(field: RawJson?, edit unread: List<Unread>) -> Hours {
+data Remains { kept: Rig, found_damage: Bool }
+
+// Any notices that were saved come first. The new ones are for what the known fields hold, then for
+// unknown fields, and then for missing ones.
+fn salvage(fields: Fields, text: Str) -> Remains {
+  claim result.kept.is_sound()
+
+  var damage = List<Unread>()
+  kept = read_known_fields(fields, edit damage)
+  if unknown_fields(fields) is some(unknown) { damage.push(unknown) }
+  for part in missing_parts(fields, text) { damage.push(Unread { part, text }) }
+  Remains {
+    kept: Rig { ..kept, unread: kept.unread + damage },
+    found_damage: not damage.is_empty(),
+  }
+}
+
+fn read_known_fields(fields: Fields, edit damage: List<Unread>) -> Rig {
+  hours_left = read_hours(fields.hours_left, edit damage)
+  set_aside = read_list<Int>(fields.set_aside, :set_aside, edit damage, rig.is_test)
+  added = read_builds(fields.builds, edit damage)
+  results = read_list<Result>(
+    fields.results,
+    :results,
+    edit damage,
+    it => builds.exists(added, it.build()) and rig.is_test(it.run.test),
+  )
+  marked = read_list<Text>(fields.marked, :marks, edit damage, rig.is_requirement)
+  unread = read_list<Unread>(fields.unread, :notices, edit damage, _ => true)
+  Rig { hours_left, set_aside, results, unread, builds: added, marked }
+}
+
+// No release has saved any other field, so one with another name may have been any of the six.
+fn unknown_fields(fields: Fields) -> Unread? {
+  text = json.encode(Fields { rest: fields.rest })
+  if text == "\{}" { none } else { Unread { part: :unknown, text } }
+}
+
+// The parts that were saved, but have no field. Each may be anywhere in the text, so its notice
+// shows all of that.
+fn missing_parts(fields: Fields, text: Str) -> List<Part> {
+  var parts = List<Part>()
+
+  // Every release has saved these three.
+  if fields.hours_left is none { parts.push(:hours) }
+  if fields.set_aside is none { parts.push(:set_aside) }
+  if fields.results is none { parts.push(:results) }
+
+  // Earlier releases saved neither of these, so each is missing only if it has left a trace. An
+  // unknown field's notice can't say which part that held, and there's none if the list has ended
+  // up inside a known field.
+  if fields.builds is none and has_trace_of_builds(text) { parts.push(:builds) }
+  if fields.marked is none and has_trace_of_marks(text) { parts.push(:marks) }
+  parts
+}
+
+// Only an added build's changes have this field.
+fn has_trace_of_builds(text: Str) -> Bool { text.contains(`"touches":`) }
+
+// No other list begins with a requirement's id.
+fn has_trace_of_marks(text: Str) -> Bool {
+  kestrel.records.requirements.any(it => text.contains("[\"{it.id}\""))
+}
+
+fn read_hours(field: RawJson?, edit damage: List<Unread>) -> Hours {
   raw = field else return rig.first_hours
   if json.try_decode<Hours>(raw.text()) is some(hours) { return hours }
-  unread.push(Unread { part: :hours, text: raw.text() })
+  damage.push(Unread { part: :hours, text: raw.text() })
   rig.first_hours
 }
 
 // Each build has the changes of those before it, so none is kept after one that's left out.
-fn read_builds(field: RawJson?, edit unread: List<Unread>) -> List<AddedBuild> {
+fn read_builds(field: RawJson?, edit damage: List<Unread>) -> List<AddedBuild> {
   var kept = List<AddedBuild>()
-  for at, item in read_items(field, :builds, edit unread) {
+  for at, item in read_items(field, :builds, edit damage) {
     if kept.size == at
         and json.try_decode<AddedBuild>(item.text()) is some(build)
         and build.can_follow(builds.latest(kept)) {
       kept.push(build)
     } else {
-      unread.push(Unread { part: :builds, text: item.text() })
+      damage.push(Unread { part: :builds, text: item.text() })
     }
   }
 
@@ -114,23 +142,23 @@ fn read_builds(field: RawJson?, edit unread: List<Unread>) -> List<AddedBuild> {
 fn read_list<T: Json + Owned>(
   field: RawJson?,
   part: Part,
-  edit unread: List<Unread>,
+  edit damage: List<Unread>,
   keeps: fn(T) -> Bool,
 ) -> List<T> {
   var kept = List<T>()
-  for item in read_items(field, part, edit unread) {
+  for item in read_items(field, part, edit damage) {
     match json.try_decode<T>(item.text()) {
       some(value) if keeps(value) => kept.push(value)
-      else => unread.push(Unread { part, text: item.text() })
+      else => damage.push(Unread { part, text: item.text() })
     }
   }
 
   kept
 }
 
-fn read_items(field: RawJson?, part: Part, edit unread: List<Unread>) -> List<RawJson> {
+fn read_items(field: RawJson?, part: Part, edit damage: List<Unread>) -> List<RawJson> {
   raw = field else return []
   if json.try_decode<List<RawJson>>(raw.text()) is some(items) { return items }
-  unread.push(Unread { part, text: raw.text() })
+  damage.push(Unread { part, text: raw.text() })
   []
 }

@@ -319,3 +319,17 @@ test "text that repeats a field gets a notice that shows it" {
   found = read_rig("\{\"hours_left\":5,\"set_aside\":[],\"results\":[{sound}],{extra}}")
   expect found.unread.any(it => it.text.contains(extra))
 }
+
+test "builds or marks that have lost their field are named, after any unknown field" {
+  change = `{"title":"Fix","touches":["radio"]}`
+  (list, part) =
+    each((Text(`["GNC-03"]`), Part.marks), ("[\{\"changes\":[{change}]}]", Part.builds))
+  start = `{"hours_left":5,"set_aside":[],"results":`
+  misnamed = "{start}[],\"x\":{list}}"
+  expect losses(read_rig(misnamed)) == ["unknown \{\"x\":{list}}", "{part.name} {misnamed}"]
+
+  // Inside a result that can still be read, nothing else would tell of them.
+  swallowed = "{start}[{sound[..sound.size - 1]},\"x\":{list}}]}"
+  expect read_rig(swallowed).results.size == 1
+  expect losses(read_rig(swallowed)) == ["{part.name} {swallowed}"]
+}

@@ -33,7 +33,7 @@ pub view BuildScroller(children: view()) {
     element = @box else return
     scrolling.follow_keyboard(element)
     await next_draw()  // A build that has just been added has no figures until then.
-    observer = IntersectionObserver(seen => mark_cut(seen), root: element, threshold: [0.0, whole])
+    observer = IntersectionObserver(seen => hide_cut(seen), root: element, threshold: [0.0, whole])
     for figure in element.query_selector_all(".figure") { observer.observe(figure) }
     await until false
   }
@@ -43,7 +43,7 @@ pub view BuildScroller(children: view()) {
   </div>
 }
 
-fn mark_cut(figures: [IntersectionObserverEntry]) {
+fn hide_cut(figures: [IntersectionObserverEntry]) {
   for it in figures {
     _ = it.target.toggle_attribute("data-cut", it.is_intersecting and it.intersection_ratio < whole)
   }

@@ -1,9 +1,9 @@
 // The changes in the chosen build, newest first, each with what it did to the evidence.
 import browser
+import ./bars { percent_of }
 import ./build_actions { BuildActions }
 import ./focus
 import ./logbook
-import ./marks { share }
 import ./mission { Build, Change }
 import ./review
 import ./scrolling
@@ -58,11 +58,11 @@ view ChangeButton(change: Change) {
       "Reaches {@impact.reached}"
       if @impact.left_stale > 0 { <em>" · leaves {@impact.left_stale} stale"</em> }
     </small>
-    <span class="reach" style.width="{share(@impact.reached, @scale)}%">
+    <span class="reach" style.width="{percent_of(@impact.reached, @scale)}%">
       <span
         class="fill"
         data-status="stale"
-        style.width="{share(@impact.left_stale, @impact.reached)}%"
+        style.width="{percent_of(@impact.left_stale, @impact.reached)}%"
       ></span>
     </span>
   </button>

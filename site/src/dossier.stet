@@ -1,12 +1,12 @@
 // One requirement's evidence, traced from its tests through the modules to the changes.
 import icons { Icon }
 import widgets/dialog
+import ./badges { StatusBadge }
 import ./board { Verdict }
 import ./build_scroller { BuildScroller }
 import ./evidence
 import ./lifeline { BuildScale, Lifeline, LifelineKey }
 import ./logbook
-import ./marks { StatusBadge }
 import ./mission { Change, Requirement, Test }
 import ./modules
 import ./must_prove { MustProveSwitch }

@@ -1,8 +1,8 @@
 // What the plan leaves unproven, and why.
 import icons { Icon }
 import ./logbook
-import ./marks { RequirementLinks }
 import ./planning
+import ./requirement_links { RequirementLinks }
 import ./wording
 
 pub view LeftOver() {

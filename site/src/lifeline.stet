@@ -1,7 +1,7 @@
 // A test's history as a strip, with a cell for each build.
+import ./badges { RunSwatch, Swatch }
 import ./evidence
 import ./logbook
-import ./marks { RunSwatch, Swatch }
 import ./mission { Build, Test }
 import ./review
 import ./wording

@@ -1,6 +1,6 @@
 // A chart of the confidence that each number of hours could buy, which the slider runs under.
+import ./bars { percent_of }
 import ./logbook
-import ./marks { share }
 import ./planning { charted_hours }
 
 // A browser has decided whether to scroll by the time that a finger has moved this many pixels.
@@ -8,7 +8,7 @@ const least_drag = 16.0
 
 pub view Payoff() {
   live line = staircase(planning.payoff)
-  live x = share(min(logbook.hours_left, charted_hours), charted_hours)
+  live x = percent_of(min(logbook.hours_left, charted_hours), charted_hours)
 
   <div class="payoff">
     <div class="plot">

@@ -2,9 +2,9 @@
 import browser
 import icons { Icon }
 import widgets/toasts
+import ./bars { percent_of }
 import ./left_over { LeftOver }
 import ./logbook
-import ./marks { share }
 import ./must_prove { MarkedList, MissedMarks }
 import ./payoff { Payoff }
 import ./planning
@@ -95,7 +95,7 @@ view Bookings(proposal: Proposal) {
   >
     for test in proposal.tests.sorted_by(test => test.number) {
       <span
-        style.width="{share(test.hours, logbook.hours_left)}%"
+        style.width="{percent_of(test.hours, logbook.hours_left)}%"
         data-tip="{test.id()} {test.title}, {test.hours} h"
       >
         <span>{test.id()}</span>

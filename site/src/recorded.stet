@@ -2,8 +2,8 @@
 // over.
 import icons { Icon }
 import widgets/dialog
+import ./badges { RunSwatch }
 import ./logbook
-import ./marks { RunSwatch }
 import ./rig { Result }
 import ./wording
 

@@ -1,9 +1,9 @@
 // Every requirement in view, to search and sort.
 import fields
 import extra/data_table { DataTable, column }
+import ./badges { StatusBadge }
 import ./board { Verdict }
 import ./evidence { Status }
-import ./marks { StatusBadge }
 import ./mission { Priority, Requirement }
 import ./review
 

@@ -2,11 +2,12 @@
 import fields
 import icons { Icon }
 import extra/data_table { column }
+import ./badges { Swatch }
 import ./evidence { Status }
 import ./logbook
-import ./marks { RequirementLinks, Swatch }
 import ./mission { Test }
 import ./planning
+import ./requirement_links { RequirementLinks }
 import ./result_buttons { ResultButtons }
 import ./review
 import ./wording

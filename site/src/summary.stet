@@ -1,8 +1,9 @@
 // The headline, and the count for each status.
+import ./badges { StatusIcon }
+import ./bars { StatusBar }
 import ./board { Tally }
 import ./evidence { Status }
 import ./focus { Focus }
-import ./marks { StatusBar, StatusIcon }
 import ./mission { Build }
 import ./review
 

@@ -1,12 +1,12 @@
 // The tests behind the requirements in view, each with its history and a way to record a result.
 import fields
 import extra/data_table { column }
+import ./badges { StatusBadge }
 import ./build_scroller { BuildScroller }
 import ./evidence { Status }
 import ./kestrel
 import ./lifeline { BuildScale, Lifeline, LifelineKey }
 import ./logbook
-import ./marks { StatusBadge }
 import ./mission { Test }
 import ./result_buttons { ResultButtons }
 import ./review

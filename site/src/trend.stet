@@ -1,9 +1,9 @@
 // A column for each build, which shows how the evidence was won and lost.
+import ./bars { percent_of }
 import ./board { Tally }
 import ./build_scroller { BuildScroller }
 import ./evidence { Status }
 import ./logbook
-import ./marks { share }
 import ./mission { Build }
 import ./review
 
@@ -35,7 +35,7 @@ view Column(build: Build, tally: Tally) {
         <span
           class="fill"
           data-status={status.name}
-          style.height="{share(tally.of(status), tally.total())}%"
+          style.height="{percent_of(tally.of(status), tally.total())}%"
         ></span>
       }
     </span>

@@ -1,6 +1,6 @@
 // The wall has a tile for every requirement, and a row for each subsystem.
+import ./badges { StatusIcon }
 import ./board { Verdict }
-import ./marks { StatusIcon }
 import ./mission { Subsystem }
 import ./review
 

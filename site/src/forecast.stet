@@ -107,8 +107,8 @@ fn prospect_of(question: Question, requirement: Requirement) -> Prospect {
     == reruns.true_outlook(question.mission, requirement, question.build, question.set_aside)
 
   outlook = reruns.outlook(question.mission, requirement, question.build, question.set_aside)
-  goes_first = question.marked.has(requirement.id) and outlook is :restorable(_)
-  Prospect { requirement, outlook, goes_first }
+  has_active_mark = question.marked.has(requirement.id) and outlook is :restorable(_)
+  Prospect { requirement, outlook, has_active_mark }
 }
 
 pub fn Forecaster.forecast(self, hours: Size) -> Forecast {
@@ -162,7 +162,7 @@ pub fn Forecaster.forecast(self, hours: Size) -> Forecast {
   prove every rival: List<Test> {
     if @question.allows_all(rival) {
       reruns.pays_in_full(rival, @planner.prospects)
-        and @question.marked_gain(rival) == reruns.first_points_restored(@planner.prospects, rival)
+        and @question.marked_gain(rival) == reruns.marked_gain(@planner.prospects, rival)
         and @question.points_after(rival)
           == @now.held + reruns.points_restored(@planner.prospects, rival)
     }
@@ -173,9 +173,13 @@ pub fn Forecaster.forecast(self, hours: Size) -> Forecast {
   Forecast { proposal, now: @now, after: @now.plus(proposal.points), left_over }
 }
 
-// The hours are blamed, by `goes_first`, exactly when reruns could prove the requirement.
+// For a marked requirement that the plan misses. The plan serves active marks before all else, so
+// only a lack of hours can leave one out. No number of hours would help an idle one.
+pub fn lacks_hours(missed: Prospect) -> Bool { missed.has_active_mark }
+
+// The hours are blamed exactly when reruns could prove the requirement.
 spec fn is_blamed_truly(question: Question, missed: Prospect) -> Bool {
-  if missed.goes_first {
+  if lacks_hours(missed) {
     question.allows_all(missed.needs())
       and question.is_proven_after(missed.requirement, missed.needs())
   } else {
@@ -215,7 +219,7 @@ pub fn Forecaster.missed_marks(self, hours: Size) -> List<Prospect> {
 }
 
 // The hours that it takes to prove every marked requirement in view that reruns can.
-pub fn Forecaster.hours_for_marks(self) -> Int { reruns.hours_for_first(@planner.prospects) }
+pub fn Forecaster.hours_for_marks(self) -> Int { reruns.hours_for_marks(@planner.prospects) }
 
 // The plan for the fewest hours, up to `most`, that would end higher than the plan for `hours`.
 // Those in between may end lower, if they make room for a marked requirement.

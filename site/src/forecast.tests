@@ -141,7 +141,7 @@ test "the hours for the marks are the fewest in which the plan proves them all" 
   hours: Few,
 ) {
   forecaster = forecaster_for(rows)
-  left_out = forecaster.forecast(hours).left_over.filter(it => it.goes_first)
+  left_out = forecaster.forecast(hours).left_over.filter(it => it.has_active_mark)
   marked_points = rows.filter(row => row.is_marked).sum(row => row.priority.points)
   all_fit = best_score(rows, hours).0 == marked_points
   expect left_out.is_empty() == all_fit and (forecaster.hours_for_marks() <= hours) == all_fit

@@ -70,19 +70,19 @@ pub proof fn filter_hides_no_victim(
 
 // No result waits for a build that's yet to come, or vouches for one that it wasn't recorded on.
 // Every command keeps a rig sound, and so does reading one from any text.
-pub proof fn results_stay_with_their_builds(logbook: Rig, recorded: Result) {
-  require logbook.is_sound() and logbook.results.has(recorded)
-  claim 1 <= recorded.run.build <= logbook.latest()
-  claim every build in logbook.builds {
+pub proof fn results_stay_with_their_builds(saved: Rig, recorded: Result) {
+  require saved.is_sound() and saved.results.has(recorded)
+  claim 1 <= recorded.run.build <= saved.latest()
+  claim every build in saved.builds {
     if build.number == recorded.run.build { recorded.stamp == build.stamp }
   }
 }
 
 // The board is never shown a result, or told that it's planning without a test, that counts for
 // none of Kestrel's tests.
-pub proof fn saved_tests_are_real(logbook: Rig) {
-  require logbook.is_sound()
-  claim every number in logbook.set_aside + logbook.results.map(it => it.run.test) {
+pub proof fn saved_tests_are_real(saved: Rig) {
+  require saved.is_sound()
+  claim every number in saved.set_aside + saved.results.map(it => it.run.test) {
     any test in kestrel.records.tests { test.number == number }
   }
 }

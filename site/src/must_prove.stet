@@ -1,6 +1,7 @@
 // The switch that marks a requirement as "Must prove", the list of those that are marked, and the
 // warnings of those that the plan won't prove.
 import icons { Icon }
+import ./forecast { lacks_hours }
 import ./logbook
 import ./mission { Requirement }
 import ./planning
@@ -46,8 +47,8 @@ pub view MarkedList() {
 }
 
 pub view MissedMarks() {
-  live blocked = planning.missed_marks.filter(it => not it.goes_first)
-  live left_out = planning.missed_marks.filter(it => it.goes_first).map(it => it.requirement.id)
+  live blocked = planning.missed_marks.filter(it => not lacks_hours(it))
+  live left_out = planning.missed_marks.filter(lacks_hours).map(it => it.requirement.id)
 
   if not @blocked.is_empty() {
     <div class="blocked alert warning" role="status">

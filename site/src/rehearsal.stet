@@ -14,8 +14,8 @@ import ./search
 
 pub data Rehearsal { promised: Confidence, reached: Confidence, refused: Int }
 
-pub fn follow_the_plan(records: Mission, logbook: Rig, chosen: BuildId, focus: Focus) -> Rehearsal {
-  require logbook.has_build(chosen)
+pub fn follow_the_plan(records: Mission, saved: Rig, chosen: BuildId, focus: Focus) -> Rehearsal {
+  require saved.has_build(chosen)
 
   // The rig has time for every proposed rerun.
   claim result.refused == 0
@@ -24,10 +24,10 @@ pub fn follow_the_plan(records: Mission, logbook: Rig, chosen: BuildId, focus: F
   claim result.reached == result.promised
 
   build = chosen.number
-  before = ask(records, logbook, build, focus)
-  forecast = Forecaster(copy before).forecast(logbook.hours_left)
+  before = ask(records, saved, build, focus)
+  forecast = Forecaster(copy before).forecast(saved.hours_left)
   tests = forecast.proposal.tests
-  var spent = copy logbook
+  var spent = copy saved
   refused = pass_all(edit spent, tests, chosen)
   after = ask(records, spent, build, focus)
   prove after.mission.runs == before.mission.runs + passes_of(tests, build)
@@ -50,24 +50,24 @@ pub spec fn Step.is_from(self, latest: Build) -> Bool {
 }
 
 // Returns none if the order is refused.
-pub fn add_a_build(logbook: Rig, order: Order) -> Step? {
-  require logbook.is_sound()
+pub fn add_a_build(saved: Rig, order: Order) -> Step? {
+  require saved.is_sound()
   claim if result is some(step) {
-    step.is_from(logbook.latest())
-      and next_build.is_true_cost(order.shown, step.shorter, step.longer, logbook.latest())
-      and next_build.only_goes_stale(step.shorter, step.longer, logbook.latest())
+    step.is_from(saved.latest())
+      and next_build.is_true_cost(order.shown, step.shorter, step.longer, saved.latest())
+      and next_build.only_goes_stale(step.shorter, step.longer, saved.latest())
   }
 
-  var after = copy logbook
+  var after = copy saved
   if not after.apply(:add_build(order)) { return none }
-  step = step_between(logbook, after)
+  step = step_between(saved, after)
   touched = builds.touched_by(order.changes)
-  shown = rig.cost_of(logbook.builds, logbook.results, touched)
+  shown = rig.cost_of(saved.builds, saved.results, touched)
   prove shown == order.shown
   proof next_build.cost_comes_true(
     step.shorter,
     step.longer,
-    logbook.latest(),
+    saved.latest(),
     step.longer.changes[step.shorter.changes.size..],
     touched,
     order.shown,
@@ -76,13 +76,13 @@ pub fn add_a_build(logbook: Rig, order: Order) -> Step? {
 }
 
 // Returns none if it's refused.
-pub fn withdraw_a_build(logbook: Rig, build: BuildId) -> Step? {
-  require logbook.is_sound()
+pub fn withdraw_a_build(saved: Rig, build: BuildId) -> Step? {
+  require saved.is_sound()
   claim if result is some(step) { step.is_from(build.number - 1) }
 
-  var after = copy logbook
+  var after = copy saved
   if not after.apply(:withdraw(build)) { return none }
-  step_between(after, logbook)
+  step_between(after, saved)
 }
 
 fn step_between(shorter: Rig, longer: Rig) -> Step {
@@ -123,13 +123,13 @@ fn step_between(shorter: Rig, longer: Rig) -> Step {
   step
 }
 
-fn ask(records: Mission, logbook: Rig, build: Build, focus: Focus) -> Question {
+fn ask(records: Mission, saved: Rig, build: Build, focus: Focus) -> Question {
   Question {
-    mission: rig.with_results(records, logbook.results),
+    mission: rig.with_results(records, saved.results),
     build,
     focus,
-    set_aside: logbook.set_aside,
-    marked: logbook.marked,
+    set_aside: saved.set_aside,
+    marked: saved.marked,
   }
 }
 
@@ -138,17 +138,17 @@ spec fn passes_of(tests: [Test], build: Build) -> List<Run> {
 }
 
 // Returns how many of the tests the rig had no time for.
-fn pass_all(edit logbook: Rig, tests: [Test], build: BuildId) -> Int {
-  proved require search.hours_of(tests) <= logbook.hours_left and logbook.has_build(build)
+fn pass_all(edit saved: Rig, tests: [Test], build: BuildId) -> Int {
+  proved require search.hours_of(tests) <= saved.hours_left and saved.has_build(build)
   claim result == 0
-  claim logbook.results.map(it => it.run)
-    == (old logbook.results).map(it => it.run) + passes_of(tests, build.number)
+  claim saved.results.map(it => it.run)
+    == (old saved.results).map(it => it.run) + passes_of(tests, build.number)
 
   var refused = 0
   for at, test in tests {
-    invariant refused == 0 and search.hours_of(tests[at..]) <= logbook.hours_left
+    invariant refused == 0 and search.hours_of(tests[at..]) <= saved.hours_left
 
-    if not logbook.record(test, build, :passed) { refused += 1 }
+    if not saved.record(test, build, :passed) { refused += 1 }
   }
 
   refused

@@ -1,13 +1,13 @@
 import ./pages
 
 test "on Kestrel, a filtered plan with a test set aside reaches what it promised" {
-  logbook = Rig { hours_left: 30, set_aside: [1] }
+  saved = Rig { hours_left: 30, set_aside: [1] }
 
   // Guidance has 34 points, and two critical requirements need T-01.
   all_but_two = Confidence { held: 24, possible: 34 }
   expect follow_the_plan(
     kestrel.records,
-    logbook,
+    saved,
     BuildId { number: 12 },
     Focus { subsystem: :guidance },
   ) == Rehearsal { promised: all_but_two, reached: all_but_two, refused: 0 }
@@ -23,8 +23,8 @@ test "on Kestrel, a build can be added and withdrawn, and the records differ by 
 }
 
 test "on Kestrel, a plan with marks reaches what it promised" {
-  logbook = Rig { marked: ["GNC-03", "PWR-01"] }
+  saved = Rig { marked: ["GNC-03", "PWR-01"] }
   sixty = Confidence { held: 84, possible: 140 }  // It holds 58 now, and wins 26.
-  expect follow_the_plan(kestrel.records, logbook, BuildId { number: 12 }, Focus {})
+  expect follow_the_plan(kestrel.records, saved, BuildId { number: 12 }, Focus {})
     == Rehearsal { promised: sixty, reached: sixty, refused: 0 }
 }

@@ -12,8 +12,8 @@ pub type Outlook =
   | needs_fix(Test)  // It failed, and would run the same code again.
   | set_aside(Test)  // The board has asked to plan without it.
 
-// A requirement goes first if the board has marked it, and reruns could prove it.
-pub data Prospect { requirement: Requirement, outlook: Outlook, goes_first: Bool = false }
+// A mark is active if reruns could prove its requirement. Any other is idle, and changes no plan.
+pub data Prospect { requirement: Requirement, outlook: Outlook, has_active_mark: Bool = false }
 
 // The outlook in the words of the rules, for claims that compare two sets of records.
 pub spec fn true_outlook(
@@ -104,22 +104,23 @@ pub spec fn points_restored(prospects: [Prospect], tests: [Test]) -> Int {
   prospects.sum(it => if it.is_restored_by(tests) { it.requirement.priority.points } else { 0 })
 }
 
-pub spec fn first_points_restored(prospects: [Prospect], tests: [Test]) -> Int {
+// The part of those points that marked requirements hold.
+pub spec fn marked_gain(prospects: [Prospect], tests: [Test]) -> Int {
   prospects.sum(it => {
-    if it.goes_first and it.is_restored_by(tests) { it.requirement.priority.points } else { 0 }
+    if it.has_active_mark and it.is_restored_by(tests) { it.requirement.priority.points } else { 0 }
   })
 }
 
 // Plans are ranked by this pair, so the other points only decide between those that do equally well
-// by the requirements that go first.
+// by the marks.
 pub spec fn rank(prospects: [Prospect], tests: [Test]) -> (Int, Int) {
-  (first_points_restored(prospects, tests), points_restored(prospects, tests))
+  (marked_gain(prospects, tests), points_restored(prospects, tests))
 }
 
-// What the search scores for it. Each point that goes first earns the bonus as well.
+// What the search scores for it. Each marked point earns the bonus as well.
 fn Prospect.worth(self, bonus: Int) -> Int {
   points = @requirement.priority.points
-  if @goes_first { points + bonus * points } else { points }
+  if @has_active_mark { points + bonus * points } else { points }
 }
 
 // Whether a rival plan allows each of its tests all the hours that the requirements say it takes.
@@ -156,7 +157,7 @@ pub type Planner { pub readonly prospects: List<Prospect>, frontier: Frontier }
 pub fn Planner.new(take prospects: List<Prospect>) -> Planner {
   claim result.prospects == prospects
 
-  // One point that goes first has to outweigh all the others together.
+  // One marked point has to outweigh all the others together.
   bonus = prospects.sum(it => it.requirement.priority.points) + 1
   var goals = List<Goal>()
   for prospect in prospects {
@@ -229,8 +230,8 @@ pub fn quickest_gain(prospects: [Prospect]) -> Int? {
   prospects.map(prospect => prospect.hours_alone()).filter(hours => hours > 0).min()
 }
 
-// The hours that it takes to prove all those that go first, with a shared test counted once.
-pub fn hours_for_first(prospects: [Prospect]) -> Int {
-  needs = prospects.filter(it => it.goes_first).flat_map(it => it.needs())
+// The hours that it takes to prove all those with an active mark, counting a shared test once.
+pub fn hours_for_marks(prospects: [Prospect]) -> Int {
+  needs = prospects.filter(it => it.has_active_mark).flat_map(it => it.needs())
   Map.of(needs, test => (test.number, test.hours)).values().sum(hours => hours)
 }

@@ -1,11 +1,11 @@
 // Why the planner's points, which it counts from outlooks, are those that the records would give.
 part of forecast
 
-// Whether the outlook is the true one for its requirement, which goes first only for a mark.
+// Whether the outlook is the true one for its requirement, and the mark is truly active or idle.
 spec fn is_sound(question: Question, prospect: Prospect) -> Bool {
   tests = prospect.requirement.tests
   is_marked = question.marked.has(prospect.requirement.id)
-  prospect.goes_first == (is_marked and prospect.outlook is :restorable(_))
+  prospect.has_active_mark == (is_marked and prospect.outlook is :restorable(_))
     and match prospect.outlook {
       :proven => question.is_proven_after(prospect.requirement, [])
       :restorable(needs) => not needs.is_empty()
@@ -51,7 +51,7 @@ proof fn planner_counts_truly(question: Question, prospects: [Prospect], passes:
   claim reruns.pays_in_full(passes, prospects)
   claim question.points_after(passes)
     == question.points_after([]) + reruns.points_restored(prospects, passes)
-  claim question.marked_gain(passes) == reruns.first_points_restored(prospects, passes)
+  claim question.marked_gain(passes) == reruns.marked_gain(prospects, passes)
   claim every prospect in prospects {
     question.is_proven_after(prospect.requirement, []) == (prospect.outlook is :proven)
       and question.is_proven_after(prospect.requirement, passes)

@@ -2,26 +2,31 @@
 part of reruns
 
 spec fn score(prospects: [Prospect], tests: [Test], bonus: Int) -> Int {
-  prospects.sum(it => won(it, tests) + bonus * won_first(it, tests))
+  prospects.sum(it => won(it, tests) + bonus * gain_if_marked(it, tests))
 }
 
 spec fn won(prospect: Prospect, tests: [Test]) -> Int {
   if prospect.is_restored_by(tests) { prospect.requirement.priority.points } else { 0 }
 }
 
-spec fn won_first(prospect: Prospect, tests: [Test]) -> Int {
-  if prospect.goes_first { won(prospect, tests) } else { 0 }
+spec fn gain_if_marked(prospect: Prospect, tests: [Test]) -> Int {
+  if prospect.has_active_mark { won(prospect, tests) } else { 0 }
 }
 
 proof fn score_splits(prospects: [Prospect], tests: [Test], bonus: Int) {
   claim score(prospects, tests, bonus)
-    == points_restored(prospects, tests) + bonus * first_points_restored(prospects, tests)
+    == points_restored(prospects, tests) + bonus * marked_gain(prospects, tests)
 
   // The bonus comes out of the sum.
-  sum_scaled(prospects, bonus, it => won_first(it, tests), it => bonus * won_first(it, tests))
-  prove prospects.sum(it => won_first(it, tests)) == first_points_restored(prospects, tests)
+  sum_scaled(
+    prospects,
+    bonus,
+    it => gain_if_marked(it, tests),
+    it => bonus * gain_if_marked(it, tests),
+  )
+  prove prospects.sum(it => gain_if_marked(it, tests)) == marked_gain(prospects, tests)
   prove score(prospects, tests, bonus)
-    == points_restored(prospects, tests) + prospects.sum(it => bonus * won_first(it, tests))
+    == points_restored(prospects, tests) + prospects.sum(it => bonus * gain_if_marked(it, tests))
 }
 
 // The two parts of a rank are like the digits of a number, since the second is below the bonus.

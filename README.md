@@ -97,27 +97,27 @@ A requirement is *in view* if the filter keeps it. *Other reruns* are any that f
 | A requirement is failed exactly when a failure of one of its tests stands. If several stand, the test shows the one on the highest build. | evidence.stet |
 | A test depends on just the modules that a chain of uses leads to, however deep or circular. The chain that explains a stale test is a real one. | modules.stet |
 | The changes that a test missed are exactly those in the build that reach it and came after the highest build that it has run on. | evidence.stet |
-| A requirement is never proven while one of its tests depends on a change that none of its passes has seen. An earlier pass never hides a newer failure of the same code, on the failure's build or any later one. | harms.stet |
+| A requirement is never proven while one of its tests depends on a change that none of its passes has seen. An earlier pass never hides a newer failure of the same code, on the failure's build or any later one. | proofs/harms.stet |
 | Every requirement has exactly one status, and is counted once, under that status. | board.stet |
 | Confidence is the share of points that proven requirements hold, rounded down. | board.stet |
-| A filter keeps exactly the requirements of its subsystem that have a test which depends on its module, or on one that its change touches. It never alters a status, or hides a requirement that the change outdated. | focus.stet, harms.stet |
+| A filter keeps exactly the requirements of its subsystem that have a test which depends on its module, or on one that its change touches. It never alters a status, or hides a requirement that the change outdated. | focus.stet, proofs/harms.stet |
 | Each change's counts, of the requirements that it reaches and that it leaves stale, are exact. | focus.stet |
 | For a given build, filter, set-aside tests, marks and hours, the proposed reruns fit, and no test number is listed or counted twice. Each is needed by a requirement in view, and none is set aside or awaits a fix. | forecast.stet |
-| No other reruns win more points for the marked requirements in view. So if there's time for all those that reruns can prove, the plan proves them all. If there isn't, it may leave out one that would fit by itself. | forecast.stet, promises.stet |
-| No other reruns that prove the same marked requirements restore more points in view, or as many in less time. So with nothing marked, no plan is better. | forecast.stet, promises.stet |
-| A mark never changes the confidence now. It changes no plan if its requirement is proven, is filtered out or can't be proven by reruns. | promises.stet |
+| No other reruns win more points for the marked requirements in view. So if there's time for all those that reruns can prove, the plan proves them all. If there isn't, it may leave out one that would fit by itself. | forecast.stet, proofs/promises.stet |
+| No other reruns that prove the same marked requirements restore more points in view, or as many in less time. So with nothing marked, no plan is better. | forecast.stet, proofs/promises.stet |
+| A mark never changes the confidence now. It changes no plan if its requirement is proven, is filtered out or can't be proven by reruns. | proofs/promises.stet |
 | The marks to warn of are exactly those on requirements in view that aren't proven, and wouldn't be by the plan. The hours are blamed for one exactly when reruns could prove it. | forecast.stet |
 | The offer of more hours is the fewest whose plan would restore more points, which may not be the fewest that would prove a marked requirement. There's no offer only if no plan for up to 999 hours would restore more. With nothing marked, no choice of tests that can be proposed would do so sooner. | forecast.stet |
 | The plan names exactly the requirements that it would prove, and those that it would leave. | forecast.stet |
-| The rig has time to record every proposed rerun, and once they have all passed, the confidence is exactly what was forecast. | rehearsal.stet |
+| The rig has time to record every proposed rerun, and once they have all passed, the confidence is exactly what was forecast. | proofs/rehearsal.stet |
 | Reruns are ruled out for a requirement only if it has no tests, or needs one that awaits a fix or is set aside. | reruns.stet |
-| If the tests that a requirement is said to need all pass, it becomes proven. | harms.stet |
+| If the tests that a requirement is said to need all pass, it becomes proven. | proofs/harms.stet |
 | The command to record a result is accepted exactly when its test is Kestrel's, its hours fit and its build still exists, and spends just those hours. Taking it back removes just that result, and returns just its hours, as far as 999. | rig.stet |
-| A build is added only at its true cost. That names exactly the proven requirements that turn stale, the hours of their tests that need a rerun, each counted once, and the tests that no longer await a fix. | cost.stet, next_build.stet, rehearsal.stet |
-| An added build has the statuses of the one before it, except that proven may turn stale. So it proves nothing and clears no failure. | next_build.stet, rehearsal.stet |
-| Adding or withdrawing a build changes no status on an earlier build, and no plan there, for any filter, set-aside tests, marks and hours. | next_build.stet, rehearsal.stet |
+| A build is added only at its true cost. That names exactly the proven requirements that turn stale, the hours of their tests that need a rerun, each counted once, and the tests that no longer await a fix. | cost.stet, proofs/next_build.stet, proofs/rehearsal.stet |
+| An added build has the statuses of the one before it, except that proven may turn stale. So it proves nothing and clears no failure. | proofs/next_build.stet, proofs/rehearsal.stet |
+| Adding or withdrawing a build changes no status on an earlier build, and no plan there, for any filter, set-aside tests, marks and hours. | proofs/next_build.stet, proofs/rehearsal.stet |
 | An added build takes the next number, and its changes the next numbers in order. Only the latest can be withdrawn. | rig.stet, builds.stet |
-| After any command, and whatever text was saved, each result is for a build that exists, and never for a withdrawn one that had its number. Each result and set-aside test is for one of Kestrel's tests, and each mark is on one of its requirements. | rig.stet, salvage.stet, harms.stet |
+| After any command, and whatever text was saved, each result is for a build that exists, and never for a withdrawn one that had its number. Each result and set-aside test is for one of Kestrel's tests, and each mark is on one of its requirements. | rig.stet, salvage.stet, proofs/harms.stet |
 | The text that the page saves is read back unchanged. Text that can't be read as a whole always leaves a notice to show. | salvage.stet |
 | Each command changes only the saved parts that it's about, and erases only the result, the set-aside test, the mark, the notices or the build that it names. So a mark leaves alone the results and builds, from which statuses and costs are worked out. | rig.stet |
 | The page saves only to apply a command or to start over. It starts over, or withdraws a build, only after a yes to a question. | app.stet |

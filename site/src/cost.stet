@@ -1,6 +1,7 @@
 // What a change that hasn't been made yet would do to the evidence.
 import ./evidence
 import ./mission { Build, Mission, Requirement, Test }
+import ./proofs/lemmas/lists
 import ./reruns
 
 // The proven requirements that would turn stale, and the hours to prove them again.
@@ -35,7 +36,7 @@ pub spec fn would_lose(
     and any test in requirement.tests { would_hit(mission, test, touched) }
 }
 
-// next_build.stet proves that such a cost is what the build then does.
+// proofs/next_build.stet proves that such a cost is what the build then does.
 pub spec fn is_foreseen(cost: Cost, mission: Mission, latest: Build, touched: [Text]) -> Bool {
   due = mission.tests.filter(test => {
     would_hit(mission, test, touched) and cost.loss.requirements.any(it => test.is_among(it.tests))
@@ -62,7 +63,7 @@ pub fn of_build(mission: Mission, latest: Build, touched: [Text]) -> Cost {
     == mission.requirements.filter(it => evidence.true_status(mission, it, latest) == :proven)
   prove proven.filter(it => any test in it.tests { would_hit(mission, test, touched) })
       == mission.requirements.filter(it => would_lose(mission, it, latest, touched)) by {
-    filter_twice(
+    lists.filter_twice(
       mission.requirements,
       it => evidence.true_status(mission, it, latest) == :proven,
       it => any test in it.tests { would_hit(mission, test, touched) },
@@ -77,16 +78,4 @@ fn is_hit(mission: Mission, test: Test, touched: [Text]) -> Bool {
   claim result == would_hit(mission, test, touched)
 
   mission.dependencies(test).any(name => touched.has(name))
-}
-
-proof fn filter_twice<T: Exact>(
-  items: [T],
-  first: fn(T) -> Bool,
-  second: fn(T) -> Bool,
-  both: fn(T) -> Bool,
-) {
-  require every item in items { both(item) == (first(item) and second(item)) }
-  claim items.filter(first).filter(second) == items.filter(both)
-
-  if items.size > 0 { filter_twice(items[..items.size - 1], first, second, both) }
 }

@@ -4,10 +4,11 @@ import ./board { Confidence, Verdict }
 import ./evidence
 import ./focus { Focus }
 import ./mission { Build, Mission, Requirement, Test }
+import ./proofs/lemmas/lists
 import ./reruns { Planner, Proposal, Prospect }
 import ./search
 
-part proofs/forecast
+part proofs/lemmas/forecast
 
 // All that a plan depends on, but for the hours. `set_aside` has the numbers of tests, and
 // `marked` has the ids of the requirements that the board must prove.
@@ -89,7 +90,7 @@ pub fn Forecaster.new(take question: Question) -> Forecaster {
   judged = board.judge(mission, build)
   verdicts = focus.narrow(mission, judged)
   prove judged.map(it => it.requirement) == mission.requirements
-  proof filter_by_part(
+  proof lists.filter_by_part(
     judged,
     it => it.requirement,
     it => focus.covers(mission, it.requirement),
@@ -201,13 +202,13 @@ pub fn Forecaster.missed_marks(self, hours: Size) -> List<Prospect> {
   claim every it in result { is_blamed_truly(@question, it) }
 
   left_over = @forecast(hours).left_over
-  proof filter_by_part(
+  proof lists.filter_by_part(
     left_over,
     it => it.requirement,
     it => @question.marked.has(it.requirement.id),
     it => @question.marked.has(it.id),
   )
-  proof filters_combine(
+  proof lists.filter_twice(
     @question.in_view(),
     it => not @question.is_proven_after(it, plan),
     it => @question.marked.has(it.id),

@@ -1,6 +1,6 @@
 // Which software modules a test depends on. It depends on those that it exercises, on those that
 // they use, and so on all the way down.
-part proofs/modules
+part proofs/lemmas/modules
 
 // Each module's name, with the names of the modules that it uses. It may have cycles.
 pub type Uses = Map<Text, List<Text>>

@@ -3,7 +3,7 @@ import ./evidence
 import ./mission { Build, Mission, Requirement, Test }
 import ./search { Frontier, Goal }
 
-part proofs/reruns
+part proofs/lemmas/reruns
 
 pub type Outlook =
   | proven

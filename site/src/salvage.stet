@@ -70,6 +70,8 @@ fn salvage(fields: Fields, text: Str) -> Remains {
 }
 
 fn read_known_fields(fields: Fields, edit damage: List<Unread>) -> Rig {
+  claim result.is_sound()
+
   hours_left = read_hours(fields.hours_left, edit damage)
   set_aside = read_list<Int>(fields.set_aside, :set_aside, edit damage, rig.is_test)
   added = read_builds(fields.builds, edit damage)

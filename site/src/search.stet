@@ -6,7 +6,7 @@
 // has booked all the same tests that later goals could share.
 import ./mission { Test }
 
-part proofs/search
+part proofs/lemmas/search
 
 pub data Goal { points: Size, needs: List<Test> }
 

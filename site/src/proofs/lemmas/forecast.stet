@@ -94,32 +94,3 @@ proof fn verdicts_count_truly(question: Question, verdicts: [Verdict]) {
   claim verdicts.sum(it => if it.status == :proven { it.requirement.priority.points } else { 0 })
     == question.points_after([])
 }
-
-// Filtering items by a part of them is the same as filtering those parts.
-proof fn filter_by_part<T: Exact>(
-  items: [T],
-  part: fn(T) -> Requirement,
-  keeps_item: fn(T) -> Bool,
-  keeps_part: fn(Requirement) -> Bool,
-) {
-  require every item in items { keeps_item(item) == keeps_part(part(item)) }
-  claim items.filter(keeps_item).map(part) == items.map(part).filter(keeps_part)
-
-  if items.size > 0 {
-    filter_by_part(items[..items.size - 1], part, keeps_item, keeps_part)
-  }
-}
-
-proof fn filters_combine<T: Exact>(
-  items: [T],
-  first: fn(T) -> Bool,
-  second: fn(T) -> Bool,
-  both: fn(T) -> Bool,
-) {
-  require every item in items { both(item) == (first(item) and second(item)) }
-  claim items.filter(first).filter(second) == items.filter(both)
-
-  if items.size > 0 {
-    filters_combine(items[..items.size - 1], first, second, both)
-  }
-}

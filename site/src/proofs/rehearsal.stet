@@ -1,16 +1,16 @@
 // Acts out a board that follows the plan, adds a build or withdraws one, through the calls that the
 // page makes. The page doesn't run this. It's here to prove that what the page promises comes true.
-import ./board { Confidence }
-import ./builds { BuildId }
-import ./evidence
-import ./focus { Focus }
-import ./forecast { Forecaster, Question }
+import ../board { Confidence }
+import ../builds { BuildId }
+import ../evidence
+import ../focus { Focus }
+import ../forecast { Forecaster, Question }
+import ../kestrel
+import ../mission { Build, Mission, Run, Test }
+import ../rig { Order, Rig }
+import ../search
 import ./harms
-import ./kestrel
-import ./mission { Build, Mission, Run, Test }
 import ./next_build
-import ./rig { Order, Rig }
-import ./search
 
 pub data Rehearsal { promised: Confidence, reached: Confidence, refused: Int }
 

@@ -1,11 +1,12 @@
-// What must never happen to a release board, put without the words of the rules.
-import ./evidence
-import ./focus { Focus }
-import ./kestrel
-import ./mission { Build, Change, Mission, Requirement, Run, Test }
-import ./modules
-import ./reruns
-import ./rig { Result, Rig }
+// What must never happen to a release board, put without the words of the rules. The page doesn't
+// run this.
+import ../evidence
+import ../focus { Focus }
+import ../kestrel
+import ../mission { Build, Change, Mission, Requirement, Run, Test }
+import ../modules
+import ../reruns
+import ../rig { Result, Rig }
 
 // The board never signs for code that no passing run has seen, however deep the changed module is.
 pub proof fn unseen_code_is_never_proven(

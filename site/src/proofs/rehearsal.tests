@@ -1,4 +1,4 @@
-import ./pages
+import ../pages
 
 test "on Kestrel, a filtered plan with a test set aside reaches what it promised" {
   saved = Rig { hours_left: 30, set_aside: [1] }

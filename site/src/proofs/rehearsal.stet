@@ -14,29 +14,52 @@ import ./next_build
 
 pub data Rehearsal { promised: Confidence, reached: Confidence, refused: Int }
 
-pub fn follow_the_plan(records: Mission, saved: Rig, chosen: BuildId, focus: Focus) -> Rehearsal {
+pub fn follow_the_plan(saved: Rig, chosen: BuildId, focus: Focus) -> Rehearsal {
   require saved.has_build(chosen)
 
-  // The rig has time for every proposed rerun.
+  // The rig accepts every proposed rerun, since it has the time, and the test is Kestrel's.
   claim result.refused == 0
 
   // Once they have all passed, the confidence is just what was forecast.
   claim result.reached == result.promised
 
   build = chosen.number
-  before = ask(records, saved, build, focus)
+  before = ask(saved, build, focus)
   forecast = Forecaster(copy before).forecast(saved.hours_left)
   tests = forecast.proposal.tests
   var spent = copy saved
   refused = pass_all(edit spent, tests, chosen)
-  after = ask(records, spent, build, focus)
+  after = ask(spent, build, focus)
   prove after.mission.runs == before.mission.runs + passes_of(tests, build)
-  proof passes_do_as_supposed(before, after, tests, passes_of(tests, build))
+  proof forecast_comes_true(before, after, saved.hours_left, spent.hours_left)
   Rehearsal {
     promised: forecast.after,
     reached: Forecaster(after).forecast(spent.hours_left).now,
     refused,
   }
+}
+
+// The page takes results only for Kestrel's tests, but the promise holds for any records. Each
+// rerun fits the hours that those before it leave, and passing them all gives the forecast's
+// confidence.
+pub proof fn forecast_comes_true(
+  before: Question,
+  after: Question,
+  hours: Size,
+  hours_after: Size,
+) {
+  spec forecast = Forecaster(before).forecast(hours)
+  spec tests = forecast.proposal.tests
+  spec passes = passes_of(tests, before.build)
+
+  require harms.adds_passes(before.mission, after.mission, passes, before.build)
+  require after.mission.requirements == before.mission.requirements
+  require after.build == before.build and after.focus == before.focus
+
+  claim every at, test in tests { test.hours <= hours - search.hours_of(tests[..at]) }
+  claim Forecaster(after).forecast(hours_after).now == forecast.after
+
+  passes_do_as_supposed(before, after, tests, passes)
 }
 
 // The records without a build, and with it.
@@ -123,9 +146,9 @@ fn step_between(shorter: Rig, longer: Rig) -> Step {
   step
 }
 
-fn ask(records: Mission, saved: Rig, build: Build, focus: Focus) -> Question {
+fn ask(saved: Rig, build: Build, focus: Focus) -> Question {
   Question {
-    mission: rig.with_results(records, saved.results),
+    mission: rig.all_records(saved.builds, saved.results),
     build,
     focus,
     set_aside: saved.set_aside,
@@ -137,10 +160,11 @@ spec fn passes_of(tests: [Test], build: Build) -> List<Run> {
   tests.map(test => Run { test: test.number, build, outcome: :passed })
 }
 
-// Returns how many of the tests the rig had no time for.
+// Returns how many of the passes were refused.
 fn pass_all(edit saved: Rig, tests: [Test], build: BuildId) -> Int {
   proved require search.hours_of(tests) <= saved.hours_left and saved.has_build(build)
-  claim result == 0
+  proved require every test in tests { rig.is_test(test.number) }
+  claim result == 0 and saved.builds == old saved.builds
   claim saved.results.map(it => it.run)
     == (old saved.results).map(it => it.run) + passes_of(tests, build.number)
 
@@ -148,7 +172,7 @@ fn pass_all(edit saved: Rig, tests: [Test], build: BuildId) -> Int {
   for at, test in tests {
     invariant refused == 0 and search.hours_of(tests[at..]) <= saved.hours_left
 
-    if not saved.record(test, build, :passed) { refused += 1 }
+    if not saved.apply(:record(test, build, :passed)) { refused += 1 }
   }
 
   refused

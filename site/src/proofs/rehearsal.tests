@@ -5,12 +5,8 @@ test "on Kestrel, a filtered plan with a test set aside reaches what it promised
 
   // Guidance has 34 points, and two critical requirements need T-01.
   all_but_two = Confidence { held: 24, possible: 34 }
-  expect follow_the_plan(
-    kestrel.records,
-    saved,
-    BuildId { number: 12 },
-    Focus { subsystem: :guidance },
-  ) == Rehearsal { promised: all_but_two, reached: all_but_two, refused: 0 }
+  expect follow_the_plan(saved, BuildId { number: 12 }, Focus { subsystem: :guidance })
+    == Rehearsal { promised: all_but_two, reached: all_but_two, refused: 0 }
 }
 
 test "on Kestrel, a build can be added and withdrawn, and the records differ by just its change" {
@@ -25,6 +21,12 @@ test "on Kestrel, a build can be added and withdrawn, and the records differ by 
 test "on Kestrel, a plan with marks reaches what it promised" {
   saved = Rig { marked: ["GNC-03", "PWR-01"] }
   sixty = Confidence { held: 84, possible: 140 }  // It holds 58 now, and wins 26.
-  expect follow_the_plan(kestrel.records, saved, BuildId { number: 12 }, Focus {})
+  expect follow_the_plan(saved, BuildId { number: 12 }, Focus {})
     == Rehearsal { promised: sixty, reached: sixty, refused: 0 }
+}
+
+test "on an added build, the plan reaches what it promised" {
+  saved = pages.rig_with([["math", "data_bus", "clock", "radio", "flash"]])
+  found = follow_the_plan(saved, saved.builds[0].id(), Focus {})
+  expect found.refused == 0 and found.reached == found.promised and found.reached.percent() == 37
 }

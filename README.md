@@ -49,7 +49,6 @@ The owner has accepted these answers.
 - **What if the marked requirements don't all fit?** The plan still fits the hours, as the brief demands. It proves those marked ones that hold the most points between them, whatever order they were marked in, and spends what's left as usual. It books no test for the sake of one that it can't finish. A warning names those that are left out, and the hours that all of them need.
 - **Can more hours lower the forecast?** Yes. The curve can step down where a marked requirement first fits, and displaces others. The hours that are offered are still the fewest whose plan ends higher than the present one.
 - **What if a saved mark names no requirement of Kestrel's?** It's damage, so it's left out and shown in the notice. So is a list of marks whose name is damaged. If the whole list has been cut out, the text looks like an earlier release's, and gets no notice.
-- **What if a tab still runs the release from before marks?** It drops them when it saves, so reload open tabs after an upgrade.
 
 ## Added builds
 
@@ -71,15 +70,23 @@ The owner has accepted these answers.
 - **Which tests can be proposed?** Stale ones, those never run, and failed ones whose code has changed since. One that has already failed on this same code is not. The forecast supposes that every rerun passes.
 - **How is time counted?** There's one rig, booked in whole hours up to 999. A recorded run spends its hours whether it passes or fails, and counts for the chosen build. Taking it back returns them, as far as 999. If they don't fit, nothing is recorded. A test that's set aside can be recorded, and stays set aside.
 - **When are two tests the same?** When they have the same number, whatever their titles. Records are refused if they give one number two lengths or two lists of modules, name a test that isn't listed, or name it twice for one requirement.
-- **Do results outlast a crash?** They're in the browser's local storage, so a browser that's killed can lose the last minute of saves.
 - **What if the saved text is damaged?** Every result, mark and set-aside test that can still be read is kept, and so are the hours. A notice shows the rest in full until it's dismissed, which erases it. Damage includes a result or a set-aside test with a number that Kestrel doesn't have, and a top-level field with a name that no release has saved. A result that's left out doesn't return its hours. Hours that are missing or can't be read go back to 24. Text that isn't JSON at all, or that repeats a top-level field, costs everything, with a notice. There's no notice for damage that turns one valid number into another, such as T-04 into T-05, or for a missing list of earlier notices, which the first release didn't save.
 - **What is a character of a title?** A Unicode code point. So é or a plain emoji counts once, and a flag twice.
 - **What if a build's cost changes unseen,** as in a tab that was asleep while another saved? The build isn't added. The form shows the new cost, and can be sent again.
 - **Does a tab follow a build that another tab adds?** It lists the build, but stays on the one that it had chosen, so that a result doesn't land on the wrong one.
 - **What if a module's name is typed, but not picked?** The form asks for it to be picked or deleted, and adds nothing.
 - **How are 40 builds shown?** The chart and each strip scroll sideways, to the chosen build.
-- **What if two tabs save within a few milliseconds?** One change may be lost. All that's saved is one value in local storage, which has no lock.
-- **What if a tab still runs the release from before builds could be added?** It drops added builds when it saves, so reload open tabs after an upgrade.
+
+## Known limits
+
+- A browser that's killed can lose the last minute of saves.
+- If two tabs save within a few milliseconds, one change may be lost, since all that's saved is one value with no lock.
+- After a failed save, a tab stops saving if another tab saves. It keeps its alert.
+- If a tab of the release before marks is left open across an upgrade, it refuses to save, and says so. That release drops the marks only if it's loaded afresh and then saves. The release before added builds does the same to those too. Reload open tabs after an upgrade.
+- Escape closes the build form without asking, and loses what was typed.
+- A change's title of just a zero-width space is accepted.
+- With forced colors, the status bar, the dots on critical tiles and all but the chosen column of the chart vanish.
+- On a phone with two filters, the top bar can cover a control that Shift+Tab reaches.
 
 ## The rules, and how they're checked
 

@@ -1,6 +1,6 @@
 // The figures in the page tests were worked out apart from this program, from Kestrel's records.
 import test_tabs { css, open_tab, role }
-import ./pages { totals }
+import ./pages { press, totals }
 
 with test_tabs
 
@@ -11,6 +11,27 @@ test "the first screen sets the passes on paper against the proof" {
   expect tab.texts(css(".totals dt")) == ["Proven", "Stale", "Failed", "Untested"]
   expect totals(tab) == "20 22 3 3"
   expect tab.attribute(css(".summary .fill[style][data-status=failed]"), "style") == "width: 6.25%;"
+}
+
+test "README.md's example runs as shown" {
+  tab = open_tab("/")
+  expect tab.is_visible("On paper, 42 of 48 requirements passed. Build 12 has proof for 20.")
+  expect totals(tab) == "20 22 3 3"
+
+  press(tab, "GNC-04, stale")
+  expect tab.texts(css(".history")) == ["Passed on build 10, before CHG-117"]
+  press(tab, "Close")
+
+  pages.type_hours(tab, "20")
+  expect pages.planned(tab) == "T-01 T-03 T-11 T-12 T-27"
+  expect tab.texts(css(".confidence b")) == ["41%", "65%"]
+
+  press(tab, "T-03 passed")
+  expect pages.hours(tab) == "17"
+    and totals(tab) == "22 20 3 3"
+    and tab.is_visible("GNC-04, proven")
+  expect tab.texts(css(".confidence b"))[0] == "45%" and pages.planned(tab) == "T-01 T-11 T-12 T-27"
+  expect pages.entries(tab) == ["T-03 passed on build 12"]
 }
 
 test "the wall has one tile for each requirement, in its status's color" {
